@@ -1,0 +1,2 @@
+# colouring
+Gives conflicting items different colours, using as few as it can. SPEC.md describes it.
