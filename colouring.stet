@@ -1,3 +1,107 @@
 // Gives conflicting items different colours, using as few as it can.
 
 pub module
+
+import ./solver/rules { Rules }
+
+// The items, the pairs of them that conflict, and the colours that each may have. An item is any
+// value that could be a Map's key, and a colour is any Int.
+pub type Problem<Item: Key + Copy + Owned> { items: Set<Item>, rules: Rules }
+  claim @items.size == @rules.item_count()
+
+// Why a change to a Problem was refused. A refused change has no effect.
+pub type Refusal<Item: Owned> = unknown_item(Item) | conflicts_with_itself(Item)
+
+Refusal<Item: Owned + Shown> is Shown {
+  fn text(self) -> Text {
+    match self {
+      :unknown_item(item) => "{item} isn't one of the items"
+      :conflicts_with_itself(item) => "{item} can't conflict with itself"
+    }
+  }
+}
+
+// Starts a problem with no conflicts or restrictions. An item that's repeated counts once.
+pub fn Problem.new(items: [Item]) -> Problem<Item> {
+  claim every item: Item { result.has_item(item) == items.has(item) }
+
+  var problem = Problem<Item> { items: Set(), rules: Rules.new() }
+  for item in items { problem.add_item(item) }
+  problem
+}
+
+// Adds an item that may have any colour, unless the problem has it already.
+pub fn Problem.add_item(edit self, item: Item) {
+  claim every other: Item {
+    @has_item(other) == (other == item or (old self).has_item(other))
+  }
+
+  claim every a: Item, b: Item { @has_conflict(a, b) == (old self).has_conflict(a, b) }
+  claim every other: Item, colour: Int {
+    @allows(other, colour)
+      == if (old self).has_item(other) { (old self).allows(other, colour) } else { other == item }
+  }
+
+  if @items.add(item) { @rules.add_item() }
+}
+
+// Says that two items need different colours. Repeating a pair, in either order, changes nothing.
+pub fn Problem.add_conflict(edit self, a: Item, b: Item) fails Refusal<Item> {
+  claim succeeds == ((old self).has_item(a) and (old self).has_item(b) and a != b)
+  claim if fails { identical(self, old self) }
+  claim identical(@items, old @items) and identical(@rules.choices, old @rules.choices)
+  claim if succeeds {
+    every x: Item, y: Item {
+      @has_conflict(x, y)
+        == ((old self).has_conflict(x, y) or (x == a and y == b) or (x == b and y == a))
+    }
+  }
+
+  first = @number_of(a)
+  second = @number_of(b)
+  if first == second { fail :conflicts_with_itself(a) }
+  @rules.add_conflict(first, second)
+}
+
+// Says that an item has to have one of these colours. Its earlier restrictions still hold too.
+pub fn Problem.restrict(edit self, item: Item, colours: [Int]) fails Refusal<Item> {
+  claim succeeds == (old self).has_item(item)
+  claim if fails { identical(self, old self) }
+  claim identical(@items, old @items) and identical(@rules.conflicts, old @rules.conflicts)
+  claim every other: Item, colour: Int {
+    @allows(other, colour)
+      == ((old self).allows(other, colour) and (other != item or colours.has(colour)))
+  }
+
+  @rules.restrict(@number_of(item), colours)
+}
+
+// Says that an item has to have this colour. Its earlier restrictions still hold too.
+pub fn Problem.fix(edit self, item: Item, colour: Int) fails Refusal<Item> {
+  claim succeeds == (old self).has_item(item)
+  claim if fails { identical(self, old self) }
+  claim identical(@items, old @items) and identical(@rules.conflicts, old @rules.conflicts)
+  claim every other: Item, choice: Int {
+    @allows(other, choice)
+      == ((old self).allows(other, choice) and (other != item or choice == colour))
+  }
+
+  @restrict(item, [colour])
+}
+
+pub fn Problem.has_item(self, item: Item) -> Bool { @items.has(item) }
+
+pub fn Problem.has_conflict(self, a: Item, b: Item) -> Bool {
+  first = @items.position(a) else return false
+  second = @items.position(b) else return false
+  @rules.has_conflict(first, second)
+}
+
+// Whether an item's own restrictions let it have a colour. It's false for an unknown item.
+pub fn Problem.allows(self, item: Item, colour: Int) -> Bool {
+  @items.position(item) is some(number) and @rules.allows(number, colour)
+}
+
+fn Problem.number_of(self, item: Item) -> Size fails Refusal<Item> {
+  @items.position(item) else fail :unknown_item(item)
+}

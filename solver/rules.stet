@@ -1,0 +1,54 @@
+// A colouring problem whose items are numbered from 0, and what it means to solve one.
+
+pub type Rules {
+  // The colours that each item may have, or none if it may have any.
+  pub readonly choices: List<Set<Int>?> = [],
+  // Each pair is stored once, with its lower item first.
+  pub readonly conflicts: Set<(Size, Size)> = Set(),
+}
+  claim every pair in @conflicts { pair.0 < pair.1 < @choices.size }
+
+pub fn Rules.new() -> Rules { Rules {} }
+
+pub fn Rules.item_count(self) -> Size { @choices.size }
+
+pub fn Rules.add_item(edit self) { @choices.push(none) }
+
+pub fn Rules.add_conflict(edit self, a: Size, b: Size) {
+  require a < @item_count(), b < @item_count(), a != b
+
+  @conflicts.add((min(a, b), max(a, b)))
+}
+
+// Takes away those of an item's choices that aren't among these colours.
+pub fn Rules.restrict(edit self, item: Size, colours: [Int]) {
+  require item < @item_count()
+
+  @choices[item] = Set.of(colours.filter(colour => @allows(item, colour)))
+}
+
+pub fn Rules.has_conflict(self, a: Size, b: Size) -> Bool { @conflicts.has((min(a, b), max(a, b))) }
+
+pub fn Rules.allows(self, item: Size, colour: Int) -> Bool {
+  allowed = @choices[item] else return true
+  allowed.has(colour)
+}
+
+// Whether `colours` has an allowed colour for each item, and different ones for items that
+// conflict.
+pub spec fn Rules.are_met_by(self, colours: [Int]) -> Bool {
+  colours.size == @choices.size
+    and (every item, colour in colours { @allows(item, colour) })
+    and every pair in @conflicts { colours[pair.0] != colours[pair.1] }
+}
+
+pub fn Rules.accept(self, colours: [Int]) -> Bool {
+  claim result == @are_met_by(colours)
+
+  if colours.size != @item_count() { return false }
+  for item, colour in colours {
+    if not @allows(item, colour) { return false }
+  }
+
+  @conflicts.all(((low, high)) => colours[low] != colours[high])
+}
