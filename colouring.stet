@@ -2,7 +2,8 @@
 
 pub module
 
-import ./solver/rules { Rules }
+import ./solver/rules { Rules, count_colours }
+import ./solver/search
 
 // The items, the pairs of them that conflict, and the colours that each may have. An item is any
 // value that could be a Map's key, and a colour is any Int.
@@ -19,6 +20,18 @@ Refusal<Item: Owned + Shown> is Shown {
       :conflicts_with_itself(item) => "{item} can't conflict with itself"
     }
   }
+}
+
+pub type Outcome<Item: Key + Copy + Owned> =
+  | coloured(Colouring<Item>)
+  // No colouring was found, but there may be one.
+  | not_found
+
+pub type Colouring<Item: Key + Copy + Owned> {
+  // Every item's colour, in the order that the items were added.
+  pub readonly colours: Map<Item, Int>,
+  // How many different colours that is.
+  pub readonly colour_count: Size,
 }
 
 // Starts a problem with no conflicts or restrictions. An item that's repeated counts once.
@@ -89,6 +102,26 @@ pub fn Problem.fix(edit self, item: Item, colour: Int) fails Refusal<Item> {
   @restrict(item, [colour])
 }
 
+// Colours the items by DSATUR.
+pub fn Problem.solve(self) -> Outcome<Item> {
+  claim if result is :coloured(found) {
+    @is_solved_by(found.colours) and found.colour_count == count_colours(found.colours.values())
+  }
+
+  numbered = search.quick_pass(@rules) else return :not_found
+  if not @rules.accept(numbered) { panic("the search broke one of the problem's rules") }
+  :coloured(Colouring { colours: @by_item(numbered), colour_count: count_colours(numbered) })
+}
+
+// Whether these are colours for just the problem's items, which keep all of its rules.
+pub spec fn Problem.is_solved_by(self, colours: Map<Item, Int>) -> Bool {
+  (every item: Item { colours.has(item) == @has_item(item) })
+    and (every item, colour in colours { @allows(item, colour) })
+    and every a: Item, b: Item {
+      if @has_conflict(a, b) { colours.get(a) != colours.get(b) }
+    }
+}
+
 pub fn Problem.has_item(self, item: Item) -> Bool { @items.has(item) }
 
 pub fn Problem.has_conflict(self, a: Item, b: Item) -> Bool {
@@ -104,4 +137,19 @@ pub fn Problem.allows(self, item: Item, colour: Int) -> Bool {
 
 fn Problem.number_of(self, item: Item) -> Size fails Refusal<Item> {
   @items.position(item) else fail :unknown_item(item)
+}
+
+fn Problem.by_item(self, numbered: [Int]) -> Map<Item, Int> {
+  require numbered.size == @items.size
+
+  claim result.keys() == @items.keys() and result.values() == numbered
+
+  var colours = Map<Item, Int>()
+  for number, colour in numbered {
+    invariant colours.keys() == @items.keys()[..number] and colours.values() == numbered[..number]
+
+    colours[@items.key_at(number)] = colour
+  }
+
+  colours
 }

@@ -52,3 +52,16 @@ pub fn Rules.accept(self, colours: [Int]) -> Bool {
 
   @conflicts.all(((low, high)) => colours[low] != colours[high])
 }
+
+// Lists the items that each item conflicts with.
+pub fn Rules.neighbours(self) -> List<List<u32>> {
+  var neighbours = List.filled(@item_count(), List<u32>())
+  for (low, high) in @conflicts {
+    neighbours[low].push(u32(high))
+    neighbours[high].push(u32(low))
+  }
+
+  neighbours
+}
+
+pub fn count_colours(colours: [Int]) -> Size { Set.of(colours).size }

@@ -1,0 +1,127 @@
+// A colouring in progress, which knows by DSATUR's rule which item to colour next.
+//
+// Items that share a colour are a *group*, and groups are numbered as they're opened. The next item
+// is the one with the fewest colours left, and then with the most uncoloured neighbours. An
+// unrestricted item has endlessly many left, so all of those come after the restricted items, in
+// order of how many groups their neighbours are in. By then it no longer matters which colour a new
+// group has, so it's only given one at the end.
+
+import ./blocked { Blocked }
+import ./palette { Palette }
+import ./tournament { Tournament }
+
+pub type Partial {
+  pub readonly neighbours: List<List<u32>>,
+  pub readonly palette: Palette,
+  groups: List<Group> = [],
+  group_of_item: List<Size?>,
+  group_of_colour: List<Size?>,
+  // These two are only kept up to date for uncoloured items.
+  blocked: Blocked,
+  scores: List<Int>,
+  uncoloured: Tournament,
+  // What losing a colour adds to an item's score, where an uncoloured neighbour adds 1.
+  colour_weight: Int,
+}
+
+// The colour is a position in the palette, or none if an unrestricted item opened the group.
+type Group { colour: Size? }
+
+// One way to colour an item. An item's moves are tried in order of their rank.
+pub data Move { item: Size, rank: Size, group: Size, colour: Size? }
+
+pub fn Partial.new(take neighbours: List<List<u32>>, take palette: Palette) -> Partial {
+  degrees: List<Size> = neighbours.map(others => others.size)
+  colour_weight = 1 + (degrees.max() else 0)
+  scores = List.filled_by(degrees.size, item => {
+    listed = palette.choices[item] else return degrees[item]
+
+    // An unrestricted item loses fewer than colour_weight colours, so this puts it behind.
+    head_start = colour_weight + palette.colours.size - listed.size
+    head_start * colour_weight + degrees[item]
+  })
+
+  Partial {
+    group_of_item: List<Size?>.filled(degrees.size, none),
+    group_of_colour: List<Size?>.filled(palette.colours.size, none),
+    blocked: Blocked(degrees),
+    uncoloured: Tournament(scores),
+    neighbours,
+    palette,
+    scores,
+    colour_weight,
+  }
+}
+
+// Returns none once every item has a colour.
+pub fn Partial.next_item(self) -> Size? { @uncoloured.winner() }
+
+// Returns an item's first move. Joining a group comes before opening one.
+pub fn Partial.first_move(self, item: Size) -> Move? {
+  listed = @palette.choices[item] else return @unrestricted_move(item)
+  for rank, colour in listed {
+    if @group_of_colour[colour] is some(group) and not @blocked.has(item, group) {
+      return Move { item, rank, group, colour }
+    }
+  }
+
+  for at, colour in listed {
+    if @group_of_colour[colour] is none {
+      return Move { item, rank: listed.size + at, group: @groups.size, colour }
+    }
+  }
+
+  none
+}
+
+fn Partial.unrestricted_move(self, item: Size) -> Move {
+  for group in 0..@groups.size {
+    if not @blocked.has(item, group) {
+      return Move { item, rank: group, group, colour: @groups[group].colour }
+    }
+  }
+
+  Move { item, rank: @groups.size, group: @groups.size, colour: none }
+}
+
+pub fn Partial.make(edit self, move: Move) {
+  if move.group == @groups.size {
+    @groups.push(Group { colour: move.colour })
+    if move.colour is some(colour) { @group_of_colour[colour] = move.group }
+  }
+
+  @group_of_item[move.item] = move.group
+  @uncoloured.withdraw(move.item)
+  for other in @neighbours[move.item] {
+    if @group_of_item[other] is not none { continue }
+    @scores[other] -= 1
+    if @blocked.add(other, move.group) { @scores[other] += @weight_of_loss(other, move) }
+    @uncoloured.enter(other, @scores[other])
+  }
+}
+
+// What an item's score gains when a neighbour's move blocks a group.
+fn Partial.weight_of_loss(self, item: Size, move: Move) -> Int {
+  was_a_choice = @palette.choices[item] is none
+    or (move.colour is some(colour) and @palette.is_listed(item, colour))
+
+  if was_a_choice { @colour_weight } else { 0 }
+}
+
+// Returns each item's colour, once they all have one. Groups that unrestricted items opened get the
+// lowest colours from 0 up that no other group has.
+pub fn Partial.colours(self) -> List<Int> {
+  taken = Set.of(@groups.filter_map(group => group.colour.map(at => @palette.colours[at])))
+  var group_colours = List<Int>(), spare = 0
+  for group in @groups {
+    if group.colour is some(at) {
+      group_colours.push(@palette.colours[at])
+    } else {
+      while taken.has(spare) { spare += 1 }
+      group_colours.push(spare)
+      spare += 1
+    }
+  }
+
+  @group_of_item.map(group => group_colours[group else panic("an item has no colour yet")])
+}

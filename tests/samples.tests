@@ -1,0 +1,63 @@
+// Problems for the tests, as plain data that a model can read without the package's help.
+
+import colouring { Colouring, Outcome, Problem }
+import random
+
+// The items are 0 up to `size`, and each restriction is an item and a list of colours.
+pub data Sample {
+  size: Int,
+  conflicts: List<(Int, Int)> = [],
+  restrictions: List<(Int, List<Int>)> = [],
+}
+
+pub fn Sample.problem(self) -> Problem<Int> {
+  var problem = Problem<Int>(List.filled_by(@size, item => Int(item)))
+  for (a, b) in @conflicts { problem.add_conflict(a, b) }
+  for (item, colours) in @restrictions { problem.restrict(item, colours) }
+  problem
+}
+
+pub fn Sample.is_solved_by(self, colours: [Int]) -> Bool {
+  colours.size == @size
+    and @conflicts.all(((a, b)) => colours[a] != colours[b])
+    and @restrictions.all(((item, allowed)) => allowed.has(colours[item]))
+}
+
+pub fn colouring_in(outcome: Outcome<Int>) -> Colouring<Int> {
+  :coloured(found) = outcome else panic("there's no colouring")
+  found
+}
+
+// The graph in which two items conflict if the test says so. It's given the lower item first.
+pub fn graph_where(size: Int, do_conflict: fn(Int, Int) -> Bool) -> Sample {
+  var sample = Sample { size }
+  for high in 0..size {
+    for low in 0..high {
+      if do_conflict(low, high) { sample.conflicts.push((low, high)) }
+    }
+  }
+
+  sample
+}
+
+pub fn clique(size: Int) -> Sample { graph_where(size, (_, _) => true) }
+
+pub fn cycle(size: Int) -> Sample { graph_where(size, (a, b) => b - a == 1 or b - a == size - 1) }
+
+// A problem of up to `max_size` items. Its density, how many items are restricted, and how long
+// their lists are all vary with the seed.
+pub fn random_sample(seed: u64, max_size: Int) -> Sample {
+  var rng = random.new(seed)
+  density = rng.float()
+  var sample = graph_where(rng.between(max_size / 2, max_size), (_, _) => rng.chance(density))
+  restricted_share = [0.0, 0.2, 0.6, 1.0][rng.below(4)]
+  palette = [0, 1, 7, -2, 3, 1000][..rng.between(2, 6)]
+  shortest = rng.between(1, min(3, palette.size))
+  for item in 0..sample.size {
+    if rng.chance(restricted_share) {
+      sample.restrictions.push((item, rng.sample(palette, rng.between(shortest, palette.size))))
+    }
+  }
+
+  sample
+}
