@@ -3,7 +3,7 @@
 pub module
 
 import ./solver/rules { Rules, count_colours }
-import ./solver/search
+import ./solver/search { Search }
 
 // The items, the pairs of them that conflict, and the colours that each may have. An item is any
 // value that could be a Map's key, and a colour is any Int.
@@ -22,16 +22,22 @@ Refusal<Item: Owned + Shown> is Shown {
   }
 }
 
+pub type Budget = Int where it >= 0
+
 pub type Outcome<Item: Key + Copy + Owned> =
   | coloured(Colouring<Item>)
-  // No colouring was found, but there may be one.
+  // The budget ran out before a colouring was found, but there may be one.
   | not_found
+  // There is no colouring.
+  | impossible
 
 pub type Colouring<Item: Key + Copy + Owned> {
   // Every item's colour, in the order that the items were added.
   pub readonly colours: Map<Item, Int>,
   // How many different colours that is.
   pub readonly colour_count: Size,
+  // Whether it's been shown that no colouring has fewer. If not, this one may still be the best.
+  pub readonly is_minimal: Bool,
 }
 
 // Starts a problem with no conflicts or restrictions. An item that's repeated counts once.
@@ -102,15 +108,22 @@ pub fn Problem.fix(edit self, item: Item, colour: Int) fails Refusal<Item> {
   @restrict(item, [colour])
 }
 
-// Colours the items by DSATUR.
-pub fn Problem.solve(self) -> Outcome<Item> {
+// Colours the items by DSATUR, and then searches for a better colouring for at most `budget` steps.
+// A step gives one item a colour. With no budget, this is just the quick pass.
+pub fn Problem.solve(self, budget: Budget = 0) -> Outcome<Item> {
   claim if result is :coloured(found) {
     @is_solved_by(found.colours) and found.colour_count == count_colours(found.colours.values())
   }
 
-  numbered = search.quick_pass(@rules) else return :not_found
-  if not @rules.accept(numbered) { panic("the search broke one of the problem's rules") }
-  :coloured(Colouring { colours: @by_item(numbered), colour_count: count_colours(numbered) })
+  var search = Search(@rules)
+  search.run(budget)
+  best = search.best else return if search.is_finished() { :impossible } else { :not_found }
+  if not @rules.accept(best.colours) { panic("the search broke one of the problem's rules") }
+  :coloured(Colouring {
+    colours: @by_item(best.colours),
+    colour_count: count_colours(best.colours),
+    is_minimal: search.is_finished(),
+  })
 }
 
 // Whether these are colours for just the problem's items, which keep all of its rules.

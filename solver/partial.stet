@@ -13,11 +13,15 @@ import ./tournament { Tournament }
 pub type Partial {
   pub readonly neighbours: List<List<u32>>,
   pub readonly palette: Palette,
+  // The moves so far. A move's *depth* is its position here.
+  moves: List<Move> = [],
   groups: List<Group> = [],
   group_of_item: List<Size?>,
   group_of_colour: List<Size?>,
-  // These two are only kept up to date for uncoloured items.
+  // These three are only kept up to date for uncoloured items. An item's blockers are the depths of
+  // the moves that first took each of its colours away, in order.
   blocked: Blocked,
+  blockers: List<List<Size>>,
   scores: List<Int>,
   uncoloured: Tournament,
   // What losing a colour adds to an item's score, where an uncoloured neighbour adds 1.
@@ -25,7 +29,7 @@ pub type Partial {
 }
 
 // The colour is a position in the palette, or none if an unrestricted item opened the group.
-type Group { colour: Size? }
+type Group { colour: Size?, opened_at: Size }
 
 // One way to colour an item. An item's moves are tried in order of their rank.
 pub data Move { item: Size, rank: Size, group: Size, colour: Size? }
@@ -45,6 +49,7 @@ pub fn Partial.new(take neighbours: List<List<u32>>, take palette: Palette) -> P
     group_of_item: List<Size?>.filled(degrees.size, none),
     group_of_colour: List<Size?>.filled(palette.colours.size, none),
     blocked: Blocked(degrees),
+    blockers: List.filled(degrees.size, List<Size>()),
     uncoloured: Tournament(scores),
     neighbours,
     palette,
@@ -56,37 +61,43 @@ pub fn Partial.new(take neighbours: List<List<u32>>, take palette: Palette) -> P
 // Returns none once every item has a colour.
 pub fn Partial.next_item(self) -> Size? { @uncoloured.winner() }
 
-// Returns an item's first move. Joining a group comes before opening one.
-pub fn Partial.first_move(self, item: Size) -> Move? {
-  listed = @palette.choices[item] else return @unrestricted_move(item)
-  for rank, colour in listed {
-    if @group_of_colour[colour] is some(group) and not @blocked.has(item, group) {
-      return Move { item, rank, group, colour }
+pub fn Partial.group_count(self) -> Size { @groups.size }
+
+// Returns an item's first move of at least this rank. Joining a group comes before opening one.
+pub fn Partial.move_from(self, item: Size, rank: Size, may_open: Bool) -> Move? {
+  listed = @palette.choices[item] else return @unrestricted_move_from(item, rank, may_open)
+  for at in rank..listed.size {
+    if @group_of_colour[listed[at]] is some(group) and not @blocked.has(item, group) {
+      return Move { item, rank: at, group, colour: listed[at] }
     }
   }
 
-  for at, colour in listed {
-    if @group_of_colour[colour] is none {
-      return Move { item, rank: listed.size + at, group: @groups.size, colour }
+  if not may_open { return none }
+  for at in max(rank - listed.size, 0)..listed.size {
+    if @group_of_colour[listed[at]] is none {
+      return Move { item, rank: listed.size + at, group: @groups.size, colour: listed[at] }
     }
   }
 
   none
 }
 
-fn Partial.unrestricted_move(self, item: Size) -> Move {
-  for group in 0..@groups.size {
+fn Partial.unrestricted_move_from(self, item: Size, rank: Size, may_open: Bool) -> Move? {
+  for group in rank..@groups.size {
     if not @blocked.has(item, group) {
       return Move { item, rank: group, group, colour: @groups[group].colour }
     }
   }
 
+  if not may_open or rank > @groups.size { return none }
   Move { item, rank: @groups.size, group: @groups.size, colour: none }
 }
 
 pub fn Partial.make(edit self, move: Move) {
+  depth = @moves.size
+  @moves.push(move)
   if move.group == @groups.size {
-    @groups.push(Group { colour: move.colour })
+    @groups.push(Group { colour: move.colour, opened_at: depth })
     if move.colour is some(colour) { @group_of_colour[colour] = move.group }
   }
 
@@ -95,17 +106,43 @@ pub fn Partial.make(edit self, move: Move) {
   for other in @neighbours[move.item] {
     if @group_of_item[other] is not none { continue }
     @scores[other] -= 1
-    if @blocked.add(other, move.group) { @scores[other] += @weight_of_loss(other, move) }
+    if @may_have(other, move.colour) and @blocked.add(other, move.group) {
+      @blockers[other].push(depth)
+      @scores[other] += @colour_weight
+    }
+
     @uncoloured.enter(other, @scores[other])
   }
 }
 
-// What an item's score gains when a neighbour's move blocks a group.
-fn Partial.weight_of_loss(self, item: Size, move: Move) -> Int {
-  was_a_choice = @palette.choices[item] is none
-    or (move.colour is some(colour) and @palette.is_listed(item, colour))
+// Takes back the latest move and returns it, or returns none if there are no moves.
+pub fn Partial.undo(edit self) -> Move? {
+  move = try @moves.pop()
+  depth = @moves.size
+  for other in @neighbours[move.item] {
+    if @group_of_item[other] is not none { continue }
+    @scores[other] += 1
+    if @blockers[other].last() == depth {
+      _ = @blockers[other].pop()
+      @blocked.remove(other, move.group)
+      @scores[other] -= @colour_weight
+    }
 
-  if was_a_choice { @colour_weight } else { 0 }
+    @uncoloured.enter(other, @scores[other])
+  }
+
+  @uncoloured.enter(move.item, @scores[move.item])
+  @group_of_item[move.item] = none
+  if @groups[move.group].opened_at == depth {
+    _ = @groups.pop()
+    if move.colour is some(colour) { @group_of_colour[colour] = none }
+  }
+
+  move
+}
+
+fn Partial.may_have(self, item: Size, colour: Size?) -> Bool {
+  @palette.choices[item] is none or (colour is some(at) and @palette.is_listed(item, at))
 }
 
 // Returns each item's colour, once they all have one. Groups that unrestricted items opened get the

@@ -1,12 +1,65 @@
-// Looks for a colouring with few colours.
+// Branch and bound over DSATUR's moves. Its first descent is the quick pass, and after each
+// colouring it looks only for ones with fewer colours.
+//
+// The budget decides only when to stop, and never which move comes next. That's why a bigger one
+// can't give a worse answer.
 
 import ./palette { Palette }
-import ./partial { Partial }
+import ./partial { Move, Partial }
 import ./rules { Rules }
 
-// DSATUR, which gives each item in turn its first move. It returns none if an item has no move.
-pub fn quick_pass(rules: Rules) -> List<Int>? {
-  var partial = Partial(rules.neighbours(), Palette(rules))
-  while partial.next_item() is some(item) { partial.make(try partial.first_move(item)) }
-  partial.colours()
+pub type Search {
+  partial: Partial,
+  pub readonly best: Found? = none,
+  // This is none once everything has been tried.
+  next_move: Move? = none,
+}
+
+pub data Found { colours: List<Int>, colour_count: Size }
+
+// Starts a search, and makes the quick pass. That ends at the first item that has no move.
+pub fn Search.new(rules: Rules) -> Search {
+  var search = Search { partial: Partial(rules.neighbours(), Palette(rules)) }
+  while search.descent() is some(move) { search.partial.make(move) }
+  search.turn_back()
+  search
+}
+
+// Whether nothing better than `best` exists.
+pub fn Search.is_finished(self) -> Bool { @next_move is none }
+
+pub fn Search.run(edit self, budget: Int) {
+  for _ in 0..budget {
+    move = @next_move else return
+    @partial.make(move)
+    @next_move = @descent()
+    if @next_move is none { @turn_back() }
+  }
+}
+
+// Returns the next item's first move, or none if that item has no move or there's no item left.
+fn Search.descent(self) -> Move? { @partial.move_from(try @partial.next_item(), 0, @may_open()) }
+
+// Whether a colouring with one more group could still beat the best.
+fn Search.may_open(self) -> Bool {
+  best = @best else return true
+  @partial.group_count() + 1 < best.colour_count
+}
+
+// Ends a descent. It keeps the colouring if that's complete, and finds the next move to try.
+fn Search.turn_back(edit self) {
+  if @partial.next_item() is none {
+    @best = Found { colours: @partial.colours(), colour_count: @partial.group_count() }
+  }
+
+  @next_move = @backtrack()
+}
+
+fn Search.backtrack(edit self) -> Move? {
+  while @partial.undo() is some(undone) {
+    if @best is some(best) and @partial.group_count() >= best.colour_count { continue }
+    if @partial.move_from(undone.item, undone.rank + 1, @may_open()) is some(move) { return move }
+  }
+
+  none
 }

@@ -61,3 +61,24 @@ pub fn random_sample(seed: u64, max_size: Int) -> Sample {
 
   sample
 }
+
+// Mycielski's graph that needs this many colours, though no three of its items all conflict.
+pub fn mycielski(colour_count: Int) -> Sample {
+  var sample = clique(2)
+  for _ in 2..colour_count {
+    size = sample.size
+    var conflicts = sample.conflicts.flat_map(((a, b)) => [(a, b), (a, size + b), (size + a, b)])
+    for item in 0..size { conflicts.push((size + item, 2 * size)) }
+    sample = Sample { size: 2 * size + 1, conflicts }
+  }
+
+  sample
+}
+
+// The squares of a chessboard, which conflict if a queen could move between them.
+pub fn queens(side: Int) -> Sample {
+  graph_where(side * side, (a, b) => {
+    (down, across) = (b / side - a / side, (b % side - a % side).abs())
+    down == 0 or across == 0 or down == across
+  })
+}

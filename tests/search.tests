@@ -1,0 +1,111 @@
+import colouring { Outcome }
+import ./model { fewest_colours }
+import ./samples { Sample, clique, colouring_in, cycle, mycielski, queens, random_sample }
+
+const no_limit = Int.max_value()
+
+// The number of colours, if it's marked minimal.
+fn proven_count(sample: Sample, budget: Int) -> Int? {
+  found = colouring_in(sample.problem().solve(budget))
+  if found.is_minimal { found.colour_count } else { none }
+}
+
+fn is_no_worse(later: Outcome<Int>, earlier: Outcome<Int>) -> Bool {
+  match earlier {
+    :not_found => true
+    :impossible => later is :impossible
+    :coloured(before) => later is :coloured(after)
+      and after.colour_count <= before.colour_count
+      and (after.is_minimal or not before.is_minimal)
+  }
+}
+
+// Every budget gives a true answer that's no worse than the last, and a big enough one is exact.
+fn check_against_model(sample: Sample) {
+  fewest = fewest_colours(sample)
+  problem = sample.problem()
+  var earlier = Outcome<Int>.not_found
+  for budget in [0, 1, 2, 5, 20, no_limit] {
+    outcome = problem.solve(budget)
+    match outcome {
+      :not_found => expect budget != no_limit
+      :impossible => expect fewest is none
+      :coloured(found) => {
+        expect sample.is_solved_by(found.colours.values())
+        expect if found.is_minimal { found.colour_count == fewest } else { budget != no_limit }
+      }
+    }
+
+    expect is_no_worse(outcome, earlier)
+    earlier = outcome
+  }
+}
+
+test "random problems agree with the model" (seed: u64) {
+  check_against_model(random_sample(seed, 9))
+}
+
+test "every problem of three items and three colours agrees with the model" {
+  for code in 0..8 * 9 * 9 * 9 {
+    var sample = Sample { size: 3 }, digits = code / 8
+    for bit, pair in clique(3).conflicts {
+      if ((code >> bit) & 1) == 1 { sample.conflicts.push(pair) }
+    }
+
+    // The digits 0 to 7 are the sets of colours, and 8 leaves an item unrestricted.
+    for item in 0..3 {
+      colours = [0, 1, 2].filter(colour => (((digits % 9) >> colour) & 1) == 1)
+      if digits % 9 < 8 { sample.restrictions.push((item, colours)) }
+      digits /= 9
+    }
+
+    check_against_model(sample)
+  }
+}
+
+test "well-known graphs get their published numbers of colours" {
+  expect proven_count(Sample { size: 0 }, 0) == 0
+  expect proven_count(cycle(101), 0) == 3
+  expect proven_count(mycielski(4), no_limit) == 4
+  expect proven_count(mycielski(5), no_limit) == 5
+  expect proven_count(queens(5), no_limit) == 5
+  expect proven_count(queens(6), no_limit) == 7
+  expect proven_count(queens(7), no_limit) == 7
+}
+
+test "a colouring isn't marked minimal just because it happens to be" {
+  found = colouring_in(mycielski(5).problem().solve(10))
+  expect found.colour_count == 5 and not found.is_minimal
+}
+
+test "restrictions can need more colours than the conflicts do" {
+  expect proven_count(Sample { size: 3, restrictions: [(0, [1]), (1, [2]), (2, [3, 4])] }, 9) == 3
+  path = Sample { size: 4, conflicts: [(0, 1), (1, 2), (2, 3)], restrictions: [(0, [5]), (3, [5])] }
+  expect proven_count(path, 9) == 3
+}
+
+// Item 0 tries colour 1 first, which leaves items 1 and 2 only colour 2 between them.
+fn trap() -> Sample {
+  Sample { ..clique(3), restrictions: [(0, [1, 3]), (1, [1, 2]), (2, [1, 2])] }
+}
+
+test "a colouring that the quick pass misses is not found, and takes a step for each item" {
+  expect trap().problem().solve() is :not_found
+  expect trap().problem().solve(2) is :not_found
+  expect colouring_in(trap().problem().solve(3)).colours.values() == [3, 1, 2]
+}
+
+test "an empty list, a clash of fixed colours and two fixes of one item are impossible at once" {
+  expect Sample { size: 2, restrictions: [(1, [])] }.problem().solve() is :impossible
+  expect Sample { ..clique(2), restrictions: [(0, [4]), (1, [4])] }.problem().solve() is :impossible
+  expect Sample { size: 1, restrictions: [(0, [4]), (0, [5])] }.problem().solve() is :impossible
+}
+
+test "the same calls give the same answer" (seed: u64) {
+  sample = random_sample(seed, 20)
+  match (sample.problem().solve(50), sample.problem().solve(50)) {
+    (:coloured(a), :coloured(b)) => expect a.colours == b.colours and a.is_minimal == b.is_minimal
+    (:not_found, :not_found) | (:impossible, :impossible) => {}
+    else => panic("the outcomes differ")
+  }
+}
