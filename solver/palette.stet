@@ -9,6 +9,9 @@ pub type Palette {
   // Each item's choices as positions in `colours`, in increasing order, or none if it's
   // unrestricted.
   pub readonly choices: List<List<Size>?>,
+  // Two colours are *twins* if just the same items allow them. Swapping twins turns any colouring
+  // into another, which isn't so of other colours. This has each colour's nearest earlier twin.
+  pub readonly earlier_twins: List<Size?>,
 }
 
 pub fn Palette.new(rules: Rules) -> Palette {
@@ -25,7 +28,19 @@ pub fn Palette.new(rules: Rules) -> Palette {
     choice.map(allowed => allowed.map(colour => positions[colour]).sorted())
   })
 
-  Palette { colours, choices }
+  Palette { earlier_twins: find_earlier_twins(colours.size, choices), colours, choices }
+}
+
+fn find_earlier_twins(colour_count: Size, choices: [List<Size>?]) -> List<Size?> {
+  var allowed_by = List.filled(colour_count, List<Size>())
+  for item, choice in choices {
+    listed = choice else continue
+    for colour in listed { allowed_by[colour].push(item) }
+  }
+
+  var latest = Map<List<Size>, Size>(), twins = List<Size?>()
+  for colour, items in take allowed_by { twins.push(latest.put(items, colour)) }
+  twins
 }
 
 // Whether an item is restricted to a list that has the colour at this position.

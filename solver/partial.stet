@@ -74,12 +74,19 @@ pub fn Partial.move_from(self, item: Size, rank: Size, may_open: Bool) -> Move? 
 
   if not may_open { return none }
   for at in max(rank - listed.size, 0)..listed.size {
-    if @group_of_colour[listed[at]] is none {
+    if @is_worth_opening(listed[at]) {
       return Move { item, rank: listed.size + at, group: @groups.size, colour: listed[at] }
     }
   }
 
   none
+}
+
+// Twins are opened in order, since a later one could only repeat the search for the first.
+fn Partial.is_worth_opening(self, colour: Size) -> Bool {
+  if @group_of_colour[colour] is not none { return false }
+  twin = @palette.earlier_twins[colour] else return true
+  @group_of_colour[twin] is not none
 }
 
 fn Partial.unrestricted_move_from(self, item: Size, rank: Size, may_open: Bool) -> Move? {

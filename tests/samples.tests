@@ -23,6 +23,16 @@ pub fn Sample.is_solved_by(self, colours: [Int]) -> Bool {
     and @restrictions.all(((item, allowed)) => allowed.has(colours[item]))
 }
 
+// The same problem, with every item restricted to the colours from 0 up to `count`.
+pub fn Sample.with_palette(self, count: Int) -> Sample {
+  var sample = copy self
+  for item in 0..@size {
+    sample.restrictions.push((item, List.filled_by(count, at => Int(at))))
+  }
+
+  sample
+}
+
 pub fn colouring_in(outcome: Outcome<Int>) -> Colouring<Int> {
   :coloured(found) = outcome else panic("there's no colouring")
   found

@@ -109,3 +109,9 @@ test "the same calls give the same answer" (seed: u64) {
     else => panic("the outcomes differ")
   }
 }
+
+test "colours that every item allows cost no more steps than having no restrictions" {
+  expect proven_count(mycielski(5), 1000) == 5
+  expect proven_count(mycielski(5).with_palette(30), 1000) == 5
+  expect mycielski(5).with_palette(4).problem().solve(1000) is :impossible
+}
