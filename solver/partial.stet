@@ -61,7 +61,12 @@ pub fn Partial.new(take neighbours: List<List<u32>>, take palette: Palette) -> P
 // Returns none once every item has a colour.
 pub fn Partial.next_item(self) -> Size? { @uncoloured.winner() }
 
+pub fn Partial.move_count(self) -> Size { @moves.size }
+
 pub fn Partial.group_count(self) -> Size { @groups.size }
+
+// Returns the depth of the move that opened the newest group.
+pub fn Partial.latest_opening(self) -> Size? { @groups.last()?.opened_at }
 
 // Returns an item's first move of at least this rank. Joining a group comes before opening one.
 pub fn Partial.move_from(self, item: Size, rank: Size, may_open: Bool) -> Move? {
@@ -98,6 +103,20 @@ fn Partial.unrestricted_move_from(self, item: Size, rank: Size, may_open: Bool) 
 
   if not may_open or rank > @groups.size { return none }
   Move { item, rank: @groups.size, group: @groups.size, colour: none }
+}
+
+// Visits the depth of each move that keeps an uncoloured item from one of its colours.
+//
+// If no group may be opened, the moves that opened them all keep a restricted item from the unused
+// colours in its list. They aren't needed for an unrestricted item. To it, a new colour is no
+// different from that of an open group which none of the blamed moves are in, and it has tried
+// those.
+pub fn Partial.each_obstacle(self, item: Size, may_open: Bool, visit: fn(Size)) {
+  for depth in @blockers[item] { visit(depth) }
+  listed = @palette.choices[item] else return
+  if not may_open and listed.any(colour => @group_of_colour[colour] is none) {
+    for group in @groups { visit(group.opened_at) }
+  }
 }
 
 pub fn Partial.make(edit self, move: Move) {

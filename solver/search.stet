@@ -1,15 +1,21 @@
 // Branch and bound over DSATUR's moves. Its first descent is the quick pass, and after each
 // colouring it looks only for ones with fewer colours.
 //
+// At a dead end it goes straight back to the latest move that's to blame (conflict-directed
+// backjumping), so that a hard part of a problem isn't searched again for each way to colour an
+// unrelated part.
+//
 // The budget decides only when to stop, and never which move comes next. That's why a bigger one
 // can't give a worse answer.
 
+import ./blame { Blame }
 import ./palette { Palette }
 import ./partial { Move, Partial }
 import ./rules { Rules }
 
 pub type Search {
   partial: Partial,
+  blame: Blame,
   pub readonly best: Found? = none,
   // This is none once everything has been tried.
   next_move: Move? = none,
@@ -19,7 +25,11 @@ pub data Found { colours: List<Int>, colour_count: Size }
 
 // Starts a search, and makes the quick pass. That ends at the first item that has no move.
 pub fn Search.new(rules: Rules) -> Search {
-  var search = Search { partial: Partial(rules.neighbours(), Palette(rules)) }
+  var search = Search {
+    partial: Partial(rules.neighbours(), Palette(rules)),
+    blame: Blame(rules.item_count()),
+  }
+
   while search.descent() is some(move) { search.partial.make(move) }
   search.turn_back()
   search
@@ -48,18 +58,33 @@ fn Search.may_open(self) -> Bool {
 
 // Ends a descent. It keeps the colouring if that's complete, and finds the next move to try.
 fn Search.turn_back(edit self) {
-  if @partial.next_item() is none {
+  if @partial.next_item() is some(stuck) {
+    @blame_obstacles(stuck)
+  } else {
     @best = Found { colours: @partial.colours(), colour_count: @partial.group_count() }
+    if @partial.latest_opening() is some(depth) { @blame.add(depth) }
   }
 
-  @next_move = @backtrack()
+  @next_move = @backjump()
 }
 
-fn Search.backtrack(edit self) -> Move? {
+// Takes back moves until it reaches a blamed one whose item has another, and returns that other.
+fn Search.backjump(edit self) -> Move? {
   while @partial.undo() is some(undone) {
-    if @best is some(best) and @partial.group_count() >= best.colour_count { continue }
-    if @partial.move_from(undone.item, undone.rank + 1, @may_open()) is some(move) { return move }
+    depth = @partial.move_count()
+    if not @blame.unwind(depth) { continue }
+    if @partial.move_from(undone.item, undone.rank + 1, @may_open()) is some(move) {
+      @blame.set_aside(depth)
+      return move
+    }
+
+    @blame_obstacles(undone.item)
   }
 
   none
+}
+
+fn Search.blame_obstacles(edit self, item: Size) {
+  may_open = @may_open()
+  @partial.each_obstacle(item, may_open, depth => @blame.add(depth))
 }

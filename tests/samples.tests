@@ -33,6 +33,15 @@ pub fn Sample.with_palette(self, count: Int) -> Sample {
   sample
 }
 
+// Both problems as one, with no conflicts between them.
+pub fn Sample.beside(self, other: Sample) -> Sample {
+  Sample {
+    size: @size + other.size,
+    conflicts: @conflicts + other.conflicts.map(((a, b)) => (@size + a, @size + b)),
+    restrictions: @restrictions + other.restrictions.map(((item, list)) => (@size + item, list)),
+  }
+}
+
 pub fn colouring_in(outcome: Outcome<Int>) -> Colouring<Int> {
   :coloured(found) = outcome else panic("there's no colouring")
   found
@@ -70,6 +79,25 @@ pub fn random_sample(seed: u64, max_size: Int) -> Sample {
   }
 
   sample
+}
+
+// A problem that's built around a hidden colouring, which is returned with it. It has about as many
+// conflicts as make such a problem hardest.
+pub fn planted_sample(seed: u64, size: Int) -> (Sample, List<Int>) {
+  var rng = random.new(seed)
+  colour_count = rng.between(3, 5)
+  hidden = List.filled_by(size, _ => rng.below(colour_count))
+  density = F64(colour_count * colour_count) * (0.3 + 0.6 * rng.float()) / F64(size)
+  var sample = graph_where(size, (a, b) => hidden[a] != hidden[b] and rng.chance(density))
+  restricted_share = [0.0, 0.1, 0.5, 1.0][rng.below(4)]
+  named_count = colour_count + rng.below(3)
+  for item, colour in hidden {
+    if rng.chance(restricted_share) {
+      sample.restrictions.push((item, [colour, rng.below(named_count), rng.below(named_count)]))
+    }
+  }
+
+  (sample, hidden)
 }
 
 // Mycielski's graph that needs this many colours, though no three of its items all conflict.

@@ -1,6 +1,8 @@
 import colouring { Outcome }
 import ./model { fewest_colours }
-import ./samples { Sample, clique, colouring_in, cycle, mycielski, queens, random_sample }
+import ./samples {
+  Sample, clique, colouring_in, cycle, mycielski, planted_sample, queens, random_sample,
+}
 
 const no_limit = Int.max_value()
 
@@ -41,8 +43,16 @@ fn check_against_model(sample: Sample) {
   }
 }
 
+// A wrong jump spoils only a few problems in a thousand, so these tests try many for each seed.
 test "random problems agree with the model" (seed: u64) {
-  check_against_model(random_sample(seed, 9))
+  for offset in 0..20 { check_against_model(random_sample(seed +% u64(offset), 9)) }
+}
+
+test "a problem too large for the model is never denied its hidden colouring" (seed: u64) {
+  for offset in 0..20 {
+    (sample, hidden) = planted_sample(seed +% u64(offset), 30)
+    expect proven_count(sample, no_limit) is some(count) and count <= Set.of(hidden).size
+  }
 }
 
 test "every problem of three items and three colours agrees with the model" {
@@ -114,4 +124,14 @@ test "colours that every item allows cost no more steps than having no restricti
   expect proven_count(mycielski(5), 1000) == 5
   expect proven_count(mycielski(5).with_palette(30), 1000) == 5
   expect mycielski(5).with_palette(4).problem().solve(1000) is :impossible
+}
+
+test "items with easy choices don't multiply the search of a hard part" {
+  expect proven_count(Sample { size: 60 }.with_palette(3).beside(mycielski(5)), 4000) == 5
+}
+
+test "an impossible part is found behind many possible ones" {
+  var sample = Sample { size: 0 }
+  for _ in 0..40 { sample = sample.beside(cycle(4)) }
+  expect sample.beside(cycle(5)).with_palette(2).problem().solve(100) is :impossible
 }
