@@ -21,6 +21,8 @@ pub fn Blame.add(edit self, depth: Size) {
   if not replace(edit @is_blamed[depth], true) { @blamed.push(depth) }
 }
 
+pub fn Blame.depths(self) -> List<Size> { @blamed.filter(depth => @is_blamed[depth]) }
+
 // Forgets the latest move, which has been taken back, and returns whether it was to blame. If so,
 // whatever made its item's other moves fail is now to blame too.
 pub fn Blame.unwind(edit self, depth: Size) -> Bool {

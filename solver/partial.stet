@@ -14,7 +14,7 @@ pub type Partial {
   pub readonly neighbours: List<List<u32>>,
   pub readonly palette: Palette,
   // The moves so far. A move's *depth* is its position here.
-  moves: List<Move> = [],
+  pub readonly moves: List<Move> = [],
   groups: List<Group> = [],
   group_of_item: List<Size?>,
   group_of_colour: List<Size?>,
@@ -60,8 +60,6 @@ pub fn Partial.new(take neighbours: List<List<u32>>, take palette: Palette) -> P
 
 // Returns none once every item has a colour.
 pub fn Partial.next_item(self) -> Size? { @uncoloured.winner() }
-
-pub fn Partial.move_count(self) -> Size { @moves.size }
 
 pub fn Partial.group_count(self) -> Size { @groups.size }
 

@@ -71,9 +71,9 @@ fn Search.turn_back(edit self) {
 // Takes back moves until it reaches a blamed one whose item has another, and returns that other.
 fn Search.backjump(edit self) -> Move? {
   while @partial.undo() is some(undone) {
-    depth = @partial.move_count()
+    depth = @partial.moves.size
     if not @blame.unwind(depth) { continue }
-    if @partial.move_from(undone.item, undone.rank + 1, @may_open()) is some(move) {
+    if @move_after(undone) is some(move) {
       @blame.set_aside(depth)
       return move
     }
@@ -82,6 +82,23 @@ fn Search.backjump(edit self) -> Move? {
   }
 
   none
+}
+
+// Returns the next move that's worth trying for an item whose move has failed.
+//
+// To an unrestricted item, the groups that no blamed move is in are all alike, and so is a new one.
+// Once it has failed in one of them, it would fail in the rest for the same reason.
+fn Search.move_after(self, failed: Move) -> Move? {
+  item = failed.item
+  var next = try @partial.move_from(item, failed.rank + 1, @may_open())
+  if @partial.palette.choices[item] is not none { return next }
+  blamed_groups = Set.of(@blame.depths().map(depth => @partial.moves[depth].group))
+  if blamed_groups.has(failed.group) { return next }
+  while not blamed_groups.has(next.group) {
+    next = try @partial.move_from(item, next.rank + 1, false)
+  }
+
+  next
 }
 
 fn Search.blame_obstacles(edit self, item: Size) {

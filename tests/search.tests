@@ -127,7 +127,12 @@ test "colours that every item allows cost no more steps than having no restricti
 }
 
 test "items with easy choices don't multiply the search of a hard part" {
-  expect proven_count(Sample { size: 60 }.with_palette(3).beside(mycielski(5)), 4000) == 5
+  expect proven_count(Sample { size: 60 }.with_palette(3).beside(mycielski(5)), 1000) == 5
+}
+
+test "colours that are fixed elsewhere don't multiply the search of a hard part" {
+  fixed = Sample { size: 4, restrictions: [(0, [10]), (1, [20]), (2, [30]), (3, [40])] }
+  expect proven_count(fixed.beside(mycielski(5)), 1000) == 5
 }
 
 test "an impossible part is found behind many possible ones" {
