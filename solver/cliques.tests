@@ -1,0 +1,34 @@
+import ./rules { Rules }
+
+fn neighbours_where(size: Size, do_conflict: fn(Size, Size) -> Bool) -> List<List<u32>> {
+  var rules = Rules.new()
+  for high in 0..size {
+    rules.add_item()
+    for low in 0..high {
+      if do_conflict(low, high) { rules.add_conflict(low, high) }
+    }
+  }
+
+  rules.neighbours()
+}
+
+data Interval { first: u8, length: u8 }
+
+fn Interval.has(self, point: Int) -> Bool { @first <= point <= Int(@first) + @length }
+
+test "among intervals, it finds the most that overlap" (intervals: [Interval]) {
+  neighbours = neighbours_where(intervals.size, (a, b) => {
+    intervals[a].has(intervals[b].first) or intervals[b].has(intervals[a].first)
+  })
+
+  cliques = find(neighbours, search_order(neighbours), List<Size?>.filled(intervals.size, 0))
+  most = intervals.map(one => intervals.count(other => other.has(one.first))).max()
+  expect cliques.get(0)?.size == most
+}
+
+test "each family gets a clique of its own members" {
+  neighbours = neighbours_where(7, (a, b) => (a, b) != (0, 2) and (a, b) != (0, 4))
+  cliques = find(neighbours, search_order(neighbours), [8, 3, 8, none, 8, 8, 5])
+  expect cliques.size == 3
+  expect cliques[8].sorted() == [2, 4, 5] and cliques[3] == [1] and cliques[5] == [6]
+}
