@@ -64,4 +64,33 @@ pub fn Rules.neighbours(self) -> List<List<u32>> {
   neighbours
 }
 
-pub fn count_colours(colours: [Int]) -> Size { Set.of(colours).size }
+// Whether no colouring that meets the rules has fewer different colours than this.
+pub spec fn Rules.needs_at_least(self, count: Int) -> Bool {
+  every colours: List<Int> {
+    if @are_met_by(colours) { distinct(colours).size >= count }
+  }
+}
+
+// The colours without their repeats.
+pub spec fn distinct(colours: [Int]) -> [Int] {
+  claim result.all_distinct(colour => colour)
+  claim every colour in colours { result.has(colour) }
+  claim every colour in result { colours.has(colour) }
+
+  last = colours.last() else return []
+  earlier = distinct(colours[..colours.size - 1])
+  if earlier.has(last) { earlier } else { earlier + [last] }
+}
+
+pub fn count_colours(colours: [Int]) -> Size {
+  claim result == distinct(colours).size
+
+  var seen = Set<Int>()
+  for at, colour in colours {
+    invariant seen.keys() == distinct(colours[..at])
+
+    seen.add(colour)
+  }
+
+  seen.size
+}

@@ -1,0 +1,101 @@
+// Checks the evidence for a lower bound. What finds the evidence needs no proof of its own, since a
+// bound only counts once it has passed a check here.
+
+import ./rules { Rules, distinct }
+
+// Returns the bound that a clique gives: each of its items needs a different colour.
+pub fn clique_bound(rules: Rules, clique: [Size]) -> Size {
+  claim rules.needs_at_least(result)
+
+  if not is_clique(rules, clique) { panic("two items of a clique don't conflict") }
+  proof each_needs_a_colour(rules, clique)
+  clique.size
+}
+
+// Returns the bound that several cliques of restricted items give together. No colour may be
+// allowed in two of them.
+pub fn disjoint_cliques_bound(rules: Rules, cliques: [List<Size>]) -> Size {
+  claim rules.needs_at_least(result)
+
+  var items = List<Size>(), reserved = Set<Int>()
+  for clique in cliques {
+    invariant must_all_differ(rules, items) and are_confined(rules, items, reserved)
+
+    if not is_clique(rules, clique) { panic("two items of a clique don't conflict") }
+    colours = colours_allowed(rules, clique) else panic("an item of a clique is unrestricted")
+    if colours.has_any(reserved) { panic("two cliques share a colour") }
+    items.extend(clique)
+    reserved.add_all(colours)
+  }
+
+  proof each_needs_a_colour(rules, items)
+  items.size
+}
+
+// Whether these items are a clique with fewer colours between them than there are items.
+pub fn is_short_of_colours(rules: Rules, clique: [Size]) -> Bool {
+  claim if result {
+    every colours: List<Int> { not rules.are_met_by(colours) }
+  }
+
+  allowed = colours_allowed(rules, clique) else return false
+  if allowed.size >= clique.size or not is_clique(rules, clique) { return false }
+  prove every colours: List<Int> { not rules.are_met_by(colours) } by {
+    if rules.are_met_by(colours) { pigeonhole(clique, item => colours[item], allowed.keys()) }
+  }
+
+  true
+}
+
+fn is_clique(rules: Rules, items: [Size]) -> Bool {
+  claim if result { must_all_differ(rules, items) }
+
+  for at, item in items {
+    if item >= rules.item_count() { return false }
+    if not items[..at].all(earlier => rules.has_conflict(earlier, item)) { return false }
+  }
+
+  true
+}
+
+// Returns every colour that any of the items may have, or none if one of them is unrestricted.
+fn colours_allowed(rules: Rules, items: [Size]) -> Set<Int>? {
+  claim if result is some(colours) { are_confined(rules, items, colours) }
+
+  var colours = Set<Int>()
+  for at, item in items {
+    invariant are_confined(rules, items[..at], colours)
+
+    colours.add_all(try rules.choices[item])
+  }
+
+  colours
+}
+
+// Whether every colouring gives these items different colours.
+spec fn must_all_differ(rules: Rules, items: [Size]) -> Bool {
+  (every item in items { item < rules.choices.size }) and every colours: List<Int> {
+    if rules.are_met_by(colours) { items.all_distinct(item => colours[item]) }
+  }
+}
+
+// Whether these items may have no colours but these.
+spec fn are_confined(rules: Rules, items: [Size], colours: Set<Int>) -> Bool {
+  every item in items {
+    item < rules.choices.size and every colour: Int {
+      if rules.allows(item, colour) { colours.has(colour) }
+    }
+  }
+}
+
+proof fn each_needs_a_colour(rules: Rules, items: [Size]) {
+  require must_all_differ(rules, items)
+
+  claim rules.needs_at_least(items.size)
+
+  prove every colours: List<Int> {
+    if rules.are_met_by(colours) { distinct(colours).size >= items.size }
+  } by {
+    pigeonhole(items, item => colours[item], distinct(colours))
+  }
+}
