@@ -2,7 +2,7 @@
 
 pub module
 
-import ./solver/rules { Rules, count_colours }
+import ./solver/rules { Rules, count_colours, distinct }
 import ./solver/search { Search }
 
 // The items, the pairs of them that conflict, and the colours that each may have. An item is any
@@ -36,7 +36,10 @@ pub type Colouring<Item: Key + Copy + Owned> {
   pub readonly colours: Map<Item, Int>,
   // How many different colours that is.
   pub readonly colour_count: Size,
-  // Whether it's been shown that no colouring has fewer. If not, this one may still be the best.
+  // No colouring has fewer than this. It comes from cliques and restrictions, and not the search.
+  pub readonly lower_bound: Size,
+  // Whether the bound or a finished search shows that no colouring has fewer. If not, this one may
+  // still be the best.
   pub readonly is_minimal: Bool,
 }
 
@@ -112,16 +115,20 @@ pub fn Problem.fix(edit self, item: Item, colour: Int) fails Refusal<Item> {
 // A step gives one item a colour. With no budget, this is just the quick pass.
 pub fn Problem.solve(self, budget: Budget = 0) -> Outcome<Item> {
   claim if result is :coloured(found) {
-    @is_solved_by(found.colours) and found.colour_count == count_colours(found.colours.values())
+    @is_solved_by(found.colours)
+      and found.colour_count == distinct(found.colours.values()).size
+      and @needs_at_least(found.lower_bound)
   }
 
-  var search = Search(@rules)
+  var search = Search.start(@rules) else return :impossible
   search.run(budget)
   best = search.best else return if search.is_finished() { :impossible } else { :not_found }
   if not @rules.accept(best.colours) { panic("the search broke one of the problem's rules") }
+  proof bound_holds_by_item(self, search.lower_bound)
   :coloured(Colouring {
     colours: @by_item(best.colours),
     colour_count: count_colours(best.colours),
+    lower_bound: search.lower_bound,
     is_minimal: search.is_finished(),
   })
 }
@@ -133,6 +140,13 @@ pub spec fn Problem.is_solved_by(self, colours: Map<Item, Int>) -> Bool {
     and every a: Item, b: Item {
       if @has_conflict(a, b) { colours.get(a) != colours.get(b) }
     }
+}
+
+// Whether no colouring that solves the problem has fewer different colours than this.
+pub spec fn Problem.needs_at_least(self, count: Int) -> Bool {
+  every colours: Map<Item, Int> {
+    if @is_solved_by(colours) { distinct(colours.values()).size >= count }
+  }
 }
 
 pub fn Problem.has_item(self, item: Item) -> Bool { @items.has(item) }
@@ -165,4 +179,18 @@ fn Problem.by_item(self, numbered: [Int]) -> Map<Item, Int> {
   }
 
   colours
+}
+
+proof fn bound_holds_by_item<Item: Key + Copy + Owned>(problem: Problem<Item>, count: Int) {
+  require problem.rules.needs_at_least(count)
+
+  claim problem.needs_at_least(count)
+
+  prove every colours: Map<Item, Int> {
+    if problem.is_solved_by(colours) { distinct(colours.values()).size >= count }
+  } by {
+    numbered = problem.items.keys().map(item => colours[item])
+    prove problem.rules.are_met_by(numbered)
+    pigeonhole(distinct(numbered), colour => colour, distinct(colours.values()))
+  }
 }

@@ -34,9 +34,7 @@ pub fn disjoint_cliques_bound(rules: Rules, cliques: [List<Size>]) -> Size {
 
 // Whether these items are a clique with fewer colours between them than there are items.
 pub fn is_short_of_colours(rules: Rules, clique: [Size]) -> Bool {
-  claim if result {
-    every colours: List<Int> { not rules.are_met_by(colours) }
-  }
+  claim if result { rules.are_impossible() }
 
   allowed = colours_allowed(rules, clique) else return false
   if allowed.size >= clique.size or not is_clique(rules, clique) { return false }

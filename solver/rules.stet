@@ -71,6 +71,10 @@ pub spec fn Rules.needs_at_least(self, count: Int) -> Bool {
   }
 }
 
+pub spec fn Rules.are_impossible(self) -> Bool {
+  every colours: List<Int> { not @are_met_by(colours) }
+}
+
 // The colours without their repeats.
 pub spec fn distinct(colours: [Int]) -> [Int] {
   claim result.all_distinct(colour => colour)

@@ -9,6 +9,7 @@
 // can't give a worse answer.
 
 import ./blame { Blame }
+import ./bounds
 import ./palette { Palette }
 import ./partial { Move, Partial }
 import ./rules { Rules }
@@ -16,17 +17,24 @@ import ./rules { Rules }
 pub type Search {
   partial: Partial,
   blame: Blame,
+  pub readonly lower_bound: Size,
   pub readonly best: Found? = none,
-  // This is none once everything has been tried.
+  // This is none once nothing better can exist.
   next_move: Move? = none,
 }
 
 pub data Found { colours: List<Int>, colour_count: Size }
 
 // Starts a search, and makes the quick pass. That ends at the first item that has no move.
-pub fn Search.new(rules: Rules) -> Search {
+// It returns none if the lower bound shows that there's no colouring to search for.
+pub fn Search.start(rules: Rules) -> Search? {
+  claim if result is some(search) { rules.needs_at_least(search.lower_bound) }
+
+  neighbours = rules.neighbours()
+  palette = Palette(rules)
   var search = Search {
-    partial: Partial(rules.neighbours(), Palette(rules)),
+    lower_bound: try bounds.lower_bound(rules, neighbours, palette),
+    partial: Partial(neighbours, palette),
     blame: Blame(rules.item_count()),
   }
 
@@ -62,6 +70,11 @@ fn Search.turn_back(edit self) {
     @blame_obstacles(stuck)
   } else {
     @best = Found { colours: @partial.colours(), colour_count: @partial.group_count() }
+    if @partial.group_count() == @lower_bound {
+      @next_move = none
+      return
+    }
+
     if @partial.latest_opening() is some(depth) { @blame.add(depth) }
   }
 

@@ -34,6 +34,8 @@ fn check_against_model(sample: Sample) {
       :impossible => expect fewest is none
       :coloured(found) => {
         expect sample.is_solved_by(found.colours.values())
+        expect fewest is some(count) and found.lower_bound <= count
+        expect found.is_minimal or found.colour_count > found.lower_bound
         expect if found.is_minimal { found.colour_count == fewest } else { budget != no_limit }
       }
     }
