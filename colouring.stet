@@ -2,8 +2,8 @@
 
 pub module
 
-import ./solver/rules { Rules, count_colours, distinct }
-import ./solver/search { Search }
+import ./solver/rules { Rules, distinct }
+import ./solver/search { Search, more_steps_are_no_worse }
 
 // The items, the pairs of them that conflict, and the colours that each may have. An item is any
 // value that could be a Map's key, and a colour is any Int.
@@ -46,6 +46,8 @@ pub type Colouring<Item: Key + Copy + Owned> {
 // Starts a problem with no conflicts or restrictions. An item that's repeated counts once.
 pub fn Problem.new(items: [Item]) -> Problem<Item> {
   claim every item: Item { result.has_item(item) == items.has(item) }
+  claim every a: Item, b: Item { not result.has_conflict(a, b) }
+  claim every item: Item, colour: Int { result.allows(item, colour) == items.has(item) }
 
   var problem = Problem<Item> { items: Set(), rules: Rules.new() }
   for item in items { problem.add_item(item) }
@@ -127,7 +129,7 @@ pub fn Problem.solve(self, budget: Budget = 0) -> Outcome<Item> {
   proof bound_holds_by_item(self, search.lower_bound)
   :coloured(Colouring {
     colours: @by_item(best.colours),
-    colour_count: count_colours(best.colours),
+    colour_count: best.colour_count,
     lower_bound: search.lower_bound,
     is_minimal: search.is_finished(),
   })
@@ -179,6 +181,34 @@ fn Problem.by_item(self, numbered: [Int]) -> Map<Item, Int> {
   }
 
   colours
+}
+
+// Whether an outcome keeps all that an earlier one had found or shown.
+pub spec fn Outcome.is_no_worse_than(self, earlier: Outcome<Item>) -> Bool {
+  match earlier {
+    :not_found => true
+    :impossible => self is :impossible
+    :coloured(before) => self is :coloured(found)
+      and found.colour_count <= before.colour_count
+      and found.lower_bound >= before.lower_bound
+      and (found.is_minimal or not before.is_minimal)
+  }
+}
+
+pub proof fn a_bigger_budget_is_no_worse<Item: Key + Copy + Owned>(
+  problem: Problem<Item>,
+  smaller: Budget,
+  bigger: Budget,
+) {
+  require smaller <= bigger
+
+  claim if problem.solve(smaller) returns earlier and problem.solve(bigger) returns later {
+    later.is_no_worse_than(earlier)
+  }
+
+  if Search.start(problem.rules) is some(search) {
+    more_steps_are_no_worse(search, smaller, bigger)
+  }
 }
 
 proof fn bound_holds_by_item<Item: Key + Copy + Owned>(problem: Problem<Item>, count: Int) {

@@ -12,7 +12,7 @@ import ./blame { Blame }
 import ./bounds
 import ./palette { Palette }
 import ./partial { Move, Partial }
-import ./rules { Rules }
+import ./rules { Rules, count_colours, distinct }
 
 pub type Search {
   partial: Partial,
@@ -23,12 +23,17 @@ pub type Search {
   next_move: Move? = none,
 }
 
-pub data Found { colours: List<Int>, colour_count: Size }
+pub type Found { pub readonly colours: List<Int>, pub readonly colour_count: Size }
+  claim @colour_count == distinct(@colours).size
 
 // Starts a search, and makes the quick pass. That ends at the first item that has no move.
 // It returns none if the lower bound shows that there's no colouring to search for.
 pub fn Search.start(rules: Rules) -> Search? {
-  claim if result is some(search) { rules.needs_at_least(search.lower_bound) }
+  claim if result is some(search) {
+    rules.needs_at_least(search.lower_bound)
+  } else {
+    rules.are_impossible()
+  }
 
   neighbours = rules.neighbours()
   palette = Palette(rules)
@@ -47,12 +52,26 @@ pub fn Search.start(rules: Rules) -> Search? {
 pub fn Search.is_finished(self) -> Bool { @next_move is none }
 
 pub fn Search.run(edit self, budget: Int) {
-  for _ in 0..budget {
-    move = @next_move else return
-    @partial.make(move)
-    @next_move = @descent()
-    if @next_move is none { @turn_back() }
+  require budget >= 0
+
+  claim identical(some(self), after(old self, budget))
+  claim @lower_bound == old @lower_bound
+
+  for taken in 0..budget {
+    invariant identical(some(self), after(old self, taken)) and @lower_bound == old @lower_bound
+
+    if @is_finished() { return }
+    @step()
   }
+}
+
+fn Search.step(edit self) {
+  claim @is_no_worse_than(old self) and @lower_bound == old @lower_bound
+
+  move = @next_move else return
+  @partial.make(move)
+  @next_move = @descent()
+  if @next_move is none { @turn_back() }
 }
 
 // Returns the next item's first move, or none if that item has no move or there's no item left.
@@ -69,8 +88,14 @@ fn Search.turn_back(edit self) {
   if @partial.next_item() is some(stuck) {
     @blame_obstacles(stuck)
   } else {
-    @best = Found { colours: @partial.colours(), colour_count: @partial.group_count() }
-    if @partial.group_count() == @lower_bound {
+    colours = @partial.colours()
+    colour_count = count_colours(colours)
+    if @best is some(best) and colour_count >= best.colour_count {
+      panic("the search went on with too many colours")
+    }
+
+    @best = Found { colours, colour_count }
+    if colour_count == @lower_bound {
       @next_move = none
       return
     }
@@ -117,4 +142,36 @@ fn Search.move_after(self, failed: Move) -> Move? {
 fn Search.blame_obstacles(edit self, item: Size) {
   may_open = @may_open()
   @partial.each_obstacle(item, may_open, depth => @blame.add(depth))
+}
+
+// Whether a search has a colouring that's as good as the earlier one's, and is unchanged if that
+// had finished.
+pub spec fn Search.is_no_worse_than(self, earlier: Search) -> Bool {
+  if earlier.is_finished() { return identical(self, earlier) }
+  before = earlier.best else return true
+  @best is some(best) and best.colour_count <= before.colour_count
+}
+
+// A search after some steps, or none if one of them would panic.
+pub spec fn after(search: Search, steps: Int) -> Search? {
+  if steps <= 0 { return search }
+  before = try after(search, steps - 1)
+  if before.is_finished() { before } else { stepped(before) }
+}
+
+// Only proofs call this, since they can't call a method that edits.
+fn stepped(search: Search) -> Search? {
+  claim result is some(next) and next.is_no_worse_than(search)
+
+  var next = copy search
+  next.step()
+  next
+}
+
+pub proof fn more_steps_are_no_worse(search: Search, fewer: Int, more: Int) {
+  require fewer <= more
+
+  claim if after(search, more) is some(later) {
+    after(search, fewer) is some(earlier) and later.is_no_worse_than(earlier)
+  }
 }
