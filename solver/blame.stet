@@ -6,6 +6,8 @@ pub type Blame {
   is_blamed: List<Bool>,
   // The depths that are marked in `is_blamed`, and some that have been unwound since.
   blamed: List<Size> = [],
+  // Whether every move that opened a group is among them. It saves adding those again and again.
+  has_openings: Bool = false,
   // For each depth, the earlier moves that were to blame when its item's other moves failed.
   earlier_failures: List<List<Size>>,
 }
@@ -19,6 +21,12 @@ pub fn Blame.new(max_moves: Size) -> Blame {
 
 pub fn Blame.add(edit self, depth: Size) {
   if not replace(edit @is_blamed[depth], true) { @blamed.push(depth) }
+}
+
+// Blames every move that opened a group.
+pub fn Blame.add_openings(edit self, openings: fn() -> List<Size>) {
+  if replace(edit @has_openings, true) { return }
+  for depth in openings() { @add(depth) }
 }
 
 pub fn Blame.depths(self) -> List<Size> { @blamed.filter(depth => @is_blamed[depth]) }
@@ -42,4 +50,5 @@ pub fn Blame.set_aside(edit self, depth: Size) {
   }
 
   @blamed.clear()
+  @has_openings = false
 }

@@ -21,7 +21,7 @@ pub type Partial {
   // These three are only kept up to date for uncoloured items. An item's blockers are the depths of
   // the moves that first took each of its colours away, in order.
   blocked: Blocked,
-  blockers: List<List<Size>>,
+  pub readonly blockers: List<List<Size>>,
   scores: List<Int>,
   uncoloured: Tournament,
   // What losing a colour adds to an item's score, where an uncoloured neighbour adds 1.
@@ -63,6 +63,9 @@ pub fn Partial.next_item(self) -> Size? { @uncoloured.winner() }
 
 pub fn Partial.group_count(self) -> Size { @groups.size }
 
+// Returns the depth of each move that opened a group.
+pub fn Partial.openings(self) -> List<Size> { @groups.map(group => group.opened_at) }
+
 // Returns the depth of the move that opened the newest group.
 pub fn Partial.latest_opening(self) -> Size? { @groups.last()?.opened_at }
 
@@ -103,18 +106,9 @@ fn Partial.unrestricted_move_from(self, item: Size, rank: Size, may_open: Bool) 
   Move { item, rank: @groups.size, group: @groups.size, colour: none }
 }
 
-// Visits the depth of each move that keeps an uncoloured item from one of its colours.
-//
-// If no group may be opened, the moves that opened them all keep a restricted item from the unused
-// colours in its list. They aren't needed for an unrestricted item. To it, a new colour is no
-// different from that of an open group which none of the blamed moves are in, and it has tried
-// those.
-pub fn Partial.each_obstacle(self, item: Size, may_open: Bool, visit: fn(Size)) {
-  for depth in @blockers[item] { visit(depth) }
-  listed = @palette.choices[item] else return
-  if not may_open and listed.any(colour => @group_of_colour[colour] is none) {
-    for group in @groups { visit(group.opened_at) }
-  }
+// Whether an item is restricted to a list that has a colour which isn't in use.
+pub fn Partial.lists_unused_colour(self, item: Size) -> Bool {
+  @palette.choices[item] is some(listed) and listed.any(colour => @group_of_colour[colour] is none)
 }
 
 pub fn Partial.make(edit self, move: Move) {

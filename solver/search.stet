@@ -139,9 +139,16 @@ fn Search.move_after(self, failed: Move) -> Move? {
   next
 }
 
+// Blames the moves that keep an uncoloured item from its colours.
+//
+// If no group may be opened, the moves that opened them all keep a restricted item from the unused
+// colours in its list. An unrestricted item can't blame them. To it, a new colour is no different
+// from that of an open group which no blamed move is in, and it has failed in all of those.
 fn Search.blame_obstacles(edit self, item: Size) {
-  may_open = @may_open()
-  @partial.each_obstacle(item, may_open, depth => @blame.add(depth))
+  for depth in @partial.blockers[item] { @blame.add(depth) }
+  if not @may_open() and @partial.lists_unused_colour(item) {
+    @blame.add_openings(() => @partial.openings())
+  }
 }
 
 // Whether a search has a colouring that's as good as the earlier one's, and is unchanged if that
