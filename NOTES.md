@@ -13,3 +13,13 @@
 4. A bigger budget never gives me a worse answer.
 5. The search stays within my budget, and with enough of it finds the fewest colours or shows that there's no colouring.
 6. The same calls in the same order always give me the same answer.
+
+## Other rules
+- An unrestricted item shares a colour that's already in use if it can. New colours for such items are the lowest from 0 up that nothing else in the colouring has.
+- Restricted items are coloured first, starting with the one that has the fewest colours left. The others follow in DSATUR's order. A tie goes to the item with the most uncoloured neighbours, and then to the one that was added first.
+- Of a restricted item's unused colours, the one that most items allow is tried first, and then the lowest.
+- Repeating an item, a conflict or a colour in a list changes nothing.
+- An empty list of colours makes the problem impossible. A problem with no items has a minimal colouring of 0 colours.
+- Going back from a dead end costs no steps, so even a budget of 0 can finish the search.
+- A finished search doesn't raise `lower_bound`, so a minimal colouring may have more colours than that.
+- A negative budget is the caller's mistake, and panics.

@@ -1,2 +1,75 @@
 # colouring
-Gives conflicting items different colours, using as few as it can. SPEC.md describes it.
+A Stet package that gives conflicting items different colours, using as few as it can, as when a compiler assigns registers or a school timetables exams. DSATUR gives a quick answer, and an exact search can improve it within a budget of steps.
+
+Add it with `stet add DIR local/colouring`, where DIR is this folder.
+
+```stet
+import local/colouring { Problem }
+
+fn main() {
+  var problem = Problem<Text>(["art", "maths", "physics"])
+  problem.add_conflict("maths", "physics")
+  problem.add_conflict("art", "physics")
+  problem.fix("maths", 0)
+  problem.restrict("art", [1, 3])
+
+  match problem.solve(budget: 100_000) {
+    :coloured(found) => {
+      for exam, colour in found.colours { Console.print("{exam}: {colour}") }
+      Console.print("{found.colour_count} colours, minimal: {found.is_minimal}")
+    }
+    :not_found => Console.print("none found, but a bigger budget might find one")
+    :impossible => Console.print("there is no colouring")
+  }
+}
+```
+```text
+art: 1
+maths: 0
+physics: 2
+3 colours, minimal: true
+```
+demo/main.stet is a longer example.
+
+## The calls
+An item is any value that could be a Map's key, and a colour is any Int.
+
+| Call | What it does |
+|-|-|
+| `Problem<Item>(items)`, `add_item(item)` | Adds items. Each may have any colour until it's restricted. |
+| `add_conflict(a, b)` | Says that two items need different colours. |
+| `fix(item, colour)`, `restrict(item, colours)` | Limits an item's colours. Its earlier limits still hold. |
+| `has_item`, `has_conflict`, `allows` | Read the problem back. |
+| `solve(budget = 0)` | Makes the quick pass, and then searches for at most `budget` steps. |
+
+Naming an unknown item, or making an item conflict with itself, fails with a `Refusal` and changes nothing. To keep to a fixed set of colours, such as 16 registers, restrict every item to it.
+
+`solve` returns one of these:
+- `:coloured(found)`. `found.colours` maps each item to its colour, and `colour_count` is how many different ones that is. `lower_bound` is a number that no colouring can beat, from cliques and restrictions. `is_minimal` is true if the colouring meets that bound or the search finished.
+- `:not_found`: the budget ran out first, and a colouring may exist. This only happens when items are restricted.
+- `:impossible`: there is no colouring.
+
+## Speed
+A step gives one item a colour, and the quick pass is free. Exact search can take exponential time, so choose a budget by how long you can wait. These are random problems from bench/main.stet, on one core:
+
+| Problem | Budget | Time |
+|-|-|-|
+| A million items, five million conflicts | 0 | 3 s |
+| 5,000 items, six million conflicts | 0 | 0.7 s |
+| 200,000 values in two banks of 16 registers | 0 | 0.3 s, and minimal |
+| 60 items, half of all pairs conflicting | no limit | 1 s, and minimal |
+| 250 items, half of all pairs conflicting | 1,000,000 | 3 s |
+
+## What's proved, checked and tested
+**Proved,** for calls that return, with items that are Ints (and Texts, apart from the rule about budgets):
+- Each call that builds a problem records just what it's given, and a refused one changes nothing.
+- `colour_count` is the number of different colours in the colouring.
+- A bigger budget never uses more colours, and never loses a colouring, an `is_minimal` or an `:impossible`. This rests on a check, at each new colouring, that it has fewer colours than the last.
+
+**Checked on every call,** by checks that are proved right. A bug in the solver would panic here, and not give a wrong answer:
+- A colouring covers every item, honours its restrictions, and gives conflicting items different colours.
+- No colouring has fewer colours than `lower_bound`.
+
+**Only tested:**
+- That `is_minimal` and `:impossible` are true when they're reported, and that a big enough budget always reaches one of them. The search is compared with a plain one on random problems and on every problem of three items and three colours. It's also tried on graphs with published answers, and on problems with a hidden colouring.
+- That the search keeps to its budget, that the same calls give the same answer, how good the quick pass and the bound are, and that nothing panics.
