@@ -61,11 +61,7 @@ fn colours_allowed(rules: Rules, items: [Size]) -> Set<Int>? {
   claim if result is some(colours) { are_confined(rules, items, colours) }
 
   var colours = Set<Int>()
-  for at, item in items {
-    invariant are_confined(rules, items[..at], colours)
-
-    colours.add_all(try rules.choices[item])
-  }
+  for item in items { colours.add_all(try rules.choices[item]) }
 
   colours
 }
