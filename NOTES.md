@@ -15,9 +15,9 @@
 6. The same calls in the same order always give me the same answer.
 
 ## Other rules
-- An unrestricted item shares a colour that's already in use if it can. New colours for such items are the lowest from 0 up that nothing else in the colouring has.
+- An unrestricted item shares a colour that's already in use if it can, and tries them in the order that they came into use. New colours for such items are the lowest from 0 up that nothing else in the colouring has.
 - Restricted items are coloured first, starting with the one that has the fewest colours left. The others follow in DSATUR's order. A tie goes to the item with the most uncoloured neighbours, and then to the one that was added first.
-- Of a restricted item's unused colours, the one that most items allow is tried first, and then the lowest.
+- A restricted item tries its colours that are in use before its unused ones. Of either kind, the one that most items allow is tried first, and then the lowest.
 - Repeating an item, a conflict or a colour in a list changes nothing.
 - An empty list of colours makes the problem impossible. A problem with no items has a minimal colouring of 0 colours.
 - Going back from a dead end costs no steps, so even a budget of 0 can finish the search.

@@ -1,5 +1,8 @@
 import random
-import ./samples { Sample, clique, colouring_in, cycle, graph_where, random_sample }
+import ./plain_dsatur { plain_dsatur }
+import ./samples {
+  Sample, banked_sample, mycielski, queens, clique, colouring_in, cycle, graph_where, random_sample,
+}
 
 fn quick_colours(sample: Sample) -> List<Int> {
   colouring_in(sample.problem().solve()).colours.values()
@@ -47,4 +50,44 @@ test "any colouring keeps the rules and counts its colours" (seed: u64) {
     distinct.dedup()
     expect found.colour_count == distinct.size
   }
+}
+
+fn check_against_plain_dsatur(sample: Sample) {
+  match sample.problem().solve() {
+    :coloured(found) => expect plain_dsatur(sample) == found.colours.values()
+    :not_found | :impossible => expect plain_dsatur(sample) is none
+  }
+}
+
+test "the quick pass gives each item the colour that a plain DSATUR does" (seed: u64) {
+  for offset in 0..4 {
+    check_against_plain_dsatur(random_sample(seed +% u64(offset), 12))
+    check_against_plain_dsatur(random_sample(seed +% u64(offset), 30))
+    check_against_plain_dsatur(banked_sample(seed +% u64(offset), 25, 24))
+  }
+}
+
+test "it breaks ties as a plain DSATUR does, in graphs whose items look alike" {
+  for sample in [cycle(12), queens(6), mycielski(5), cycle(5).beside(cycle(7))] {
+    check_against_plain_dsatur(sample)
+    for count in [2, 3, 12] { check_against_plain_dsatur(sample.with_palette(count)) }
+  }
+}
+
+test "it agrees with a plain DSATUR when more than 64 colours are in use" (seed: u64) {
+  fixed = Sample { size: 66, restrictions: List.filled_by(66, at => (Int(at), [100 + at].list())) }
+  check_against_plain_dsatur(fixed.beside(banked_sample(seed, 15, 16)))
+}
+
+test "repeating a conflict or a restriction doesn't change the order" (seed: u64) {
+  sample = banked_sample(seed, 20, 20)
+  repeated = Sample {
+    size: sample.size,
+    conflicts: sample.conflicts + sample.conflicts.first_items(15).map(((a, b)) => (b, a)),
+    restrictions: sample.restrictions
+      + sample.restrictions.first_items(5).map(((item, list)) => (item, list + list)),
+  }
+
+  expect plain_dsatur(repeated) == plain_dsatur(sample)
+  check_against_plain_dsatur(repeated)
 }

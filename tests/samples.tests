@@ -23,6 +23,18 @@ pub fn Sample.is_solved_by(self, colours: [Int]) -> Bool {
     and @restrictions.all(((item, allowed)) => allowed.has(colours[item]))
 }
 
+// The items that conflict with this one, each listed once.
+pub fn Sample.neighbours_of(self, item: Int) -> List<Int> {
+  pairs = @conflicts.filter(((a, b)) => a == item or b == item)
+  Set.of(pairs.map(((a, b)) => if a == item { b } else { a })).keys()
+}
+
+// The colours that all of an item's restrictions allow, each listed once, or none if it has none.
+pub fn Sample.choices_of(self, item: Int) -> List<Int>? {
+  lists = @restrictions.filter(((other, _)) => other == item).map(((_, list)) => list)
+  Set.of(try lists.first()).keys().filter(colour => lists.all(list => list.has(colour)))
+}
+
 // The same problem, with every item restricted to the colours from 0 up to `count`.
 pub fn Sample.with_palette(self, count: Int) -> Sample {
   var sample = copy self
@@ -76,6 +88,30 @@ pub fn random_sample(seed: u64, max_size: Int) -> Sample {
     if rng.chance(restricted_share) {
       sample.restrictions.push((item, rng.sample(palette, rng.between(shortest, palette.size))))
     }
+  }
+
+  sample
+}
+
+// A problem that names up to `max_colours` colours. They come in banks that items mostly allow
+// whole, as with registers, so that many are interchangeable and others very nearly are.
+pub fn banked_sample(seed: u64, size: Int, max_colours: Int) -> Sample {
+  var rng = random.new(seed)
+  density = 0.15 + 0.6 * rng.float()
+  var sample = graph_where(size, (_, _) => rng.chance(density))
+  var colours = List.filled_by(rng.between(max_colours / 2, max_colours), at => 2 * at - 3)
+  rng.shuffle(edit colours)
+  bank_size = rng.between(1, 3)
+  restricted_share = [0.3, 0.6, 0.9, 1.0][rng.below(4)]
+  for item in 0..size {
+    if not rng.chance(restricted_share) { continue }
+    var listed = List<Int>()
+    for bank in colours.chunks(bank_size) {
+      if rng.chance(0.4) { listed.extend(bank) }
+    }
+
+    if listed.is_empty() or rng.chance(0.1) { listed.push(colours[rng.below(colours.size)]) }
+    sample.restrictions.push((item, listed))
   }
 
   sample
