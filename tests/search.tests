@@ -1,7 +1,9 @@
 import colouring { Outcome }
+import ./class_model { fewest_classes }
 import ./model { fewest_colours }
 import ./samples {
-  Sample, clique, colouring_in, cycle, mycielski, planted_sample, queens, random_sample,
+  Sample, banked_sample, clique, colouring_in, cycle, mycielski, planted_sample, queens,
+  random_sample,
 }
 
 const no_limit = Int.max_value()
@@ -22,15 +24,16 @@ fn is_no_worse(later: Outcome<Int>, earlier: Outcome<Int>) -> Bool {
   }
 }
 
+fn check_against_model(sample: Sample) { check_budgets(sample, fewest_colours(sample)) }
+
 // Every budget gives a true answer that's no worse than the last, and a big enough one is exact.
-fn check_against_model(sample: Sample) {
-  fewest = fewest_colours(sample)
+fn check_budgets(sample: Sample, fewest: Int?) {
   problem = sample.problem()
   var earlier = Outcome<Int>.not_found
   for budget in [0, 1, 2, 5, 20, no_limit] {
     outcome = problem.solve(budget)
     match outcome {
-      :not_found => expect budget != no_limit
+      :not_found => expect budget != no_limit and not sample.restrictions.is_empty()
       :impossible => expect fewest is none
       :coloured(found) => {
         expect sample.is_solved_by(found.colours.values())
@@ -48,6 +51,44 @@ fn check_against_model(sample: Sample) {
 // A wrong jump spoils only a few problems in a thousand, so these tests try many for each seed.
 test "random problems agree with the model" (seed: u64) {
   for offset in 0..20 { check_against_model(random_sample(seed +% u64(offset), 9)) }
+}
+
+test "the two models agree with each other" (seed: u64) {
+  for sample in [random_sample(seed, 8), banked_sample(seed, 6, 8)] {
+    expect fewest_classes(sample) == fewest_colours(sample)
+  }
+}
+
+test "problems of 12 items and up to 16 named colours get the exact answer" (seed: u64) {
+  set_time_limit(120s)
+  for offset in 0..20 {
+    sample = banked_sample(seed +% u64(offset), 12, 16)
+    check_budgets(sample, fewest_classes(sample))
+  }
+}
+
+test "problems of 18 items and up to 24 named colours get the exact answer" {
+  set_time_limit(120s)
+  for seed in 0..12 {
+    sample = banked_sample(u64(seed), 18, 24)
+    check_budgets(sample, fewest_classes(sample))
+  }
+}
+
+// Nothing can share a colour with the clique, so it adds just its size to the answer. Its groups
+// are opened first, which puts the others on both sides of the 64th.
+test "problems of over 70 items and 60 colours get the exact answer" (seed: u64) {
+  set_time_limit(120s)
+  small = banked_sample(seed, 11, 14)
+  var sample = small.beside(clique(62))
+  for fixed in small.size..sample.size {
+    sample.restrictions.push((fixed, [1000 + fixed]))
+    for item in 0..small.size {
+      if small.choices_of(item) is none { sample.conflicts.push((item, fixed)) }
+    }
+  }
+
+  check_budgets(sample, fewest_classes(small).map(count => count + 62))
 }
 
 test "a problem too large for the model is never denied its hidden colouring" (seed: u64) {
