@@ -7,12 +7,17 @@ pub type Rules {
   pub readonly conflicts: Set<(Size, Size)> = Set(),
 }
   claim every pair in @conflicts { pair.0 < pair.1 < @choices.size }
+  claim @choices.size <= u32.max_value()
 
 pub fn Rules.new() -> Rules { Rules {} }
 
 pub fn Rules.item_count(self) -> Size { @choices.size }
 
-pub fn Rules.add_item(edit self) { @choices.push(none) }
+pub fn Rules.add_item(edit self) {
+  require @item_count() < u32.max_value()
+
+  @choices.push(none)
+}
 
 pub fn Rules.add_conflict(edit self, a: Size, b: Size) {
   require a < @item_count(), b < @item_count(), a != b
@@ -55,13 +60,48 @@ pub fn Rules.accept(self, colours: [Int]) -> Bool {
 
 // Lists the items that each item conflicts with.
 pub fn Rules.neighbours(self) -> List<List<u32>> {
+  claim @has_neighbours(result)
+  claim result.sum(others => others.size) == 2 * @conflicts.size
+  claim never panics
+
   var neighbours = List.filled(@item_count(), List<u32>())
   for (low, high) in @conflicts {
+    invariant neighbours.size == @choices.size
+    invariant neighbours.sum(others => others.size) == 2 * (@conflicts.size - _rest.size())
+    invariant every item, others in neighbours {
+      others.all_distinct(other => other) and every other in others {
+        @has_conflict(item, other) and not _rest.has((min(item, other), max(item, other)))
+      }
+    }
+
+    invariant every pair in @conflicts {
+      _rest.has(pair)
+        or (neighbours[pair.0].has(u32(pair.1)) and neighbours[pair.1].has(u32(pair.0)))
+    }
+
     neighbours[low].push(u32(high))
     neighbours[high].push(u32(low))
   }
 
   neighbours
+}
+
+// Whether each item's list has just the items that it conflicts with, once each.
+pub spec fn Rules.has_neighbours(self, neighbours: [List<u32>]) -> Bool {
+  neighbours.size == @choices.size
+    and every item, others in neighbours { @has_these_neighbours(item, others) }
+}
+
+pub spec fn Rules.has_these_neighbours(self, item: Size, others: [u32]) -> Bool {
+  opaque
+
+  others.all_distinct(other => other)
+    and (every other in others { other < @choices.size and @has_conflict(item, other) })
+    and every other: Size {
+      if @has_conflict(item, other) {
+        any listed in others { listed == other }
+      }
+    }
 }
 
 // Whether no colouring that meets the rules has fewer different colours than this.
