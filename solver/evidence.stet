@@ -1,11 +1,14 @@
-// Checks the evidence for a lower bound. What finds the evidence needs no proof of its own, since a
-// bound only counts once it has passed a check here.
+// Checks the evidence for a lower bound, which only counts once it has passed a check here. Callers
+// prove that their evidence will pass.
 
 import ./rules { Rules, distinct }
 
 // Returns the bound that a clique gives: each of its items needs a different colour.
 pub fn clique_bound(rules: Rules, clique: [Size]) -> Size {
+  proved require all_conflict(rules, clique)
+
   claim rules.needs_at_least(result)
+  claim never panics
 
   if not is_clique(rules, clique) { panic("two items of a clique don't conflict") }
   proof each_needs_a_colour(rules, clique)
@@ -15,14 +18,24 @@ pub fn clique_bound(rules: Rules, clique: [Size]) -> Size {
 // Returns the bound that several cliques of restricted items give together. No colour may be
 // allowed in two of them.
 pub fn disjoint_cliques_bound(rules: Rules, cliques: [List<Size>]) -> Size {
+  proved require are_disjoint_cliques(rules, cliques)
+
   claim rules.needs_at_least(result)
+  claim never panics
 
   var items = List<Size>(), reserved = Set<Int>()
-  for clique in cliques {
+  for done, clique in cliques {
+    invariant every later in done..cliques.size {
+      every item in cliques[later] {
+        every colour in reserved { not rules.allows(item, colour) }
+      }
+    }
+
     invariant must_all_differ(rules, items) and are_confined(rules, items, reserved)
 
     if not is_clique(rules, clique) { panic("two items of a clique don't conflict") }
     colours = colours_allowed(rules, clique) else panic("an item of a clique is unrestricted")
+    prove every colour in reserved { not colours.has(colour) }
     if colours.has_any(reserved) { panic("two cliques share a colour") }
     items.extend(clique)
     reserved.add_all(colours)
@@ -34,7 +47,10 @@ pub fn disjoint_cliques_bound(rules: Rules, cliques: [List<Size>]) -> Size {
 
 // Whether these items are a clique with fewer colours between them than there are items.
 pub fn is_short_of_colours(rules: Rules, clique: [Size]) -> Bool {
+  proved require every item in clique { item < rules.choices.size }
+
   claim if result { rules.are_impossible() }
+  claim never panics
 
   allowed = colours_allowed(rules, clique) else return false
   if allowed.size >= clique.size or not is_clique(rules, clique) { return false }
@@ -46,6 +62,7 @@ pub fn is_short_of_colours(rules: Rules, clique: [Size]) -> Bool {
 }
 
 fn is_clique(rules: Rules, items: [Size]) -> Bool {
+  claim result == all_conflict(rules, items)
   claim if result { must_all_differ(rules, items) }
 
   for at, item in items {
@@ -59,11 +76,43 @@ fn is_clique(rules: Rules, items: [Size]) -> Bool {
 // Returns every colour that any of the items may have, or none if one of them is unrestricted.
 fn colours_allowed(rules: Rules, items: [Size]) -> Set<Int>? {
   claim if result is some(colours) { are_confined(rules, items, colours) }
+  claim if result is some(colours) {
+    every colour in colours {
+      any item in items { rules.allows(item, colour) }
+    }
+  } else {
+    any item in items { rules.choices.get(item) is some(none) }
+  }
 
   var colours = Set<Int>()
   for item in items { colours.add_all(try rules.choices[item]) }
 
   colours
+}
+
+pub spec fn all_conflict(rules: Rules, items: [Size]) -> Bool {
+  every at, item in items {
+    item < rules.choices.size
+      and every earlier in 0..at { rules.has_conflict(items[earlier], item) }
+  }
+}
+
+// Whether these are cliques of restricted items, and no colour is allowed in two of them.
+pub spec fn are_disjoint_cliques(rules: Rules, cliques: [List<Size>]) -> Bool {
+  every at, clique in cliques {
+    all_conflict(rules, clique) and every item in clique {
+      rules.choices[item] is not none and every earlier in 0..at {
+        every other in cliques[earlier] { share_no_colour(rules, item, other) }
+      }
+    }
+  }
+}
+
+pub spec fn share_no_colour(rules: Rules, a: Size, b: Size) -> Bool {
+  opaque
+
+  max(a, b) < rules.choices.size
+    and every colour: Int { not (rules.allows(a, colour) and rules.allows(b, colour)) }
 }
 
 // Whether every colouring gives these items different colours.
