@@ -23,3 +23,4 @@
 - Going back from a dead end costs no steps, so even a budget of 0 can finish the search.
 - A finished search doesn't raise `lower_bound`, so a minimal colouring may have more colours than that.
 - A negative budget is the caller's mistake, and panics.
+- An item may have up to a billion conflicts. With more, `solve` panics, since the item's place in DSATUR's order might not fit in an Int.

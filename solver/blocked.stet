@@ -15,12 +15,16 @@ pub type Blocked {
 const neighbours_per_word = 16
 
 pub fn Blocked.new(degrees: [Size]) -> Blocked {
+  proved require degrees.sum() <= 2 * u32.max_value()
+
   claim result.item_count() == degrees.size
   claim every item: Size, group: Size { not result.holds(item, group) }
+  claim never panics
 
   var row_starts: List<Size> = [0], size = 0
   for item, degree in degrees {
     invariant row_starts.size == item + 1 and are_rows(row_starts, size)
+    invariant size <= item + degrees[..item].sum()
 
     size += 1 + degree / neighbours_per_word
     row_starts.push(size)

@@ -157,6 +157,23 @@ pub fn Palette.is_listed(self, item: Size, position: Size) -> Bool {
   listed.get(listed.partition_point(other => other < position)) == position
 }
 
+// Whether an item may be in a group of this colour, which is none if no restriction names it.
+pub spec fn Palette.allows(self, item: Size, colour: Size?) -> Bool {
+  require item < @choices.size
+
+  listed = @choices[item] else return true
+  colour is some(at) and listed.has(at)
+}
+
+pub fn Palette.may_have(self, item: Size, colour: Size?) -> Bool {
+  proved require item < @choices.size
+
+  claim result == @allows(item, colour)
+  claim never panics
+
+  @choices[item] is none or (colour is some(at) and @is_listed(item, at))
+}
+
 // Whether these are the positions of just the allowed colours, in increasing order.
 pub spec fn are_positions(listed: [Size], allowed: Set<Int>, colours: [Int]) -> Bool {
   opaque

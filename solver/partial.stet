@@ -6,9 +6,15 @@
 // order of how many groups their neighbours are in. By then it no longer matters which colour a new
 // group has, so it's only given one at the end.
 
+part proofs/partial
+
 import ./blocked { Blocked }
+import ./moves {
+  Move, a_path_keeps_the_rules, groups_in, is_coloured, is_first_option, is_in_use, is_option,
+  is_path, may_go_next, no_group_is_empty,
+}
 import ./palette { Palette }
-import ./tournament { Tournament }
+import ./tournament { Tournament, withdrawn }
 
 pub type Partial {
   pub readonly neighbours: List<List<u32>>,
@@ -27,23 +33,49 @@ pub type Partial {
   // What losing a colour adds to an item's score, where an uncoloured neighbour adds 1.
   colour_weight: Int,
 }
+  claim @palette.rules.has_neighbours(@neighbours) and is_path(@palette, @moves)
+  claim 1 <= @colour_weight <= max_degree + 1
+    and every others in @neighbours { others.size < @colour_weight }
+  claim @neighbours.size
+    == @group_of_item.size
+    == @blocked.item_count()
+    == @blockers.size
+    == @scores.size
+    == @uncoloured.scores.size
+  claim @group_of_colour.size == @palette.colours.size
+  claim @groups.size == groups_in(@moves) and are_groups_of(@moves, @groups)
+  claim are_groups_of_items(@moves, @group_of_item)
+  claim are_groups_of_colours(@moves, @group_of_colour)
+  claim every item, depths in @blockers { is_tracked(item, @moves, @palette, @blocked, depths) }
+  claim every item, score in @scores {
+    score == score_after(@moves, @palette, item, @neighbours[item].size, @colour_weight)
+  }
+  claim every item, entered in @uncoloured.scores {
+    entered == if @group_of_item[item] is none { @scores[item] } else { withdrawn }
+  }
 
 // The colour is a position in the palette, or none if an unrestricted item opened the group.
 type Group { colour: Size?, opened_at: Size }
 
-// One way to colour an item. An item's moves are tried in order of their rank.
-pub data Move { item: Size, rank: Size, group: Size, colour: Size? }
+// With more conflicts than this for one item, a score might not fit in an Int.
+const max_degree = 1_000_000_000
+
+pub fn too_many_conflicts() -> never { panic("an item has more than {max_degree} conflicts") }
 
 pub fn Partial.new(take neighbours: List<List<u32>>, take palette: Palette) -> Partial {
+  proved require palette.rules.has_neighbours(neighbours)
+  proved require neighbours.sum(others => others.size) == 2 * palette.rules.conflicts.size
+
+  claim identical(result.palette, palette) and result.moves.is_empty()
+  claim never panics except [too_many_conflicts]
+
   degrees: List<Size> = neighbours.map(others => others.size)
   colour_weight = 1 + (degrees.max() else 0)
-  scores = List.filled_by(degrees.size, item => {
-    listed = palette.choices[item] else return degrees[item]
-
-    // An unrestricted item loses fewer than colour_weight colours, so this puts it behind.
-    head_start = colour_weight + palette.colours.size - listed.size
-    head_start * colour_weight + degrees[item]
-  })
+  if colour_weight > max_degree + 1 { too_many_conflicts() }
+  scores = List.filled_by(
+    degrees.size,
+    item => first_score(palette, item, neighbours[item], colour_weight),
+  )
 
   Partial {
     group_of_item: List<Size?>.filled(degrees.size, none),
@@ -58,8 +90,38 @@ pub fn Partial.new(take neighbours: List<List<u32>>, take palette: Palette) -> P
   }
 }
 
+fn first_score(palette: Palette, item: Size, others: [u32], colour_weight: Int) -> Int {
+  proved require item < palette.choices.size and palette.rules.has_these_neighbours(item, others)
+  proved require others.size < colour_weight <= max_degree + 1
+
+  claim result == score_after([], palette, item, others.size, colour_weight) and result >= 0
+  claim never panics
+
+  proof score_is_in_range([], palette, item, others, colour_weight)
+  listed = palette.choices[item] else return others.size
+
+  // An unrestricted item loses fewer than colour_weight colours, so this puts it behind.
+  head_start = colour_weight + palette.colours.size - listed.size
+  head_start * colour_weight + others.size
+}
+
 // Returns none once every item has a colour.
-pub fn Partial.next_item(self) -> Size? { @uncoloured.winner() }
+pub fn Partial.next_item(self) -> Size? {
+  claim if result is some(item) { may_go_next(@palette, @moves, item) } else { @is_complete() }
+
+  prove every item, score in @scores {
+    score >= 0
+      and (score >= @colour_weight * @colour_weight) == (@palette.choices[item] is not none)
+  } by {
+    score_is_in_range(@moves, @palette, item, @neighbours[item], @colour_weight)
+  }
+
+  @uncoloured.winner()
+}
+
+pub spec fn Partial.is_complete(self) -> Bool {
+  every item in 0..@palette.choices.size { is_coloured(@moves, item) }
+}
 
 pub fn Partial.group_count(self) -> Size { @groups.size }
 
@@ -71,6 +133,12 @@ pub fn Partial.latest_opening(self) -> Size? { @groups.last()?.opened_at }
 
 // Returns an item's first move of at least this rank. Joining a group comes before opening one.
 pub fn Partial.move_from(self, item: Size, rank: Size, may_open: Bool) -> Move? {
+  proved require may_go_next(@palette, @moves, item)
+
+  claim is_first_option(result, @palette, @moves, item, rank, may_open)
+  claim never panics
+
+  proof the_lists_give_the_options(self, item)
   listed = @palette.choices[item] else return @unrestricted_move_from(item, rank, may_open)
   for at in rank..listed.size {
     if @group_of_colour[listed[at]] is some(group) and not @blocked.has(item, group) {
@@ -96,6 +164,12 @@ fn Partial.is_worth_opening(self, colour: Size) -> Bool {
 }
 
 fn Partial.unrestricted_move_from(self, item: Size, rank: Size, may_open: Bool) -> Move? {
+  proved require may_go_next(@palette, @moves, item) and @palette.choices[item] is none
+
+  claim is_first_option(result, @palette, @moves, item, rank, may_open)
+  claim never panics
+
+  proof the_lists_give_the_options(self, item)
   for group in rank..@groups.size {
     if not @blocked.has(item, group) {
       return Move { item, rank: group, group, colour: @groups[group].colour }
@@ -112,8 +186,16 @@ pub fn Partial.lists_unused_colour(self, item: Size) -> Bool {
 }
 
 pub fn Partial.make(edit self, move: Move) {
+  proved require is_option(@palette, @moves, move)
+
+  claim @moves == old @moves + [move] and identical(@palette, old @palette)
+  claim never panics
+
+  proof a_path_keeps_the_rules(@palette, @moves)
+  proof no_group_is_empty(@palette, @moves)
   depth = @moves.size
   @moves.push(move)
+  prove @moves[..depth] == old @moves and is_path(@palette, @moves)
   if move.group == @groups.size {
     @groups.push(Group { colour: move.colour, opened_at: depth })
     if move.colour is some(colour) { @group_of_colour[colour] = move.group }
@@ -121,24 +203,118 @@ pub fn Partial.make(edit self, move: Move) {
 
   @group_of_item[move.item] = move.group
   @uncoloured.withdraw(move.item)
-  for other in @neighbours[move.item] {
+  spec others = @neighbours[move.item]
+  for done, other in @neighbours[move.item] {
+    invariant @neighbours.size
+      == @blocked.item_count()
+      == @blockers.size
+      == @scores.size
+      == @uncoloured.scores.size
+    invariant every item, depths in @blockers {
+      if is_among(item, others[..done]) {
+        is_tracked(item, @moves, @palette, @blocked, depths)
+      } else {
+        is_tracked(item, old @moves, @palette, @blocked, depths)
+      }
+    }
+
+    invariant every item, score in @scores {
+      if is_among(item, others[..done]) {
+        score == score_after(@moves, @palette, item, @neighbours[item].size, @colour_weight)
+      } else {
+        score == (old @scores)[item]
+      }
+    }
+
+    invariant every item, entered in @uncoloured.scores {
+      entered == if @group_of_item[item] is none { @scores[item] } else { withdrawn }
+    }
+
+    prove not is_among(other, others[..done])
+    proof score_is_in_range(@moves, @palette, other, @neighbours[other], @colour_weight)
+    proof score_is_in_range(old @moves, @palette, other, @neighbours[other], @colour_weight)
     if @group_of_item[other] is not none { continue }
+    proof one_more_loss(
+      @palette,
+      old @moves,
+      @moves,
+      other,
+      @neighbours[other].size,
+      @colour_weight,
+    )
+    prove is_tracked(other, old @moves, @palette, @blocked, @blockers[other])
+    prove @scores[other]
+      == score_after(old @moves, @palette, other, @neighbours[other].size, @colour_weight)
     @scores[other] -= 1
-    if @may_have(other, move.colour) and @blocked.add(other, move.group) {
+    if @palette.may_have(other, move.colour) and @blocked.add(other, move.group) {
       @blockers[other].push(depth)
       @scores[other] += @colour_weight
     }
 
+    prove is_tracked(other, @moves, @palette, @blocked, @blockers[other])
+    prove @scores[other]
+      == score_after(@moves, @palette, other, @neighbours[other].size, @colour_weight)
     @uncoloured.enter(other, @scores[other])
   }
 }
 
 // Takes back the latest move and returns it, or returns none if there are no moves.
 pub fn Partial.undo(edit self) -> Move? {
+  claim identical(@palette, old @palette)
+  claim if result is some(undone) {
+    old @moves == @moves + [undone] and is_option(@palette, @moves, undone)
+  } else {
+    identical(self, old self) and @moves.is_empty()
+  }
+
+  claim never panics
+
+  proof a_path_keeps_the_rules(@palette, @moves)
   move = try @moves.pop()
+  proof no_group_is_empty(@palette, @moves)
   depth = @moves.size
-  for other in @neighbours[move.item] {
+  spec others = @neighbours[move.item]
+  for done, other in @neighbours[move.item] {
+    invariant @neighbours.size
+      == @blocked.item_count()
+      == @blockers.size
+      == @scores.size
+      == @uncoloured.scores.size
+    invariant every item, depths in @blockers {
+      if is_among(item, others[..done]) {
+        is_tracked(item, @moves, @palette, @blocked, depths)
+      } else {
+        is_tracked(item, old @moves, @palette, @blocked, depths)
+      }
+    }
+
+    invariant every item, score in @scores {
+      if is_among(item, others[..done]) {
+        score == score_after(@moves, @palette, item, @neighbours[item].size, @colour_weight)
+      } else {
+        score == (old @scores)[item]
+      }
+    }
+
+    invariant every item, entered in @uncoloured.scores {
+      entered == if @group_of_item[item] is none { @scores[item] } else { withdrawn }
+    }
+
+    prove not is_among(other, others[..done])
+    proof score_is_in_range(@moves, @palette, other, @neighbours[other], @colour_weight)
+    proof score_is_in_range(old @moves, @palette, other, @neighbours[other], @colour_weight)
     if @group_of_item[other] is not none { continue }
+    proof one_more_loss(
+      @palette,
+      @moves,
+      old @moves,
+      other,
+      @neighbours[other].size,
+      @colour_weight,
+    )
+    prove is_tracked(other, old @moves, @palette, @blocked, @blockers[other])
+    prove @scores[other]
+      == score_after(old @moves, @palette, other, @neighbours[other].size, @colour_weight)
     @scores[other] += 1
     if @blockers[other].last() == depth {
       _ = @blockers[other].pop()
@@ -146,9 +322,15 @@ pub fn Partial.undo(edit self) -> Move? {
       @scores[other] -= @colour_weight
     }
 
+    prove is_tracked(other, @moves, @palette, @blocked, @blockers[other])
+    prove @scores[other]
+      == score_after(@moves, @palette, other, @neighbours[other].size, @colour_weight)
     @uncoloured.enter(other, @scores[other])
   }
 
+  proof score_is_in_range(@moves, @palette, move.item, @neighbours[move.item], @colour_weight)
+  prove @scores[move.item]
+    == score_after(@moves, @palette, move.item, @neighbours[move.item].size, @colour_weight)
   @uncoloured.enter(move.item, @scores[move.item])
   @group_of_item[move.item] = none
   if @groups[move.group].opened_at == depth {
@@ -157,10 +339,6 @@ pub fn Partial.undo(edit self) -> Move? {
   }
 
   move
-}
-
-fn Partial.may_have(self, item: Size, colour: Size?) -> Bool {
-  @palette.choices[item] is none or (colour is some(at) and @palette.is_listed(item, at))
 }
 
 // Returns each item's colour, once they all have one. Groups that unrestricted items opened get the

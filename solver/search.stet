@@ -10,8 +10,9 @@
 
 import ./blame { Blame }
 import ./bounds
+import ./moves { Move, is_option }
 import ./palette { Palette }
-import ./partial { Move, Partial }
+import ./partial { Partial }
 import ./rules { Rules, count_colours, distinct }
 
 pub type Search {
@@ -22,6 +23,7 @@ pub type Search {
   // This is none once nothing better can exist.
   next_move: Move? = none,
 }
+  claim if @next_move is some(move) { is_option(@partial.palette, @partial.moves, move) }
 
 pub type Found { pub readonly colours: List<Int>, pub readonly colour_count: Size }
   claim @colour_count == distinct(@colours).size
@@ -68,7 +70,7 @@ pub fn Search.run(edit self, budget: Int) {
 fn Search.step(edit self) {
   claim @is_no_worse_than(old self) and @lower_bound == old @lower_bound
 
-  move = @next_move else return
+  move = @next_move.take() else return
   @partial.make(move)
   @next_move = @descent()
   if @next_move is none { @turn_back() }
@@ -85,6 +87,8 @@ fn Search.may_open(self) -> Bool {
 
 // Ends a descent. It keeps the colouring if that's complete, and finds the next move to try.
 fn Search.turn_back(edit self) {
+  proved require @next_move is none
+
   if @partial.next_item() is some(stuck) {
     @blame_obstacles(stuck)
   } else {
@@ -108,6 +112,10 @@ fn Search.turn_back(edit self) {
 
 // Takes back moves until it reaches a blamed one whose item has another, and returns that other.
 fn Search.backjump(edit self) -> Move? {
+  proved require @next_move is none
+
+  claim if result is some(next) { is_option(@partial.palette, @partial.moves, next) }
+
   while @partial.undo() is some(undone) {
     depth = @partial.moves.size
     if not @blame.unwind(depth) { continue }
@@ -127,6 +135,10 @@ fn Search.backjump(edit self) -> Move? {
 // To an unrestricted item, the groups that no blamed move is in are all alike, and so is a new one.
 // Once it has failed in one of them, it would fail in the rest for the same reason.
 fn Search.move_after(self, failed: Move) -> Move? {
+  proved require is_option(@partial.palette, @partial.moves, failed)
+
+  claim if result is some(move) { is_option(@partial.palette, @partial.moves, move) }
+
   item = failed.item
   var next = try @partial.move_from(item, failed.rank + 1, @may_open())
   if @partial.palette.choices[item] is not none { return next }

@@ -54,22 +54,26 @@ pub fn Tournament.winner(self) -> Size? {
 // Changes an item's score, and enters it again if it was withdrawn.
 pub fn Tournament.enter(edit self, item: Size, score: Int) {
   require score >= 0
+  proved require item < @scores.size
 
-  claim item < @scores.size and @scores == (old @scores).with_item_at(item, score)
+  claim @scores == (old @scores).with_item_at(item, score)
+  claim never panics
 
   @replay(Entry { score, item })
 }
 
 pub fn Tournament.withdraw(edit self, item: Size) {
-  claim item < @scores.size and @scores == (old @scores).with_item_at(item, withdrawn)
+  proved require item < @scores.size
+
+  claim @scores == (old @scores).with_item_at(item, withdrawn)
+  claim never panics
 
   @replay(Entry { score: withdrawn, item })
 }
 
 // Most changes affect only a match or two, so this stops at the first whose winner stays the same.
 fn Tournament.replay(edit self, entry: Entry) {
-  require entry.item < @nodes.size / 2
-  proved require entry.score >= withdrawn
+  proved require entry.item < @scores.size, entry.score >= withdrawn
 
   claim @scores == (old @scores).with_item_at(entry.item, entry.score)
   claim never panics

@@ -1,0 +1,155 @@
+// A move gives one item a colour. This says which moves the search may make, in terms of just the
+// moves before them, so that proofs about the search needn't know how Partial keeps track of them.
+
+import ./palette { Palette }
+
+// One way to colour an item. An item's moves are tried in order of their rank. The colour is a
+// position in the palette, or none if an unrestricted item opened the group.
+pub data Move { item: Size, rank: Size, group: Size, colour: Size? }
+
+pub spec fn groups_in(moves: [Move]) -> Int {
+  claim result >= 0 and every move in moves { move.group < result }
+
+  last = moves.last() else return 0
+  max(groups_in(moves[..moves.size - 1]), last.group + 1)
+}
+
+pub spec fn is_coloured(moves: [Move], item: Int) -> Bool {
+  any move in moves { move.item == item }
+}
+
+pub spec fn is_in_use(moves: [Move], colour: Size) -> Bool {
+  any move in moves { move.colour == colour }
+}
+
+// Whether an item has no colour yet, and wouldn't be going ahead of a restricted one that it should
+// follow.
+pub spec fn may_go_next(palette: Palette, moves: [Move], item: Size) -> Bool {
+  item < palette.choices.size
+    and not is_coloured(moves, item)
+    and if palette.choices[item] is none {
+      every other, choice in palette.choices { choice is none or is_coloured(moves, other) }
+    }
+}
+
+// Whether a move is one of those that the search has to try after these.
+pub spec fn is_option(palette: Palette, moves: [Move], move: Move) -> Bool {
+  opaque
+
+  may_go_next(palette, moves, move.item)
+    and is_allowed(palette, move)
+    and move.group <= groups_in(moves)
+    and (every earlier in moves { go_together(palette, earlier, move) })
+    and has_its_rank(palette, moves, move)
+}
+
+// Whether this is an item's first option of at least this rank, or is none and there's no such
+// option.
+pub spec fn is_first_option(
+  first: Move?,
+  palette: Palette,
+  moves: [Move],
+  item: Size,
+  rank: Int,
+  may_open: Bool,
+) -> Bool {
+  (if first is some(move) {
+    is_option(palette, moves, move)
+      and move.item == item
+      and move.rank >= rank
+      and (may_open or move.group < groups_in(moves))
+  })
+    and every other: Move {
+      if is_option(palette, moves, other)
+          and other.item == item
+          and other.rank >= rank
+          and (may_open or other.group < groups_in(moves)) {
+        first is some(move) and (move.rank < other.rank or move == other)
+      }
+    }
+}
+
+// Whether each move was an option when it was made.
+pub spec fn is_path(palette: Palette, moves: [Move]) -> Bool {
+  last = moves.last() else return true
+  earlier = moves[..moves.size - 1]
+  is_path(palette, earlier) and is_option(palette, earlier, last)
+}
+
+pub spec fn is_allowed(palette: Palette, move: Move) -> Bool {
+  move.item < palette.choices.size
+    and (if move.colour is some(colour) { colour < palette.colours.size })
+    and palette.allows(move.item, move.colour)
+}
+
+// Items in one group have one colour and don't conflict, and no two groups have the same colour.
+pub spec fn go_together(palette: Palette, a: Move, b: Move) -> Bool {
+  if a.group == b.group {
+    a.colour == b.colour and not palette.rules.has_conflict(a.item, b.item)
+  } else {
+    a.colour is none or a.colour != b.colour
+  }
+}
+
+// An unrestricted item's ranks are the groups. A restricted one's go through its list twice, to
+// join a group and then to open one, and leave out a colour whose earlier twin is unused.
+pub spec fn has_its_rank(palette: Palette, moves: [Move], move: Move) -> Bool {
+  require is_allowed(palette, move)
+
+  opens = move.group == groups_in(moves)
+  listed = palette.choices[move.item]
+    else return move.rank == move.group and (not opens or move.colour is none)
+  colour = move.colour else return false
+  if not opens { return listed.get(move.rank) == colour }
+  listed.get(move.rank - listed.size) == colour
+    and if palette.earlier_twins[colour] is some(twin) { is_in_use(moves, twin) }
+}
+
+pub proof fn a_path_keeps_the_rules(palette: Palette, moves: [Move]) {
+  require is_path(palette, moves)
+
+  claim moves.all_distinct(move => move.item)
+  claim every a in moves {
+    is_allowed(palette, a) and every b in moves { go_together(palette, a, b) }
+  }
+
+  if moves.size > 0 { a_path_keeps_the_rules(palette, moves[..moves.size - 1]) }
+}
+
+pub proof fn no_group_is_empty(palette: Palette, moves: [Move]) {
+  require is_path(palette, moves)
+
+  claim groups_in(moves) <= moves.size
+  claim every group in 0..groups_in(moves) {
+    any move in moves { move.group == group }
+  }
+
+  if moves.size > 0 { no_group_is_empty(palette, moves[..moves.size - 1]) }
+}
+
+pub proof fn restricted_items_go_first(palette: Palette, moves: [Move], item: Size) {
+  require is_path(palette, moves),
+    may_go_next(palette, moves, item),
+    palette.choices[item] is not none
+
+  claim are_restricted(palette, moves)
+
+  if moves.size > 0 {
+    restricted_items_go_first(palette, moves[..moves.size - 1], item)
+  }
+}
+
+pub spec fn are_restricted(palette: Palette, moves: [Move]) -> Bool {
+  every move in moves {
+    move.item < palette.choices.size and palette.choices[move.item] is not none
+  }
+}
+
+pub proof fn there_is_room_for_a_move(palette: Palette, moves: [Move], item: Size) {
+  require is_path(palette, moves), may_go_next(palette, moves, item)
+
+  claim moves.size < palette.choices.size
+
+  a_path_keeps_the_rules(palette, moves)
+  pigeonhole_in_range(moves.map(move => move.item) + [item], each => each, 0, palette.choices.size)
+}
