@@ -2,6 +2,7 @@
 // moves before them, so that proofs about the search needn't know how Partial keeps track of them.
 
 import ./palette { Palette }
+import ./rules { distinct }
 
 // One way to colour an item. An item's moves are tried in order of their rank. The colour is a
 // position in the palette, or none if an unrestricted item opened the group.
@@ -152,4 +153,34 @@ pub proof fn there_is_room_for_a_move(palette: Palette, moves: [Move], item: Siz
 
   a_path_keeps_the_rules(palette, moves)
   pigeonhole_in_range(moves.map(move => move.item) + [item], each => each, 0, palette.choices.size)
+}
+
+pub proof fn a_complete_path_is_a_colouring(
+  palette: Palette,
+  moves: [Move],
+  group_colours: [Int],
+  colours: [Int],
+) {
+  require is_path(palette, moves), colours.size == palette.choices.size
+  require every item in 0..colours.size { is_coloured(moves, item) }
+  require group_colours.size == groups_in(moves), group_colours.all_distinct(colour => colour)
+  require every move in moves {
+    colours.get(move.item) == group_colours[move.group]
+      and if move.colour is some(at) { palette.colours.get(at) == group_colours[move.group] }
+  }
+
+  claim palette.rules.are_met_by(colours) and distinct(colours).size == groups_in(moves)
+
+  a_path_keeps_the_rules(palette, moves)
+  no_group_is_empty(palette, moves)
+  prove every pair in palette.rules.conflicts { colours[pair.0] != colours[pair.1] } by {
+    prove is_coloured(moves, pair.0) and is_coloured(moves, pair.1)
+    if moves.first_where(move => move.item == pair.0) is some(a)
+        and moves.first_where(move => move.item == pair.1) is some(b) {
+      prove palette.rules.has_conflict(a.item, b.item) and go_together(palette, a, b)
+    }
+  }
+
+  pigeonhole(group_colours, colour => colour, distinct(colours))
+  pigeonhole(distinct(colours), colour => colour, group_colours)
 }

@@ -10,10 +10,11 @@ part proofs/partial
 
 import ./blocked { Blocked }
 import ./moves {
-  Move, a_path_keeps_the_rules, groups_in, is_coloured, is_first_option, is_in_use, is_option,
-  is_path, may_go_next, no_group_is_empty,
+  Move, a_complete_path_is_a_colouring, a_path_keeps_the_rules, groups_in, is_coloured,
+  is_first_option, is_in_use, is_option, is_path, may_go_next, no_group_is_empty,
 }
 import ./palette { Palette }
+import ./rules { distinct }
 import ./tournament { Tournament, withdrawn }
 
 pub type Partial {
@@ -139,6 +140,7 @@ pub fn Partial.move_from(self, item: Size, rank: Size, may_open: Bool) -> Move? 
   claim never panics
 
   proof the_lists_give_the_options(self, item)
+  proof groups_agree_with_colours(self)
   listed = @palette.choices[item] else return @unrestricted_move_from(item, rank, may_open)
   for at in rank..listed.size {
     if @group_of_colour[listed[at]] is some(group) and not @blocked.has(item, group) {
@@ -341,20 +343,70 @@ pub fn Partial.undo(edit self) -> Move? {
   move
 }
 
-// Returns each item's colour, once they all have one. Groups that unrestricted items opened get the
-// lowest colours from 0 up that no other group has.
+// Returns each item's colour, once they all have one.
 pub fn Partial.colours(self) -> List<Int> {
-  taken = Set.of(@groups.filter_map(group => group.colour.map(at => @palette.colours[at])))
-  var group_colours = List<Int>(), spare = 0
-  for group in @groups {
+  proved require @is_complete()
+
+  claim @palette.rules.are_met_by(result) and distinct(result).size == groups_in(@moves)
+  claim never panics
+
+  prove every item, group in @group_of_item {
+    is_coloured(@moves, item) and group is some(number) and number < @groups.size
+  }
+
+  group_colours = @group_colours()
+  colours =
+    @group_of_item.map(group => group_colours[group else panic("an item has no colour yet")])
+  proof a_complete_path_is_a_colouring(@palette, @moves, group_colours, colours)
+  colours
+}
+
+// Groups that unrestricted items opened get the lowest colours from 0 up that no other group has.
+fn Partial.group_colours(self) -> List<Int> {
+  claim result.size == @groups.size and result.all_distinct(colour => colour)
+  claim every move in @moves {
+    if move.colour is some(at) { @palette.colours.get(at) == result[move.group] }
+  }
+
+  claim never panics
+
+  proof groups_agree_with_colours(self)
+  var taken = Set.of(@groups.filter_map(group => group.colour.map(at => @palette.colours[at])))
+  var colours = List<Int>(), spare = 0
+  for done, group in @groups {
+    invariant colours.size == done and colours.all_distinct(colour => colour)
+    invariant every number in 0..done {
+      if @groups[number].colour is some(at) {
+        colours[number] == @palette.colours[at]
+      } else {
+        colours[number] < spare and not @names(colours[number])
+      }
+    }
+
+    invariant every colour: Int {
+      if @names(colour) { colour < spare or taken.has(colour) }
+    }
+
+    invariant spare + taken.size <= @groups.size + done
+
     if group.colour is some(at) {
-      group_colours.push(@palette.colours[at])
+      colours.push(@palette.colours[at])
     } else {
-      while taken.has(spare) { spare += 1 }
-      group_colours.push(spare)
+      while taken.swap_remove(spare) {
+        invariant every colour: Int {
+          if @names(colour) { colour < spare or taken.has(colour) }
+        }
+
+        invariant spare + taken.size <= @groups.size + done
+        decreases taken.size
+
+        spare += 1
+      }
+
+      colours.push(spare)
       spare += 1
     }
   }
 
-  @group_of_item.map(group => group_colours[group else panic("an item has no colour yet")])
+  colours
 }

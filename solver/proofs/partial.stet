@@ -214,7 +214,10 @@ proof fn the_lists_give_the_options(partial: Partial, item: Size) {
       opening_is_offered(partial, move)
     }
   }
+}
 
+proof fn groups_agree_with_colours(partial: Partial) {
+  claim every move in partial.moves { partial.groups[move.group].colour == move.colour }
   claim every colour, entry in partial.group_of_colour {
     if entry is some(group) {
       group < partial.groups.size and partial.groups[group].colour == colour
@@ -251,4 +254,11 @@ proof fn opening_is_offered(partial: Partial, move: Move) {
 
   unfold are_groups_of_colours(partial.moves, partial.group_of_colour)
   unfold is_option(partial.palette, partial.moves, move)
+}
+
+// Whether a group that a restricted item opened has this colour.
+spec fn Partial.names(self, colour: Int) -> Bool {
+  any group in @groups {
+    group.colour is some(at) and @palette.colours.get(at) == colour
+  }
 }
