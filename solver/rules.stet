@@ -43,7 +43,9 @@ pub fn Rules.allows(self, item: Size, colour: Int) -> Bool {
 // conflict.
 pub spec fn Rules.are_met_by(self, colours: [Int]) -> Bool {
   colours.size == @choices.size
-    and (every item, colour in colours { @allows(item, colour) })
+    and (every item, choice in @choices {
+      if choice is some(allowed) { allowed.has(colours[item]) }
+    })
     and every pair in @conflicts { colours[pair.0] != colours[pair.1] }
 }
 
