@@ -7,12 +7,22 @@ pub type Blame {
   // The depths that are marked in `is_blamed`, and some that have been unwound since.
   blamed: List<Size> = [],
   // Whether every move that opened a group is among them. It saves adding those again and again.
-  has_openings: Bool = false,
+  pub readonly has_openings: Bool = false,
   // For each depth, the earlier moves that were to blame when its item's other moves failed.
-  earlier_failures: List<List<Size>>,
+  pub readonly earlier_failures: List<List<Size>>,
 }
+  claim @is_blamed.size == @earlier_failures.size
+  claim every depth in @blamed { depth < @is_blamed.size }
+  claim every depth: Size {
+    if @is_blamed.get(depth) == true { @blamed.has(depth) }
+  }
+  claim every failures in @earlier_failures {
+    every earlier in failures { earlier < @is_blamed.size }
+  }
 
 pub fn Blame.new(max_moves: Size) -> Blame {
+  claim result.is_clear() and result.earlier_failures.size == max_moves
+
   Blame {
     is_blamed: List.filled(max_moves, false),
     earlier_failures: List.filled(max_moves, List<Size>()),
@@ -20,35 +30,117 @@ pub fn Blame.new(max_moves: Size) -> Blame {
 }
 
 pub fn Blame.add(edit self, depth: Size) {
+  require depth < @earlier_failures.size
+
+  claim @has_added(old self, [depth]) and @has_openings == old @has_openings
+  claim never panics
+
   if not replace(edit @is_blamed[depth], true) { @blamed.push(depth) }
 }
 
-// Blames every move that opened a group.
-pub fn Blame.add_openings(edit self, openings: fn() -> List<Size>) {
-  if replace(edit @has_openings, true) { return }
-  for depth in openings() { @add(depth) }
+pub fn Blame.add_all(edit self, depths: [Size]) {
+  require every depth in depths { depth < @earlier_failures.size }
+
+  claim @has_added(old self, depths) and @has_openings == old @has_openings
+  claim never panics
+
+  for done, depth in depths {
+    invariant @has_added(old self, depths[..done]) and @has_openings == old @has_openings
+
+    @add(depth)
+  }
 }
 
-pub fn Blame.depths(self) -> List<Size> { @blamed.filter(depth => @is_blamed[depth]) }
+// Blames every move that opened a group.
+pub fn Blame.add_openings(edit self, openings: [Size]) {
+  require every depth in openings { depth < @earlier_failures.size }
+
+  claim @has_added(old self, openings) and @has_openings
+  claim never panics
+
+  @has_openings = true
+  @add_all(openings)
+}
+
+pub fn Blame.depths(self) -> List<Size> {
+  claim result == @all()
+
+  @blamed.filter(depth => @is_blamed[depth])
+}
 
 // Forgets the latest move, which has been taken back, and returns whether it was to blame. If so,
 // whatever made its item's other moves fail is now to blame too.
 pub fn Blame.unwind(edit self, depth: Size) -> Bool {
-  was_blamed = replace(edit @is_blamed[depth], false)
-  if was_blamed {
-    while @earlier_failures[depth].pop() is some(earlier) { @add(earlier) }
-  }
+  require depth < @earlier_failures.size
 
-  @earlier_failures[depth].clear()
+  claim result == (old self).all().has(depth) and @has_unwound(old self, depth)
+  claim never panics
+
+  was_blamed = replace(edit @is_blamed[depth], false)
+  var failures = replace(edit @earlier_failures[depth], [])
+  if was_blamed { @add_all(failures) }
+
+  // The list goes back, so that its memory is used again.
+  failures.clear()
+  @earlier_failures[depth] = failures
   was_blamed
 }
 
 // Clears the blame, and keeps it in case the new move at this depth is blamed as well.
 pub fn Blame.set_aside(edit self, depth: Size) {
-  for earlier in @blamed {
+  require depth < @earlier_failures.size
+
+  claim @is_clear() and @earlier_failures.size == old @earlier_failures.size
+  claim every other in 0..depth { @earlier_failures[other] == (old @earlier_failures)[other] }
+  claim every other in (old self).all() { @earlier_failures[depth].has(other) }
+  claim never panics
+
+  for done, earlier in @blamed {
+    invariant @is_blamed.size == @earlier_failures.size == old @earlier_failures.size
+    invariant every other, failures in @earlier_failures {
+      other == depth or failures == (old @earlier_failures)[other]
+    }
+
+    invariant every other in @earlier_failures[depth] { other < @is_blamed.size }
+    invariant every other in @blamed[..done] { not @is_blamed[other] }
+    invariant every other, is_left in @is_blamed { not is_left or (old @is_blamed)[other] }
+    invariant every other in (old self).all() {
+      @is_blamed[other] or @earlier_failures[depth].has(other)
+    }
+
     if replace(edit @is_blamed[earlier], false) { @earlier_failures[depth].push(earlier) }
   }
 
   @blamed.clear()
   @has_openings = false
+}
+
+// The depths that are blamed now.
+pub spec fn Blame.all(self) -> [Size] {
+  opaque
+
+  claim every depth: Size { result.has(depth) == (@is_blamed.get(depth) == true) }
+
+  @blamed.filter(depth => @is_blamed[depth])
+}
+
+pub spec fn Blame.is_clear(self) -> Bool {
+  not @has_openings and every depth: Size { not @all().has(depth) }
+}
+
+pub spec fn Blame.has_added(self, before: Blame, depths: [Size]) -> Bool {
+  @earlier_failures == before.earlier_failures and every depth: Size {
+    @all().has(depth) == (depths.has(depth) or before.all().has(depth))
+  }
+}
+
+pub spec fn Blame.has_unwound(self, before: Blame, depth: Size) -> Bool {
+  require depth < before.earlier_failures.size
+
+  @has_openings == before.has_openings
+    and @earlier_failures == before.earlier_failures.with_item_at(depth, [])
+    and every other: Size {
+      is_inherited = before.all().has(depth) and before.earlier_failures[depth].has(other)
+      @all().has(other) == ((other != depth and before.all().has(other)) or is_inherited)
+    }
 }

@@ -157,9 +157,9 @@ fn Search.move_after(self, failed: Move) -> Move? {
 // colours in its list. An unrestricted item can't blame them. To it, a new colour is no different
 // from that of an open group which no blamed move is in, and it has failed in all of those.
 fn Search.blame_obstacles(edit self, item: Size) {
-  for depth in @partial.blockers[item] { @blame.add(depth) }
-  if not @may_open() and @partial.lists_unused_colour(item) {
-    @blame.add_openings(() => @partial.openings())
+  @blame.add_all(@partial.blockers[item])
+  if not @may_open() and not @blame.has_openings and @partial.lists_unused_colour(item) {
+    @blame.add_openings(@partial.openings())
   }
 }
 
