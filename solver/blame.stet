@@ -16,8 +16,8 @@ pub type Blame {
   claim every depth: Size {
     if @is_blamed.get(depth) == true { @blamed.has(depth) }
   }
-  claim every failures in @earlier_failures {
-    every earlier in failures { earlier < @is_blamed.size }
+  claim every depth, failures in @earlier_failures {
+    every earlier in failures { earlier < depth }
   }
 
 pub fn Blame.new(max_moves: Size) -> Blame {
@@ -30,7 +30,7 @@ pub fn Blame.new(max_moves: Size) -> Blame {
 }
 
 pub fn Blame.add(edit self, depth: Size) {
-  require depth < @earlier_failures.size
+  proved require depth < @earlier_failures.size
 
   claim @has_added(old self, [depth]) and @has_openings == old @has_openings
   claim never panics
@@ -39,7 +39,7 @@ pub fn Blame.add(edit self, depth: Size) {
 }
 
 pub fn Blame.add_all(edit self, depths: [Size]) {
-  require every depth in depths { depth < @earlier_failures.size }
+  proved require every depth in depths { depth < @earlier_failures.size }
 
   claim @has_added(old self, depths) and @has_openings == old @has_openings
   claim never panics
@@ -53,7 +53,7 @@ pub fn Blame.add_all(edit self, depths: [Size]) {
 
 // Blames every move that opened a group.
 pub fn Blame.add_openings(edit self, openings: [Size]) {
-  require every depth in openings { depth < @earlier_failures.size }
+  proved require every depth in openings { depth < @earlier_failures.size }
 
   claim @has_added(old self, openings) and @has_openings
   claim never panics
@@ -71,7 +71,7 @@ pub fn Blame.depths(self) -> List<Size> {
 // Forgets the latest move, which has been taken back, and returns whether it was to blame. If so,
 // whatever made its item's other moves fail is now to blame too.
 pub fn Blame.unwind(edit self, depth: Size) -> Bool {
-  require depth < @earlier_failures.size
+  proved require depth < @earlier_failures.size
 
   claim result == (old self).all().has(depth) and @has_unwound(old self, depth)
   claim never panics
@@ -88,7 +88,7 @@ pub fn Blame.unwind(edit self, depth: Size) -> Bool {
 
 // Clears the blame, and keeps it in case the new move at this depth is blamed as well.
 pub fn Blame.set_aside(edit self, depth: Size) {
-  require depth < @earlier_failures.size
+  proved require depth < @earlier_failures.size, every earlier in @all() { earlier < depth }
 
   claim @is_clear() and @earlier_failures.size == old @earlier_failures.size
   claim every other in 0..depth { @earlier_failures[other] == (old @earlier_failures)[other] }
@@ -101,7 +101,7 @@ pub fn Blame.set_aside(edit self, depth: Size) {
       other == depth or failures == (old @earlier_failures)[other]
     }
 
-    invariant every other in @earlier_failures[depth] { other < @is_blamed.size }
+    invariant every other in @earlier_failures[depth] { other < depth }
     invariant every other in @blamed[..done] { not @is_blamed[other] }
     invariant every other, is_left in @is_blamed { not is_left or (old @is_blamed)[other] }
     invariant every other in (old self).all() {

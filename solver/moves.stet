@@ -10,6 +10,7 @@ pub data Move { item: Size, rank: Size, group: Size, colour: Size? }
 
 pub spec fn groups_in(moves: [Move]) -> Int {
   claim result >= 0 and every move in moves { move.group < result }
+  claim result == 0 or any move in moves { move.group == result - 1 }
 
   last = moves.last() else return 0
   max(groups_in(moves[..moves.size - 1]), last.group + 1)
@@ -65,7 +66,7 @@ pub spec fn is_first_option(
           and other.item == item
           and other.rank >= rank
           and (may_open or other.group < groups_in(moves)) {
-        first is some(move) and (move.rank < other.rank or move == other)
+        first is some(move) and move.rank <= other.rank
       }
     }
 }
@@ -104,6 +105,20 @@ pub spec fn has_its_rank(palette: Palette, moves: [Move], move: Move) -> Bool {
   if not opens { return listed.get(move.rank) == colour }
   listed.get(move.rank - listed.size) == colour
     and if palette.earlier_twins[colour] is some(twin) { is_in_use(moves, twin) }
+}
+
+// Whether these depths include the first move in each group.
+pub spec fn has_openings(moves: [Move], depths: [Int]) -> Bool {
+  every depth in 0..moves.size {
+    if is_opening(moves, depth) { depths.has(depth) }
+  }
+}
+
+pub spec fn is_opening(moves: [Move], depth: Int) -> Bool {
+  opaque
+
+  moves.get(depth) is some(move)
+    and every earlier in 0..depth { moves[earlier].group != move.group }
 }
 
 pub proof fn a_path_keeps_the_rules(palette: Palette, moves: [Move]) {
@@ -183,4 +198,34 @@ pub proof fn a_complete_path_is_a_colouring(
 
   pigeonhole(group_colours, colour => colour, distinct(colours))
   pigeonhole(distinct(colours), colour => colour, group_colours)
+}
+
+pub proof fn a_rank_has_one_option(palette: Palette, moves: [Move], a: Move, b: Move) {
+  require is_path(palette, moves), is_option(palette, moves, a), is_option(palette, moves, b)
+  require a.item == b.item, a.rank == b.rank
+
+  claim a == b
+
+  no_group_is_empty(palette, moves)
+}
+
+pub proof fn a_path_is_no_longer_than_the_items(palette: Palette, moves: [Move]) {
+  require is_path(palette, moves)
+
+  claim moves.size <= palette.choices.size
+
+  a_path_keeps_the_rules(palette, moves)
+  pigeonhole_in_range(moves, move => move.item, 0, palette.choices.size)
+}
+
+pub proof fn ranks_are_small(palette: Palette, moves: [Move], move: Move) {
+  require is_path(palette, moves), is_option(palette, moves, move)
+
+  claim move.rank < 2 * u32.max_value()
+
+  no_group_is_empty(palette, moves)
+  a_path_is_no_longer_than_the_items(palette, moves)
+  if palette.choices[move.item] is some(listed) {
+    pigeonhole_in_range(listed, colour => colour, 0, palette.colours.size)
+  }
 }

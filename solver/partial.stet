@@ -9,9 +9,10 @@
 part proofs/partial
 
 import ./blocked { Blocked }
+import ./dead_ends { blames_neighbours, has_unused_colour }
 import ./moves {
-  Move, a_complete_path_is_a_colouring, a_path_keeps_the_rules, groups_in, is_coloured,
-  is_first_option, is_in_use, is_option, is_path, may_go_next, no_group_is_empty,
+  Move, a_complete_path_is_a_colouring, a_path_keeps_the_rules, groups_in, has_openings,
+  is_coloured, is_first_option, is_in_use, is_option, is_path, may_go_next, no_group_is_empty,
 }
 import ./palette { Palette }
 import ./rules { distinct }
@@ -127,10 +128,25 @@ pub spec fn Partial.is_complete(self) -> Bool {
 pub fn Partial.group_count(self) -> Size { @groups.size }
 
 // Returns the depth of each move that opened a group.
-pub fn Partial.openings(self) -> List<Size> { @groups.map(group => group.opened_at) }
+pub fn Partial.openings(self) -> List<Size> {
+  claim has_openings(@moves, result) and every depth in result { depth < @moves.size }
+
+  prove every depth, move in @moves { @groups[move.group].opened_at <= depth }
+  @groups.map(group => group.opened_at)
+}
 
 // Returns the depth of the move that opened the newest group.
-pub fn Partial.latest_opening(self) -> Size? { @groups.last()?.opened_at }
+pub fn Partial.latest_opening(self) -> Size? {
+  claim if result is some(depth) {
+    depth < @moves.size
+      and groups_in(@moves[..depth]) < groups_in(@moves)
+      and @moves[depth].group == groups_in(@moves) - 1
+  } else {
+    groups_in(@moves) == 0
+  }
+
+  @groups.last()?.opened_at
+}
 
 // Returns an item's first move of at least this rank. Joining a group comes before opening one.
 pub fn Partial.move_from(self, item: Size, rank: Size, may_open: Bool) -> Move? {
@@ -184,6 +200,11 @@ fn Partial.unrestricted_move_from(self, item: Size, rank: Size, may_open: Bool) 
 
 // Whether an item is restricted to a list that has a colour which isn't in use.
 pub fn Partial.lists_unused_colour(self, item: Size) -> Bool {
+  proved require item < @palette.choices.size
+
+  claim result == has_unused_colour(@palette, @moves, item)
+  claim never panics
+
   @palette.choices[item] is some(listed) and listed.any(colour => @group_of_colour[colour] is none)
 }
 

@@ -8,11 +8,17 @@
 // The budget decides only when to stop, and never which move comes next. That's why a bigger one
 // can't give a worse answer.
 
+part proofs/search
+
 import ./blame { Blame }
 import ./bounds
-import ./moves { Move, is_option }
+import ./dead_ends { Goal, are_hopeless, blames_group, is_dead_end, is_hopeless }
+import ./moves {
+  Move, a_path_is_no_longer_than_the_items, a_rank_has_one_option, groups_in, has_openings,
+  is_first_option, is_opening, is_option, may_go_next, ranks_are_small, there_is_room_for_a_move,
+}
 import ./palette { Palette }
-import ./partial { Partial }
+import ./partial { Partial, blockers_are_the_neighbours_to_blame, too_many_conflicts }
 import ./rules { Rules, count_colours, distinct }
 
 pub type Search {
@@ -23,7 +29,9 @@ pub type Search {
   // This is none once nothing better can exist.
   next_move: Move? = none,
 }
-  claim if @next_move is some(move) { is_option(@partial.palette, @partial.moves, move) }
+  claim @blame.earlier_failures.size == @partial.palette.choices.size
+  claim @partial.palette.rules.needs_at_least(@lower_bound)
+  claim if @best is some(best) { @partial.palette.rules.are_met_by(best.colours) }
 
 pub type Found { pub readonly colours: List<Int>, pub readonly colour_count: Size }
   claim @colour_count == distinct(@colours).size
@@ -32,10 +40,12 @@ pub type Found { pub readonly colours: List<Int>, pub readonly colour_count: Siz
 // It returns none if the lower bound shows that there's no colouring to search for.
 pub fn Search.start(rules: Rules) -> Search? {
   claim if result is some(search) {
-    rules.needs_at_least(search.lower_bound)
+    identical(search.rules(), rules) and search.has_missed_nothing()
   } else {
     rules.are_impossible()
   }
+
+  claim never panics except [too_many_conflicts]
 
   neighbours = rules.neighbours()
   palette = Palette(rules)
@@ -45,7 +55,13 @@ pub fn Search.start(rules: Rules) -> Search? {
     blame: Blame(rules.item_count()),
   }
 
-  while search.descent() is some(move) { search.partial.make(move) }
+  while search.descent() is some(move) {
+    invariant identical(search.rules(), rules) and search.is_descending()
+    decreases rules.item_count() - search.partial.moves.size
+
+    search.make(move)
+  }
+
   search.turn_back()
   search
 }
@@ -55,12 +71,15 @@ pub fn Search.is_finished(self) -> Bool { @next_move is none }
 
 pub fn Search.run(edit self, budget: Int) {
   require budget >= 0
+  proved require @has_missed_nothing()
 
   claim identical(some(self), after(old self, budget))
-  claim @lower_bound == old @lower_bound
+  claim @has_missed_nothing() and @has_the_problem_of(old self)
+  claim never panics
 
   for taken in 0..budget {
-    invariant identical(some(self), after(old self, taken)) and @lower_bound == old @lower_bound
+    invariant identical(some(self), after(old self, taken))
+    invariant @has_missed_nothing() and @has_the_problem_of(old self)
 
     if @is_finished() { return }
     @step()
@@ -68,16 +87,43 @@ pub fn Search.run(edit self, budget: Int) {
 }
 
 fn Search.step(edit self) {
-  claim @is_no_worse_than(old self) and @lower_bound == old @lower_bound
+  proved require @has_missed_nothing()
 
-  move = @next_move.take() else return
-  @partial.make(move)
+  claim @has_missed_nothing() and @has_the_problem_of(old self) and @is_no_worse_than(old self)
+  claim never panics
+
+  move = @next_move else return
+  @make(move)
   @next_move = @descent()
   if @next_move is none { @turn_back() }
 }
 
+fn Search.make(edit self, move: Move) {
+  proved require @is_descending() and @is_next(move)
+
+  claim @is_descending() and @has_the_goal_of(old self)
+  claim old @partial.moves.size < @partial.moves.size <= @rules().item_count()
+  claim never panics
+
+  proof there_is_room_for_a_move(@partial.palette, @partial.moves, move.item)
+  proof one_more_move(@goal(), @partial.moves, move, @blame.earlier_failures)
+  @partial.make(move)
+}
+
 // Returns the next item's first move, or none if that item has no move or there's no item left.
-fn Search.descent(self) -> Move? { @partial.move_from(try @partial.next_item(), 0, @may_open()) }
+fn Search.descent(self) -> Move? {
+  proved require @is_descending()
+
+  claim if result is some(move) { @is_next(move) } else { @has_no_way_down() }
+  claim never panics
+
+  item = try @partial.next_item()
+  proof there_is_room_for_a_move(@partial.palette, @partial.moves, item)
+  first = @partial.move_from(item, 0, @may_open())
+  proof nothing_comes_before_the_first(@goal(), @partial.moves, @blame.all(), item, first)
+  proof nothing_comes_before_the_first(@goal(), @partial.moves, @failures_here(), item, first)
+  first
+}
 
 // Whether a colouring with one more group could still beat the best.
 fn Search.may_open(self) -> Bool {
@@ -87,7 +133,11 @@ fn Search.may_open(self) -> Bool {
 
 // Ends a descent. It keeps the colouring if that's complete, and finds the next move to try.
 fn Search.turn_back(edit self) {
-  proved require @next_move is none
+  proved require @is_descending() and @has_no_way_down()
+
+  claim @has_missed_nothing() and @has_the_problem_of(old self)
+  claim @goal().limit <= (old self).goal().limit
+  claim never panics
 
   if @partial.next_item() is some(stuck) {
     @blame_obstacles(stuck)
@@ -104,7 +154,18 @@ fn Search.turn_back(edit self) {
       return
     }
 
-    if @partial.latest_opening() is some(depth) { @blame.add(depth) }
+    proof a_stricter_goal_revives_no_move(
+      (old self).goal(),
+      @goal(),
+      @partial.moves,
+      @blame.earlier_failures,
+    )
+    proof a_path_is_no_longer_than_the_items(@partial.palette, @partial.moves)
+    prove colour_count > 0
+    if @partial.latest_opening() is some(depth) {
+      @blame.add(depth)
+      prove @blame.all().has(depth)
+    }
   }
 
   @next_move = @backjump()
@@ -112,15 +173,17 @@ fn Search.turn_back(edit self) {
 
 // Takes back moves until it reaches a blamed one whose item has another, and returns that other.
 fn Search.backjump(edit self) -> Move? {
-  proved require @next_move is none
+  proved require @must_go_back()
 
-  claim if result is some(next) { is_option(@partial.palette, @partial.moves, next) }
+  claim @has_the_goal_of(old self) and @may_go_on_with(result)
+  claim never panics
 
-  while @partial.undo() is some(undone) {
-    depth = @partial.moves.size
-    if not @blame.unwind(depth) { continue }
+  while @take_back_blamed() is some(undone) {
+    invariant @has_the_goal_of(old self) and @must_go_back()
+    decreases @partial.moves.size
+
     if @move_after(undone) is some(move) {
-      @blame.set_aside(depth)
+      @set_blame_aside(proof_only(move))
       return move
     }
 
@@ -130,25 +193,99 @@ fn Search.backjump(edit self) -> Move? {
   none
 }
 
+// Takes back the moves as far as the latest blamed one, and returns that.
+fn Search.take_back_blamed(edit self) -> Move? {
+  proved require @must_go_back()
+
+  claim @has_the_goal_of(old self)
+  claim if result is some(move) {
+    @has_failed(move) and @partial.moves.size < old @partial.moves.size
+  } else {
+    @rules().needs_at_least(@goal().limit)
+  }
+
+  claim never panics
+
+  loop {
+    invariant @has_the_goal_of(old self) and @must_go_back()
+    invariant @partial.moves.size <= old @partial.moves.size
+    decreases @partial.moves.size
+
+    spec before = self
+    undone = @partial.undo() else break
+    proof there_is_room_for_a_move(@partial.palette, @partial.moves, undone.item)
+    was_blamed = @blame.unwind(@partial.moves.size)
+    proof taking_back_a_move(before, self, undone)
+    if was_blamed { return undone }
+  }
+
+  prove @partial.moves == []
+  proof dead_ends.a_dead_end_at_the_start_is_final(@goal(), @blame.all())
+  none
+}
+
+// Keeps the blame as the reason why the moves before the next one failed.
+fn Search.set_blame_aside(edit self, next: ProofOnly<Move>) {
+  proved require @is_retreating() and groups_in(@partial.moves) < @goal().limit
+  proved require @is_next_given(@blame.all(), next)
+
+  claim @has_the_goal_of(old self) and @is_descending() and @is_next(next)
+  claim never panics
+
+  proof there_is_room_for_a_move(@partial.palette, @partial.moves, next.item)
+  @blame.set_aside(@partial.moves.size)
+  proof dead_ends.moves_stay_hopeless(
+    @goal(),
+    @partial.moves,
+    (old @blame).all(),
+    next.item,
+    next,
+    @goal(),
+    @failures_here(),
+  )
+}
+
 // Returns the next move that's worth trying for an item whose move has failed.
 //
 // To an unrestricted item, the groups that no blamed move is in are all alike, and so is a new one.
 // Once it has failed in one of them, it would fail in the rest for the same reason.
 fn Search.move_after(self, failed: Move) -> Move? {
-  proved require is_option(@partial.palette, @partial.moves, failed)
+  proved require @has_failed(failed)
 
-  claim if result is some(move) { is_option(@partial.palette, @partial.moves, move) }
+  claim if result is some(move) {
+    @is_next_given(@blame.all(), move)
+  } else {
+    @has_run_out(failed.item)
+  }
 
+  claim never panics
+
+  proof what_a_failure_rules_out(self, failed)
   item = failed.item
   var next = try @partial.move_from(item, failed.rank + 1, @may_open())
   if @partial.palette.choices[item] is not none { return next }
-  blamed_groups = Set.of(@blame.depths().map(depth => @partial.moves[depth].group))
+  blamed_groups = @blamed_groups()
   if blamed_groups.has(failed.group) { return next }
   while not blamed_groups.has(next.group) {
+    invariant next.item == item and next.rank > failed.rank and @is_next_given(@blame.all(), next)
+    decreases 2 * u32.max_value() - next.rank
+
     next = try @partial.move_from(item, next.rank + 1, false)
   }
 
   next
+}
+
+fn Search.blamed_groups(self) -> Set<Size> {
+  proved require @is_retreating()
+
+  claim every group: Size {
+    result.has(group) == blames_group(@partial.moves, @blame.all(), group)
+  }
+
+  claim never panics
+
+  Set.of(@blame.depths().map(depth => @partial.moves[depth].group))
 }
 
 // Blames the moves that keep an uncoloured item from its colours.
@@ -157,10 +294,32 @@ fn Search.move_after(self, failed: Move) -> Move? {
 // colours in its list. An unrestricted item can't blame them. To it, a new colour is no different
 // from that of an open group which no blamed move is in, and it has failed in all of those.
 fn Search.blame_obstacles(edit self, item: Size) {
+  proved require @is_retreating() and @has_run_out(item)
+
+  claim @must_go_back() and @has_the_goal_of(old self) and @partial.moves == old @partial.moves
+  claim never panics
+
+  proof there_is_room_for_a_move(@partial.palette, @partial.moves, item)
+  proof blockers_are_the_neighbours_to_blame(@partial, item)
   @blame.add_all(@partial.blockers[item])
+  proof more_blame_keeps_the_openings(@partial.moves, (old @blame).all(), @blame.all())
   if not @may_open() and not @blame.has_openings and @partial.lists_unused_colour(item) {
-    @blame.add_openings(@partial.openings())
+    openings = @partial.openings()
+    @blame.add_openings(openings)
+    proof more_blame_keeps_the_openings(@partial.moves, openings, @blame.all())
   }
+
+  proof blaming_the_obstacles(old self, self, item)
+}
+
+pub spec fn Search.rules(self) -> Rules { @partial.palette.rules }
+
+// Whether all that the search has passed over is hopeless. Once it has finished, this says that no
+// colouring has fewer colours than its best.
+pub spec fn Search.has_missed_nothing(self) -> Bool { @may_go_on_with(@next_move) }
+
+pub spec fn Search.has_the_problem_of(self, earlier: Search) -> Bool {
+  identical(@rules(), earlier.rules()) and @lower_bound == earlier.lower_bound
 }
 
 // Whether a search has a colouring that's as good as the earlier one's, and is unchanged if that
@@ -173,6 +332,10 @@ pub spec fn Search.is_no_worse_than(self, earlier: Search) -> Bool {
 
 // A search after some steps, or none if one of them would panic.
 pub spec fn after(search: Search, steps: Int) -> Search? {
+  require search.has_missed_nothing()
+
+  claim if result is some(later) { later.has_missed_nothing() }
+
   if steps <= 0 { return search }
   before = try after(search, steps - 1)
   if before.is_finished() { before } else { stepped(before) }
@@ -180,7 +343,11 @@ pub spec fn after(search: Search, steps: Int) -> Search? {
 
 // Only proofs call this, since they can't call a method that edits.
 fn stepped(search: Search) -> Search? {
-  claim result is some(next) and next.is_no_worse_than(search)
+  proved require search.has_missed_nothing()
+
+  claim result is some(next) and next.is_no_worse_than(search) and next.has_missed_nothing()
+  claim never panics
+  claim terminates
 
   var next = copy search
   next.step()
@@ -188,7 +355,7 @@ fn stepped(search: Search) -> Search? {
 }
 
 pub proof fn more_steps_are_no_worse(search: Search, fewer: Int, more: Int) {
-  require fewer <= more
+  require search.has_missed_nothing(), fewer <= more
 
   claim if after(search, more) is some(later) {
     after(search, fewer) is some(earlier) and later.is_no_worse_than(earlier)

@@ -262,3 +262,12 @@ spec fn Partial.names(self, colour: Int) -> Bool {
     group.colour is some(at) and @palette.colours.get(at) == colour
   }
 }
+
+pub proof fn blockers_are_the_neighbours_to_blame(partial: Partial, item: Size) {
+  require may_go_next(partial.palette, partial.moves, item)
+
+  claim every depth in partial.blockers[item] { depth < partial.moves.size }
+  claim blames_neighbours(partial.palette, partial.moves, partial.blockers[item], item)
+
+  blockers_explain_the_lost_groups(partial.palette, partial.moves, item)
+}
