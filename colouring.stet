@@ -2,8 +2,9 @@
 
 pub module
 
+import ./solver/partial { too_many_conflicts }
 import ./solver/rules { Rules, distinct }
-import ./solver/search { Search, more_steps_are_no_worse }
+import ./solver/search { Search, a_finished_search_is_right, more_steps_are_no_worse }
 
 // The items, the pairs of them that conflict, and the colours that each may have. An item is any
 // value that could be a Map's key, and a colour is any Int.
@@ -122,11 +123,20 @@ pub fn Problem.solve(self, budget: Budget = 0) -> Outcome<Item> {
       and @needs_at_least(found.lower_bound)
   }
 
+  // No colouring has fewer colours than one that's marked minimal.
+  claim if result is :coloured(found) and found.is_minimal { @needs_at_least(found.colour_count) }
+  claim if result is :impossible { @is_impossible() }
+  claim never panics except [too_many_conflicts]
+  claim terminates
+
+  proof if @rules.are_impossible() { impossible_by_item(self) }
   var search = Search.start(@rules) else return :impossible
   search.run(budget)
+  proof if search.is_finished() { a_finished_search_is_right(search) }
   best = search.best else return if search.is_finished() { :impossible } else { :not_found }
   if not @rules.accept(best.colours) { panic("the search broke one of the problem's rules") }
   proof bound_holds_by_item(self, search.lower_bound)
+  proof if search.is_finished() { bound_holds_by_item(self, best.colour_count) }
   :coloured(Colouring {
     colours: @by_item(best.colours),
     colour_count: best.colour_count,
@@ -149,6 +159,11 @@ pub spec fn Problem.needs_at_least(self, count: Int) -> Bool {
   every colours: Map<Item, Int> {
     if @is_solved_by(colours) { distinct(colours.values()).size >= count }
   }
+}
+
+// Whether no colouring solves the problem.
+pub spec fn Problem.is_impossible(self) -> Bool {
+  every colours: Map<Item, Int> { not @is_solved_by(colours) }
 }
 
 pub fn Problem.has_item(self, item: Item) -> Bool { @items.has(item) }
@@ -222,5 +237,15 @@ proof fn bound_holds_by_item<Item: Key + Copy + Owned>(problem: Problem<Item>, c
     numbered = problem.items.keys().map(item => colours[item])
     prove problem.rules.are_met_by(numbered)
     pigeonhole(distinct(numbered), colour => colour, distinct(colours.values()))
+  }
+}
+
+proof fn impossible_by_item<Item: Key + Copy + Owned>(problem: Problem<Item>) {
+  require problem.rules.are_impossible()
+
+  claim problem.is_impossible()
+
+  prove every colours: Map<Item, Int> { not problem.is_solved_by(colours) } by {
+    prove problem.rules.are_met_by(problem.items.keys().map(item => colours[item]))
   }
 }

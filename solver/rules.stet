@@ -119,7 +119,7 @@ pub spec fn Rules.are_impossible(self) -> Bool {
 
 // The colours without their repeats.
 pub spec fn distinct(colours: [Int]) -> [Int] {
-  claim result.all_distinct(colour => colour)
+  claim result.size <= colours.size and result.all_distinct(colour => colour)
   claim every colour in colours { result.has(colour) }
   claim every colour in result { colours.has(colour) }
 

@@ -314,9 +314,22 @@ fn Search.blame_obstacles(edit self, item: Size) {
 
 pub spec fn Search.rules(self) -> Rules { @partial.palette.rules }
 
-// Whether all that the search has passed over is hopeless. Once it has finished, this says that no
-// colouring has fewer colours than its best.
-pub spec fn Search.has_missed_nothing(self) -> Bool { @may_go_on_with(@next_move) }
+// Whether all that the search has passed over is hopeless.
+pub spec fn Search.has_missed_nothing(self) -> Bool {
+  opaque
+
+  @may_go_on_with(@next_move)
+}
+
+pub proof fn a_finished_search_is_right(search: Search) {
+  require search.has_missed_nothing(), search.is_finished()
+
+  claim if search.best is some(best) {
+    search.rules().needs_at_least(best.colour_count)
+  } else {
+    search.rules().are_impossible()
+  }
+}
 
 pub spec fn Search.has_the_problem_of(self, earlier: Search) -> Bool {
   identical(@rules(), earlier.rules()) and @lower_bound == earlier.lower_bound
