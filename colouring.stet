@@ -126,6 +126,7 @@ pub fn Problem.solve(self, budget: Budget = 0) -> Outcome<Item> {
   // No colouring has fewer colours than one that's marked minimal.
   claim if result is :coloured(found) and found.is_minimal { @needs_at_least(found.colour_count) }
   claim if result is :impossible { @is_impossible() }
+  claim if @has_no_restrictions() { result is :coloured(_) }
   claim never panics except [too_many_conflicts]
   claim terminates
 
@@ -165,6 +166,9 @@ pub spec fn Problem.needs_at_least(self, count: Int) -> Bool {
 pub spec fn Problem.is_impossible(self) -> Bool {
   every colours: Map<Item, Int> { not @is_solved_by(colours) }
 }
+
+// Whether every item may have any colour, as it may until it's fixed or restricted.
+pub spec fn Problem.has_no_restrictions(self) -> Bool { @rules.restrict_nothing() }
 
 pub fn Problem.has_item(self, item: Item) -> Bool { @items.has(item) }
 

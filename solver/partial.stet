@@ -153,6 +153,7 @@ pub fn Partial.move_from(self, item: Size, rank: Size, may_open: Bool) -> Move? 
   proved require may_go_next(@palette, @moves, item)
 
   claim is_first_option(result, @palette, @moves, item, rank, may_open)
+  claim if @palette.choices[item] is none and may_open and rank == 0 { result is not none }
   claim never panics
 
   proof the_lists_give_the_options(self, item)
@@ -185,6 +186,7 @@ fn Partial.unrestricted_move_from(self, item: Size, rank: Size, may_open: Bool) 
   proved require may_go_next(@palette, @moves, item) and @palette.choices[item] is none
 
   claim is_first_option(result, @palette, @moves, item, rank, may_open)
+  claim if @palette.choices[item] is none and may_open and rank == 0 { result is not none }
   claim never panics
 
   proof the_lists_give_the_options(self, item)

@@ -117,6 +117,16 @@ pub spec fn Rules.are_impossible(self) -> Bool {
   every colours: List<Int> { not @are_met_by(colours) }
 }
 
+pub spec fn Rules.restrict_nothing(self) -> Bool {
+  every choice in @choices { choice is none }
+}
+
+pub proof fn only_restrictions_make_it_impossible(rules: Rules) {
+  claim if rules.restrict_nothing() { not rules.are_impossible() } by {
+    prove rules.are_met_by(range_list(0, rules.choices.size))
+  }
+}
+
 // The colours without their repeats.
 pub spec fn distinct(colours: [Int]) -> [Int] {
   claim result.size <= colours.size and result.all_distinct(colour => colour)

@@ -19,7 +19,7 @@ import ./moves {
 }
 import ./palette { Palette }
 import ./partial { Partial, blockers_are_the_neighbours_to_blame, too_many_conflicts }
-import ./rules { Rules, count_colours, distinct }
+import ./rules { Rules, count_colours, distinct, only_restrictions_make_it_impossible }
 
 pub type Search {
   partial: Partial,
@@ -45,8 +45,10 @@ pub fn Search.start(rules: Rules) -> Search? {
     rules.are_impossible()
   }
 
+  claim if rules.restrict_nothing() { result is some(search) and search.best is not none }
   claim never panics except [too_many_conflicts]
 
+  proof only_restrictions_make_it_impossible(rules)
   neighbours = rules.neighbours()
   palette = Palette(rules)
   var search = Search {
@@ -74,12 +76,13 @@ pub fn Search.run(edit self, budget: Int) {
   proved require @has_missed_nothing()
 
   claim identical(some(self), after(old self, budget))
-  claim @has_missed_nothing() and @has_the_problem_of(old self)
+  claim @has_missed_nothing() and @has_the_problem_of(old self) and @is_no_worse_than(old self)
   claim never panics
 
   for taken in 0..budget {
     invariant identical(some(self), after(old self, taken))
     invariant @has_missed_nothing() and @has_the_problem_of(old self)
+    invariant @is_no_worse_than(old self)
 
     if @is_finished() { return }
     @step()
@@ -115,6 +118,10 @@ fn Search.descent(self) -> Move? {
   proved require @is_descending()
 
   claim if result is some(move) { @is_next(move) } else { @has_no_way_down() }
+  claim if result is none and @best is none and @rules().restrict_nothing() {
+    @partial.next_item() is none
+  }
+
   claim never panics
 
   item = try @partial.next_item()
@@ -137,6 +144,7 @@ fn Search.turn_back(edit self) {
 
   claim @has_missed_nothing() and @has_the_problem_of(old self)
   claim @goal().limit <= (old self).goal().limit
+  claim if (old @partial).next_item() is none { @best is not none }
   claim never panics
 
   if @partial.next_item() is some(stuck) {
