@@ -19,6 +19,16 @@ fn main() {
 
   expect_minimal("an item that conflicts with every fixed colour", star, size + 1)
 
+  // Each list shares a colour with the next, so one long chain links all the colours into a family.
+  var chain = numbered(size)
+  for item in 0..size {
+    chain.restrict(item, [size - item - 1, size - item])
+    chain.add_item(size + item)
+    chain.fix(size + item, item)
+  }
+
+  expect_minimal("a chain of overlapping lists", chain, size)
+
   // Every item of the ring turns out to need a third colour while all the fixed ones are in use.
   var crowded = ring()
   for item in 0..size {
