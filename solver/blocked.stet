@@ -90,7 +90,8 @@ pub spec fn Blocked.holds(self, item: Size, group: Size) -> Bool {
   opaque
 
   if item >= @item_count() { return false }
-  at = @word_for(item, group) else return @beyond_rows.has((item, group))
+  at = @row_starts[item] + group / 64
+  if at >= @row_starts[item + 1] { return @beyond_rows.has((item, group)) }
   @words.get(at) is some(word) and (word & bit_for(group)) != 0
 }
 
