@@ -67,6 +67,7 @@ pub fn find(neighbours: [List<u32>], order: [Size], families: [Size?]) -> Map<Si
     edit largest = cliques.get_or_insert(family, [])
     if earlier[start].size < largest.size or (effort == 0 and not largest.is_empty()) { continue }
     clique = grow(earlier, start, edit effort)
+    proof a_chain_is_a_clique(clique, family, earlier, neighbours, order, families)
     if clique.size > largest.size { largest = clique.map(at => order[at]) }
   }
 
@@ -116,12 +117,12 @@ fn grow(earlier: [List<u32>], start: Int, edit effort: Int) -> List<Int> {
     every other in list { other < at }
   }
 
-  claim effort >= 0 and is_chain(result, earlier)
+  claim effort >= 0 and result.first() == start and is_chain(result, earlier)
   claim never panics
 
   var clique: List<Int> = [start], candidates = copy earlier[start]
   while candidates.pop() is some(latest) {
-    invariant effort >= 0 and is_chain(clique, earlier)
+    invariant effort >= 0 and clique.first() == start and is_chain(clique, earlier)
     invariant every candidate in candidates {
       candidate < earlier.size and every member in clique { earlier[member].has(candidate) }
     }
@@ -168,6 +169,8 @@ pub spec fn is_clique_of(
   neighbours: [List<u32>],
   families: [Size?],
 ) -> Bool {
+  opaque
+
   every at, item in items {
     item < min(neighbours.size, families.size)
       and families[item] == family
@@ -202,6 +205,21 @@ spec fn is_chain(positions: [Int], earlier: [List<u32>]) -> Bool {
         any other in earlier[positions[before]] { other == position }
       }
     }
+}
+
+proof fn a_chain_is_a_clique(
+  chain: [Int],
+  family: Size,
+  earlier: [List<u32>],
+  neighbours: [List<u32>],
+  order: [Size],
+  families: [Size?],
+) {
+  require is_order(order, neighbours.size), earlier.size == order.size, families.size == order.size
+  require are_relatives(earlier, neighbours, order, families), is_chain(chain, earlier)
+  require chain.size > 0, families[order[chain[0]]] == family
+
+  claim is_clique_of(family, chain.map(at => order[at]), neighbours, families)
 }
 
 proof fn no_list_is_read_twice(lists: [List<u32>], order: [Size]) {

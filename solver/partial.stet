@@ -228,57 +228,23 @@ pub fn Partial.make(edit self, move: Move) {
 
   @group_of_item[move.item] = move.group
   @uncoloured.withdraw(move.item)
-  spec others = @neighbours[move.item]
+  proof only_uncoloured_neighbours_lose(old self, old @moves, @moves)
   for done, other in @neighbours[move.item] {
-    invariant @neighbours.size
-      == @blocked.item_count()
-      == @blockers.size
-      == @scores.size
-      == @uncoloured.scores.size
-    invariant every item, depths in @blockers {
-      if is_among(item, others[..done]) {
-        is_tracked(item, @moves, @palette, @blocked, depths)
-      } else {
-        is_tracked(item, old @moves, @palette, @blocked, depths)
-      }
+    invariant @has_updated(@neighbours[move.item][..done], old @moves)
+
+    prove @is_right_for(other, old @moves) by {
+      prove not is_among(other, @neighbours[move.item][..done])
     }
 
-    invariant every item, score in @scores {
-      if is_among(item, others[..done]) {
-        score == score_after(@moves, @palette, item, @neighbours[item].size, @colour_weight)
-      } else {
-        score == (old @scores)[item]
-      }
-    }
-
-    invariant every item, entered in @uncoloured.scores {
-      entered == if @group_of_item[item] is none { @scores[item] } else { withdrawn }
-    }
-
-    prove not is_among(other, others[..done])
-    proof score_is_in_range(@moves, @palette, other, @neighbours[other], @colour_weight)
-    proof score_is_in_range(old @moves, @palette, other, @neighbours[other], @colour_weight)
     if @group_of_item[other] is not none { continue }
-    proof one_more_loss(
-      @palette,
-      old @moves,
-      @moves,
-      other,
-      @neighbours[other].size,
-      @colour_weight,
-    )
-    prove is_tracked(other, old @moves, @palette, @blocked, @blockers[other])
-    prove @scores[other]
-      == score_after(old @moves, @palette, other, @neighbours[other].size, @colour_weight)
+    proof one_more_loss(old self, old @moves, @moves, other)
     @scores[other] -= 1
     if @palette.may_have(other, move.colour) and @blocked.add(other, move.group) {
       @blockers[other].push(depth)
       @scores[other] += @colour_weight
     }
 
-    prove is_tracked(other, @moves, @palette, @blocked, @blockers[other])
-    prove @scores[other]
-      == score_after(@moves, @palette, other, @neighbours[other].size, @colour_weight)
+    prove @is_right_for(other, @moves)
     @uncoloured.enter(other, @scores[other])
   }
 }
@@ -298,48 +264,16 @@ pub fn Partial.undo(edit self) -> Move? {
   move = try @moves.pop()
   proof no_group_is_empty(@palette, @moves)
   depth = @moves.size
-  spec others = @neighbours[move.item]
+  proof only_uncoloured_neighbours_lose(old self, @moves, old @moves)
   for done, other in @neighbours[move.item] {
-    invariant @neighbours.size
-      == @blocked.item_count()
-      == @blockers.size
-      == @scores.size
-      == @uncoloured.scores.size
-    invariant every item, depths in @blockers {
-      if is_among(item, others[..done]) {
-        is_tracked(item, @moves, @palette, @blocked, depths)
-      } else {
-        is_tracked(item, old @moves, @palette, @blocked, depths)
-      }
+    invariant @has_updated(@neighbours[move.item][..done], old @moves)
+
+    prove @is_right_for(other, old @moves) by {
+      prove not is_among(other, @neighbours[move.item][..done])
     }
 
-    invariant every item, score in @scores {
-      if is_among(item, others[..done]) {
-        score == score_after(@moves, @palette, item, @neighbours[item].size, @colour_weight)
-      } else {
-        score == (old @scores)[item]
-      }
-    }
-
-    invariant every item, entered in @uncoloured.scores {
-      entered == if @group_of_item[item] is none { @scores[item] } else { withdrawn }
-    }
-
-    prove not is_among(other, others[..done])
-    proof score_is_in_range(@moves, @palette, other, @neighbours[other], @colour_weight)
-    proof score_is_in_range(old @moves, @palette, other, @neighbours[other], @colour_weight)
     if @group_of_item[other] is not none { continue }
-    proof one_more_loss(
-      @palette,
-      @moves,
-      old @moves,
-      other,
-      @neighbours[other].size,
-      @colour_weight,
-    )
-    prove is_tracked(other, old @moves, @palette, @blocked, @blockers[other])
-    prove @scores[other]
-      == score_after(old @moves, @palette, other, @neighbours[other].size, @colour_weight)
+    proof one_more_loss(old self, @moves, old @moves, other)
     @scores[other] += 1
     if @blockers[other].last() == depth {
       _ = @blockers[other].pop()
@@ -347,15 +281,12 @@ pub fn Partial.undo(edit self) -> Move? {
       @scores[other] -= @colour_weight
     }
 
-    prove is_tracked(other, @moves, @palette, @blocked, @blockers[other])
-    prove @scores[other]
-      == score_after(@moves, @palette, other, @neighbours[other].size, @colour_weight)
+    prove @is_right_for(other, @moves)
     @uncoloured.enter(other, @scores[other])
   }
 
   proof score_is_in_range(@moves, @palette, move.item, @neighbours[move.item], @colour_weight)
-  prove @scores[move.item]
-    == score_after(@moves, @palette, move.item, @neighbours[move.item].size, @colour_weight)
+  prove every item in 0..@scores.size { @is_right_for(item, @moves) }
   @uncoloured.enter(move.item, @scores[move.item])
   @group_of_item[move.item] = none
   if @groups[move.group].opened_at == depth {

@@ -56,7 +56,7 @@ spec fn losses(palette: Palette, moves: [Move], item: Size) -> Losses {
   }
 }
 
-// Whether an item's blocked groups, blockers and score are right for these moves.
+// Whether an item's blocked groups and blockers are right for these moves.
 spec fn is_tracked(
   item: Size,
   moves: [Move],
@@ -86,31 +86,80 @@ spec fn score_after(moves: [Move], palette: Palette, item: Size, degree: Int, we
   (head_start + lost.groups.size) * weight + degree - lost.neighbours.size
 }
 
-proof fn one_more_loss(
-  palette: Palette,
-  earlier: [Move],
-  moves: [Move],
-  item: Size,
-  degree: Int,
-  weight: Int,
-) {
+spec fn Partial.is_right_for(self, item: Size, moves: [Move]) -> Bool {
+  require item < @scores.size
+  require @palette.choices.size == @neighbours.size == @blockers.size == @scores.size
+
+  is_tracked(item, moves, @palette, @blocked, @blockers[item])
+    and @scores[item] == score_after(moves, @palette, item, @neighbours[item].size, @colour_weight)
+}
+
+// This holds while a move is being made or taken back. The updated items are right for the moves as
+// they are now, and the rest for the moves as they were.
+spec fn Partial.has_updated(self, updated: [u32], before: [Move]) -> Bool {
+  count = @palette.choices.size
+  count == @neighbours.size == @blockers.size == @scores.size
+    and count == @blocked.item_count() == @uncoloured.scores.size
+    and (every item in 0..count {
+      if is_among(item, updated) {
+        @is_right_for(item, @moves)
+      } else {
+        @is_right_for(item, before)
+      }
+    })
+    and count == @group_of_item.size
+    and every item, entered in @uncoloured.scores {
+      entered == if @group_of_item[item] is none { @scores[item] } else { withdrawn }
+    }
+}
+
+spec fn is_among(item: Int, others: [u32]) -> Bool {
+  any other in others { other == item }
+}
+
+proof fn only_uncoloured_neighbours_lose(partial: Partial, earlier: [Move], moves: [Move]) {
   require moves.size == earlier.size + 1, moves[..earlier.size] == earlier
+  require moves[earlier.size].item < partial.neighbours.size
+
+  spec palette = partial.palette
+  spec weight = partial.colour_weight
+
+  claim every item, others in partial.neighbours {
+    if is_coloured(moves, item)
+        or not is_among(item, partial.neighbours[moves[earlier.size].item]) {
+      losses(palette, moves, item) == losses(palette, earlier, item)
+        and score_after(moves, palette, item, others.size, weight)
+          == score_after(earlier, palette, item, others.size, weight)
+    }
+  }
+}
+
+proof fn one_more_loss(partial: Partial, earlier: [Move], moves: [Move], item: Size) {
+  spec palette = partial.palette
+
+  require moves.size == earlier.size + 1, moves[..earlier.size] == earlier, is_path(palette, moves)
   require item < palette.choices.size, not is_coloured(moves, item)
   require palette.rules.has_conflict(moves[earlier.size].item, item)
 
   spec last = moves[earlier.size]
+  spec others = partial.neighbours[item]
+  spec weight = partial.colour_weight
   spec before = losses(palette, earlier, item)
   spec now = losses(palette, moves, item)
-  spec gain = score_after(moves, palette, item, degree, weight)
-    - score_after(earlier, palette, item, degree, weight)
+  spec score_before = score_after(earlier, palette, item, others.size, weight)
+  spec score_now = score_after(moves, palette, item, others.size, weight)
 
+  claim 0 <= score_before <= Int.max_value() - weight and 0 <= score_now <= Int.max_value() - weight
   claim if palette.allows(item, last.colour) and not before.groups.has(last.group) {
     now.groups == before.groups + [last.group]
       and now.depths == before.depths + [earlier.size]
-      and gain == weight - 1
+      and score_now == score_before + weight - 1
   } else {
-    now.groups == before.groups and now.depths == before.depths and gain == -1
+    now.groups == before.groups and now.depths == before.depths and score_now == score_before - 1
   }
+
+  score_is_in_range(earlier, palette, item, others, weight)
+  score_is_in_range(moves, palette, item, others, weight)
 }
 
 proof fn lost_neighbours_are_distinct(palette: Palette, moves: [Move], item: Size) {
@@ -172,10 +221,6 @@ proof fn blockers_explain_the_lost_groups(palette: Palette, moves: [Move], item:
   if moves.size > 0 {
     blockers_explain_the_lost_groups(palette, moves[..moves.size - 1], item)
   }
-}
-
-spec fn is_among(item: Int, others: [u32]) -> Bool {
-  any other in others { other == item }
 }
 
 // What it takes for a move to be an option, in terms of Partial's lists.
