@@ -131,8 +131,7 @@ pub fn Problem.solve(self, budget: Budget = 0) -> Outcome<Item> {
   claim terminates
 
   proof if @rules.are_impossible() { impossible_by_item(self) }
-  var search = Search.start(@rules) else return :impossible
-  search.run(budget)
+  search = Search.within(@rules, budget) else return :impossible
   proof if search.is_finished() { a_finished_search_is_right(search) }
   best = search.best else return if search.is_finished() { :impossible } else { :not_found }
   if not @rules.accept(best.colours) { panic("the search broke one of the problem's rules") }

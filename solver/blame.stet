@@ -29,7 +29,7 @@ pub fn Blame.new(max_moves: Size) -> Blame {
   }
 }
 
-pub fn Blame.add(edit self, depth: Size) {
+internal fn Blame.add(edit self, depth: Size) {
   proved require depth < @earlier_failures.size
 
   claim @has_added(old self, [depth]) and @has_openings == old @has_openings
@@ -38,7 +38,7 @@ pub fn Blame.add(edit self, depth: Size) {
   if not replace(edit @is_blamed[depth], true) { @blamed.push(depth) }
 }
 
-pub fn Blame.add_all(edit self, depths: [Size]) {
+internal fn Blame.add_all(edit self, depths: [Size]) {
   proved require every depth in depths { depth < @earlier_failures.size }
 
   claim @has_added(old self, depths) and @has_openings == old @has_openings
@@ -52,7 +52,7 @@ pub fn Blame.add_all(edit self, depths: [Size]) {
 }
 
 // Blames every move that opened a group.
-pub fn Blame.add_openings(edit self, openings: [Size]) {
+internal fn Blame.add_openings(edit self, openings: [Size]) {
   proved require every depth in openings { depth < @earlier_failures.size }
 
   claim @has_added(old self, openings) and @has_openings
@@ -70,7 +70,7 @@ pub fn Blame.depths(self) -> List<Size> {
 
 // Forgets the latest move, which has been taken back, and returns whether it was to blame. If so,
 // whatever made its item's other moves fail is now to blame too.
-pub fn Blame.unwind(edit self, depth: Size) -> Bool {
+internal fn Blame.unwind(edit self, depth: Size) -> Bool {
   proved require depth < @earlier_failures.size
 
   claim result == (old self).all().has(depth) and @has_unwound(old self, depth)
@@ -87,7 +87,7 @@ pub fn Blame.unwind(edit self, depth: Size) -> Bool {
 }
 
 // Clears the blame, and keeps it in case the new move at this depth is blamed as well.
-pub fn Blame.set_aside(edit self, depth: Size) {
+internal fn Blame.set_aside(edit self, depth: Size) {
   proved require depth < @earlier_failures.size, every earlier in @all() { earlier < depth }
 
   claim @is_clear() and @earlier_failures.size == old @earlier_failures.size

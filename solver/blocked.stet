@@ -14,7 +14,7 @@ pub type Blocked {
 
 const neighbours_per_word = 16
 
-pub fn Blocked.new(degrees: [Size]) -> Blocked {
+internal fn Blocked.new(degrees: [Size]) -> Blocked {
   proved require degrees.sum() <= 2 * u32.max_value()
 
   claim result.item_count() == degrees.size

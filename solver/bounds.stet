@@ -11,7 +11,7 @@ import ./palette { Palette }
 import ./rules { Rules }
 
 // Returns none if it shows that there's no colouring at all.
-pub fn lower_bound(rules: Rules, neighbours: [List<u32>], palette: Palette) -> Size? {
+internal fn lower_bound(rules: Rules, neighbours: [List<u32>], palette: Palette) -> Size? {
   proved require identical(palette.rules, rules), rules.has_neighbours(neighbours)
   proved require neighbours.sum(others => others.size) == 2 * rules.conflicts.size
 

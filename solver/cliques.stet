@@ -11,7 +11,7 @@ const effort_per_conflict = 32
 
 // Orders the items so that each has as many earlier neighbours as any that's left (maximum
 // cardinality search). In a chordal graph, an item's earlier neighbours are then always a clique.
-pub fn search_order(neighbours: [List<u32>]) -> List<Size> {
+internal fn search_order(neighbours: [List<u32>]) -> List<Size> {
   proved require is_graph(neighbours)
 
   claim is_order(result, neighbours.size)
@@ -46,7 +46,11 @@ pub fn search_order(neighbours: [List<u32>]) -> List<Size> {
 }
 
 // Returns a clique for each family of items. An item with no family is left out.
-pub fn find(neighbours: [List<u32>], order: [Size], families: [Size?]) -> Map<Size, List<Size>> {
+internal fn find(
+  neighbours: [List<u32>],
+  order: [Size],
+  families: [Size?],
+) -> Map<Size, List<Size>> {
   proved require is_graph(neighbours),
     is_order(order, neighbours.size),
     families.size == neighbours.size

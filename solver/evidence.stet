@@ -4,7 +4,7 @@
 import ./rules { Rules, distinct }
 
 // Returns the bound that a clique gives: each of its items needs a different colour.
-pub fn clique_bound(rules: Rules, clique: [Size]) -> Size {
+internal fn clique_bound(rules: Rules, clique: [Size]) -> Size {
   proved require all_conflict(rules, clique)
 
   claim rules.needs_at_least(result)
@@ -17,7 +17,7 @@ pub fn clique_bound(rules: Rules, clique: [Size]) -> Size {
 
 // Returns the bound that several cliques of restricted items give together. No colour may be
 // allowed in two of them.
-pub fn disjoint_cliques_bound(rules: Rules, cliques: [List<Size>]) -> Size {
+internal fn disjoint_cliques_bound(rules: Rules, cliques: [List<Size>]) -> Size {
   proved require are_disjoint_cliques(rules, cliques)
 
   claim rules.needs_at_least(result)
@@ -46,7 +46,7 @@ pub fn disjoint_cliques_bound(rules: Rules, cliques: [List<Size>]) -> Size {
 }
 
 // Whether these items are a clique with fewer colours between them than there are items.
-pub fn is_short_of_colours(rules: Rules, clique: [Size]) -> Bool {
+internal fn is_short_of_colours(rules: Rules, clique: [Size]) -> Bool {
   proved require every item in clique { item < rules.choices.size }
 
   claim if result { rules.are_impossible() }

@@ -165,7 +165,7 @@ pub spec fn Palette.allows(self, item: Size, colour: Size?) -> Bool {
   colour is some(at) and listed.has(at)
 }
 
-pub fn Palette.may_have(self, item: Size, colour: Size?) -> Bool {
+internal fn Palette.may_have(self, item: Size, colour: Size?) -> Bool {
   proved require item < @choices.size
 
   claim result == @allows(item, colour)

@@ -64,7 +64,7 @@ const max_degree = 1_000_000_000
 
 pub fn too_many_conflicts() -> never { panic("an item has more than {max_degree} conflicts") }
 
-pub fn Partial.new(take neighbours: List<List<u32>>, take palette: Palette) -> Partial {
+internal fn Partial.new(take neighbours: List<List<u32>>, take palette: Palette) -> Partial {
   proved require palette.rules.has_neighbours(neighbours)
   proved require neighbours.sum(others => others.size) == 2 * palette.rules.conflicts.size
 
@@ -149,7 +149,7 @@ pub fn Partial.latest_opening(self) -> Size? {
 }
 
 // Returns an item's first move of at least this rank. Joining a group comes before opening one.
-pub fn Partial.move_from(self, item: Size, rank: Size, may_open: Bool) -> Move? {
+internal fn Partial.move_from(self, item: Size, rank: Size, may_open: Bool) -> Move? {
   proved require may_go_next(@palette, @moves, item)
 
   claim is_first_option(result, @palette, @moves, item, rank, may_open)
@@ -201,7 +201,7 @@ fn Partial.unrestricted_move_from(self, item: Size, rank: Size, may_open: Bool) 
 }
 
 // Whether an item is restricted to a list that has a colour which isn't in use.
-pub fn Partial.lists_unused_colour(self, item: Size) -> Bool {
+internal fn Partial.lists_unused_colour(self, item: Size) -> Bool {
   proved require item < @palette.choices.size
 
   claim result == has_unused_colour(@palette, @moves, item)
@@ -210,7 +210,7 @@ pub fn Partial.lists_unused_colour(self, item: Size) -> Bool {
   @palette.choices[item] is some(listed) and listed.any(colour => @group_of_colour[colour] is none)
 }
 
-pub fn Partial.make(edit self, move: Move) {
+internal fn Partial.make(edit self, move: Move) {
   proved require is_option(@palette, @moves, move)
 
   claim @moves == old @moves + [move] and identical(@palette, old @palette)
@@ -298,7 +298,7 @@ pub fn Partial.undo(edit self) -> Move? {
 }
 
 // Returns each item's colour, once they all have one.
-pub fn Partial.colours(self) -> List<Int> {
+internal fn Partial.colours(self) -> List<Int> {
   proved require @is_complete()
 
   claim @palette.rules.are_met_by(result) and distinct(result).size == groups_in(@moves)

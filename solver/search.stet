@@ -36,8 +36,32 @@ pub type Search {
 pub type Found { pub readonly colours: List<Int>, pub readonly colour_count: Size }
   claim @colour_count == distinct(@colours).size
 
+// Makes the quick pass, and then searches for at most `budget` steps. It returns none if the lower
+// bound shows that there's no colouring to search for.
+pub fn Search.within(rules: Rules, budget: Int) -> Search? {
+  require budget >= 0
+
+  claim if result is some(search) {
+    identical(search.rules(), rules) and search.has_missed_nothing()
+  } else {
+    rules.are_impossible()
+  }
+
+  claim if Search.start(rules) is some(first) {
+    result is not none and identical(result, after(first, budget))
+  } else {
+    result is none
+  }
+
+  claim if rules.restrict_nothing() { result is some(search) and search.best is not none }
+  claim never panics except [too_many_conflicts]
+
+  var search = try Search.start(rules)
+  search.run(budget)
+  search
+}
+
 // Starts a search, and makes the quick pass. That ends at the first item that has no move.
-// It returns none if the lower bound shows that there's no colouring to search for.
 pub fn Search.start(rules: Rules) -> Search? {
   claim if result is some(search) {
     identical(search.rules(), rules) and search.has_missed_nothing()
@@ -71,7 +95,7 @@ pub fn Search.start(rules: Rules) -> Search? {
 // Whether nothing better than `best` exists.
 pub fn Search.is_finished(self) -> Bool { @next_move is none }
 
-pub fn Search.run(edit self, budget: Int) {
+internal fn Search.run(edit self, budget: Int) {
   require budget >= 0
   proved require @has_missed_nothing()
 
@@ -355,7 +379,9 @@ pub spec fn Search.is_no_worse_than(self, earlier: Search) -> Bool {
 pub spec fn after(search: Search, steps: Int) -> Search? {
   require search.has_missed_nothing()
 
-  claim if result is some(later) { later.has_missed_nothing() }
+  claim if result is some(later) {
+    later.has_missed_nothing() and later.has_the_problem_of(search)
+  }
 
   if steps <= 0 { return search }
   before = try after(search, steps - 1)
@@ -366,7 +392,8 @@ pub spec fn after(search: Search, steps: Int) -> Search? {
 fn stepped(search: Search) -> Search? {
   proved require search.has_missed_nothing()
 
-  claim result is some(next) and next.is_no_worse_than(search) and next.has_missed_nothing()
+  claim result is some(next) and next.is_no_worse_than(search)
+  claim result is some(next) and next.has_missed_nothing() and next.has_the_problem_of(search)
   claim never panics
   claim terminates
 

@@ -52,7 +52,7 @@ pub fn Tournament.winner(self) -> Size? {
 }
 
 // Changes an item's score, and enters it again if it was withdrawn.
-pub fn Tournament.enter(edit self, item: Size, score: Int) {
+internal fn Tournament.enter(edit self, item: Size, score: Int) {
   require score >= 0
   proved require item < @scores.size
 
@@ -62,7 +62,7 @@ pub fn Tournament.enter(edit self, item: Size, score: Int) {
   @replay(Entry { score, item })
 }
 
-pub fn Tournament.withdraw(edit self, item: Size) {
+internal fn Tournament.withdraw(edit self, item: Size) {
   proved require item < @scores.size
 
   claim @scores == (old @scores).with_item_at(item, withdrawn)
