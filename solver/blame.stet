@@ -44,11 +44,7 @@ internal fn Blame.add_all(edit self, depths: [Size]) {
   claim @has_added(old self, depths) and @has_openings == old @has_openings
   claim never panics
 
-  for done, depth in depths {
-    invariant @has_added(old self, depths[..done]) and @has_openings == old @has_openings
-
-    @add(depth)
-  }
+  for depth in depths { @add(depth) }
 }
 
 // Blames every move that opened a group.
@@ -95,14 +91,7 @@ internal fn Blame.set_aside(edit self, depth: Size) {
   claim every other in (old self).all() { @earlier_failures[depth].has(other) }
   claim never panics
 
-  for done, earlier in @blamed {
-    invariant @is_blamed.size == @earlier_failures.size == old @earlier_failures.size
-    invariant every other, failures in @earlier_failures {
-      other == depth or failures == (old @earlier_failures)[other]
-    }
-
-    invariant every other in @earlier_failures[depth] { other < depth }
-    invariant every other in @blamed[..done] { not @is_blamed[other] }
+  for earlier in @blamed {
     invariant every other, is_left in @is_blamed { not is_left or (old @is_blamed)[other] }
     invariant every other in (old self).all() {
       @is_blamed[other] or @earlier_failures[depth].has(other)

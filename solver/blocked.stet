@@ -23,7 +23,6 @@ internal fn Blocked.new(degrees: [Size]) -> Blocked {
 
   var row_starts: List<Size> = [0], size = 0
   for item, degree in degrees {
-    invariant row_starts.size == item + 1 and are_rows(row_starts, size)
     invariant size <= item + degrees[..item].sum()
 
     size += 1 + degree / neighbours_per_word

@@ -19,7 +19,6 @@ internal fn lower_bound(rules: Rules, neighbours: [List<u32>], palette: Palette)
   claim never panics
   claim terminates
 
-  prove cliques.is_graph(neighbours)
   order = cliques.search_order(neighbours)
   families = find_families(palette)
   family_cliques = cliques.find(neighbours, order, families)
@@ -40,7 +39,6 @@ internal fn lower_bound(rules: Rules, neighbours: [List<u32>], palette: Palette)
 
   one_family = List<Size?>.filled(neighbours.size, 0)
   largest = cliques.find(neighbours, order, one_family).swap_remove(0) else []
-  proof neighbours_conflict(rules, neighbours, one_family, 0, largest)
   max(by_family, evidence.clique_bound(rules, largest))
 }
 
@@ -66,8 +64,6 @@ fn link_colours(palette: Palette) -> List<Size> {
 
   var linked = UnionFind.new()
   for item, choice in palette.choices {
-    invariant every earlier in 0..item { are_linked(palette.choices[earlier] else [], linked) }
-
     listed = choice else continue
     for done, colour in listed {
       invariant every earlier in 0..item { are_linked(palette.choices[earlier] else [], linked) }

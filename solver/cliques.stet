@@ -31,8 +31,6 @@ internal fn search_order(neighbours: [List<u32>]) -> List<Size> {
     is_placed[item] = true
     order.push(item)
     for done, other in neighbours[item] {
-      invariant waiting.scores.size == neighbours.size
-      invariant every i, score in waiting.scores { is_placed[i] == (score == withdrawn) }
       invariant every count in earlier_counts { 0 <= count <= order.size }
       invariant every later in neighbours[item][done..] { earlier_counts[later] < order.size }
 
@@ -236,6 +234,5 @@ proof fn no_list_is_read_twice(lists: [List<u32>], order: [Size]) {
     others = lists.with_item_at(last, [])
     earlier = order[..order.size - 1]
     no_list_is_read_twice(others, earlier)
-    prove earlier.sum(item => others[item].size) == earlier.sum(item => lists[item].size)
   }
 }

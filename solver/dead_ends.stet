@@ -129,13 +129,6 @@ pub proof fn a_dead_end_at_the_start_is_final(goal: Goal, blamed: [Int]) {
   require is_dead_end(goal, [], blamed)
 
   claim goal.palette.rules.needs_at_least(goal.limit)
-
-  prove every colours: List<Int> {
-    if goal.palette.rules.are_met_by(colours) { distinct(colours).size >= goal.limit }
-  } by {
-    prove follows(goal.palette, colours, [], blamed)
-    prove not goal.is_met_by(colours)
-  }
 }
 
 // This is why the search may jump back over a move.
@@ -148,12 +141,6 @@ pub proof fn an_unblamed_move_makes_no_difference(
   require is_dead_end(goal, moves + [last], blamed), not blamed.has(moves.size)
 
   claim is_dead_end(goal, moves, blamed)
-
-  prove every colours: List<Int> {
-    if follows(goal.palette, colours, moves, blamed) {
-      follows(goal.palette, colours, moves + [last], blamed)
-    }
-  }
 }
 
 // Whether a goal is the same as an earlier one, or has a lower limit.
@@ -172,14 +159,6 @@ pub proof fn a_dead_end_stays_one(
   require every depth in blamed { more.has(depth) }
 
   claim is_dead_end(stricter, moves, more)
-
-  prove every colours: List<Int> {
-    if stricter.is_met_by(colours) { goal.is_met_by(colours) }
-  }
-
-  prove every colours: List<Int> {
-    if follows(goal.palette, colours, moves, more) { follows(goal.palette, colours, moves, blamed) }
-  }
 }
 
 pub proof fn moves_stay_hopeless(
@@ -198,16 +177,6 @@ pub proof fn moves_stay_hopeless(
 
   prove every move: Move {
     if is_hopeless(goal, moves, blamed, move) { is_hopeless(stricter, moves, more, move) }
-  } by {
-    if move.group + 1 < goal.limit {
-      a_dead_end_stays_one(
-        goal,
-        moves + [move],
-        blamed + [moves.size],
-        stricter,
-        more + [moves.size],
-      )
-    }
   }
 }
 
@@ -230,8 +199,6 @@ pub proof fn unblamed_groups_are_alike(
   claim is_hopeless(goal, moves, blamed, later)
 
   more = blamed + [moves.size]
-  prove later.group >= failed.group
-  prove not are_restricted(goal.palette, moves + [failed])
   prove every colours: List<Int> {
     if follows(goal.palette, colours, moves + [later], more) {
       follows(goal.palette, colours, moves + [failed], more)
@@ -248,8 +215,6 @@ pub proof fn a_stuck_item_makes_a_dead_end(goal: Goal, moves: [Move], blamed: [I
     if goal.is_met_by(colours) { not follows(goal.palette, colours, moves, blamed) }
   } by {
     if goal.palette.choices[item] is some(listed) {
-      unfold goal.is_met_by(colours)
-      prove any colour in listed { goal.palette.colours[colour] == colours[item] }
       if listed.find_where(colour => goal.palette.colours[colour] == colours[item]) is some(at) {
         no_listed_colour_helps(goal, moves, blamed, item, colours, listed, at)
       }

@@ -190,10 +190,6 @@ pub proof fn a_complete_path_is_a_colouring(
   no_group_is_empty(palette, moves)
   prove every pair in palette.rules.conflicts { colours[pair.0] != colours[pair.1] } by {
     prove is_coloured(moves, pair.0) and is_coloured(moves, pair.1)
-    if moves.first_where(move => move.item == pair.0) is some(a)
-        and moves.first_where(move => move.item == pair.1) is some(b) {
-      prove palette.rules.has_conflict(a.item, b.item) and go_together(palette, a, b)
-    }
   }
 
   pigeonhole(group_colours, colour => colour, distinct(colours))

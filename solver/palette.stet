@@ -68,7 +68,6 @@ fn named_colours(rules: Rules) -> List<Int> {
     allowed = choice else continue
     spec before = popularity
     for colour in allowed {
-      invariant every _, count in popularity { count > 0 }
       invariant every named: Int {
         if before.has(named) or (allowed.has(named) and not _rest.has(named)) {
           popularity.has(named)
@@ -104,9 +103,6 @@ fn find_earlier_twins(colour_count: Size, choices: [List<Size>?]) -> List<Size?>
   for colour, items in take allowed_by {
     invariant twins.size == colour
     invariant every list, twin in latest { twin < colour and lists[twin] == list }
-    invariant every at, earlier in twins {
-      if earlier is some(twin) { twin < at and lists[twin] == lists[at] }
-    }
 
     twins.push(latest.put(items, colour))
   }
@@ -125,7 +121,6 @@ fn items_allowing(colour_count: Size, choices: [List<Size>?]) -> List<List<Size>
 
   var allowed_by = List.filled(colour_count, List<Size>())
   for item, choice in choices {
-    invariant allowed_by.size == colour_count
     invariant every colour, items in allowed_by {
       every other in 0..choices.size {
         items.has(other) == (other < item and choices[other] is some(list) and list.has(colour))
@@ -135,7 +130,6 @@ fn items_allowing(colour_count: Size, choices: [List<Size>?]) -> List<List<Size>
     listed = choice else continue
     spec before = allowed_by
     for done, colour in listed {
-      invariant allowed_by.size == colour_count
       invariant every at, items in allowed_by {
         every other in 0..choices.size {
           items.has(other) == (before[at].has(other) or (other == item and listed[..done].has(at)))

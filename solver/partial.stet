@@ -216,7 +216,6 @@ internal fn Partial.make(edit self, move: Move) {
   claim @moves == old @moves + [move] and identical(@palette, old @palette)
   claim never panics
 
-  proof a_path_keeps_the_rules(@palette, @moves)
   proof no_group_is_empty(@palette, @moves)
   depth = @moves.size
   @moves.push(move)

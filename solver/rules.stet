@@ -68,8 +68,6 @@ pub fn Rules.neighbours(self) -> List<List<u32>> {
 
   var neighbours = List.filled(@item_count(), List<u32>())
   for (low, high) in @conflicts {
-    invariant neighbours.size == @choices.size
-    invariant neighbours.sum(others => others.size) == 2 * (@conflicts.size - _rest.size())
     invariant every item, others in neighbours {
       others.all_distinct(other => other) and every other in others {
         @has_conflict(item, other) and not _rest.has((min(item, other), max(item, other)))

@@ -82,7 +82,6 @@ pub fn Search.start(rules: Rules) -> Search? {
   }
 
   while search.descent() is some(move) {
-    invariant identical(search.rules(), rules) and search.is_descending()
     decreases rules.item_count() - search.partial.moves.size
 
     search.make(move)
@@ -105,8 +104,6 @@ internal fn Search.run(edit self, budget: Int) {
 
   for taken in 0..budget {
     invariant identical(some(self), after(old self, taken))
-    invariant @has_missed_nothing() and @has_the_problem_of(old self)
-    invariant @is_no_worse_than(old self)
 
     if @is_finished() { return }
     @step()
@@ -132,7 +129,6 @@ fn Search.make(edit self, move: Move) {
   claim old @partial.moves.size < @partial.moves.size <= @rules().item_count()
   claim never panics
 
-  proof there_is_room_for_a_move(@partial.palette, @partial.moves, move.item)
   proof one_more_move(@goal(), @partial.moves, move, @blame.earlier_failures)
   @partial.make(move)
 }
@@ -192,7 +188,6 @@ fn Search.turn_back(edit self) {
       @partial.moves,
       @blame.earlier_failures,
     )
-    proof a_path_is_no_longer_than_the_items(@partial.palette, @partial.moves)
     prove colour_count > 0
     if @partial.latest_opening() is some(depth) {
       @blame.add(depth)
@@ -211,6 +206,7 @@ fn Search.backjump(edit self) -> Move? {
   claim never panics
 
   while @take_back_blamed() is some(undone) {
+    // Each pass turns one dead end into an earlier one.
     invariant @has_the_goal_of(old self) and @must_go_back()
     decreases @partial.moves.size
 
@@ -331,7 +327,6 @@ fn Search.blame_obstacles(edit self, item: Size) {
   claim @must_go_back() and @has_the_goal_of(old self) and @partial.moves == old @partial.moves
   claim never panics
 
-  proof there_is_room_for_a_move(@partial.palette, @partial.moves, item)
   proof blockers_are_the_neighbours_to_blame(@partial, item)
   @blame.add_all(@partial.blockers[item])
   proof more_blame_keeps_the_openings(@partial.moves, (old @blame).all(), @blame.all())

@@ -23,7 +23,6 @@ pub fn Tournament.new(scores: [Int]) -> Tournament {
   var nodes = List.filled(2 * scores.size, Entry { score: withdrawn, item: 0 })
   for item, score in scores { nodes[scores.size + item] = Entry { score, item } }
   for at in reverse 1..scores.size {
-    invariant nodes.size == 2 * scores.size
     invariant every later in max(at, 1)..nodes.size { is_due(nodes[later], later, nodes, scores) }
 
     nodes[at] = better(nodes[2 * at], nodes[2 * at + 1])
@@ -91,7 +90,6 @@ fn Tournament.replay(edit self, entry: Entry) {
 
     @nodes[at] = winner
     if at <= 1 { return }
-    prove (at ^ 1) == if at % 2 == 0 { at + 1 } else { at - 1 }
     winner = better(winner, @nodes[at ^ 1])
     at /= 2
   }

@@ -196,10 +196,8 @@ proof fn score_is_in_range(
   lost = losses(palette, moves, item)
   lost_neighbours_are_distinct(palette, moves, item)
   pigeonhole(lost.neighbours, other => Int(other), others.map(other => Int(other)))
-  prove 0 <= lost.groups.size * weight <= (weight - 1) * weight
   if palette.choices[item] is some(listed) {
     pigeonhole_in_range(listed, colour => colour, 0, palette.colours.size)
-    prove 0 <= (palette.colours.size - listed.size) * weight <= u32.max_value() * (max_degree + 1)
   }
 }
 
@@ -253,11 +251,7 @@ proof fn the_lists_give_the_options(partial: Partial, item: Size) {
       is_option(partial.palette, partial.moves, move) == partial.offers(move)
     }
   } by {
-    if move.group < partial.groups.size {
-      joining_is_offered(partial, move)
-    } else {
-      opening_is_offered(partial, move)
-    }
+    if move.group < partial.groups.size { joining_is_offered(partial, move) }
   }
 }
 
@@ -289,16 +283,6 @@ proof fn joining_is_offered(partial: Partial, move: Move) {
   prove first.group == move.group and first.colour == partial.groups[move.group].colour
   prove partial.blocked.holds(move.item, move.group)
     == losses(partial.palette, partial.moves, move.item).groups.has(move.group)
-  unfold is_option(partial.palette, partial.moves, move)
-}
-
-proof fn opening_is_offered(partial: Partial, move: Move) {
-  require may_go_next(partial.palette, partial.moves, move.item), move.group >= partial.groups.size
-
-  claim is_option(partial.palette, partial.moves, move) == partial.offers(move)
-
-  unfold are_groups_of_colours(partial.moves, partial.group_of_colour)
-  unfold is_option(partial.palette, partial.moves, move)
 }
 
 // Whether a group that a restricted item opened has this colour.

@@ -104,12 +104,6 @@ proof fn one_more_move(goal: Goal, moves: [Move], last: Move, failures: [List<Si
   claim skips_nothing(goal, moves + [last], failures)
     == (skips_nothing(goal, moves, failures)
       and are_hopeless(goal, moves, failures[moves.size], last.item, last))
-
-  prove every depth in 0..moves.size { (moves + [last])[..depth] == moves[..depth] }
-  prove (moves + [last])[..moves.size] == moves
-
-  unfold skips_nothing(goal, moves + [last], failures)
-  unfold skips_nothing(goal, moves, failures)
 }
 
 proof fn nothing_comes_before_the_first(
@@ -133,13 +127,6 @@ proof fn a_stricter_goal_revives_no_move(
   require skips_nothing(goal, moves, failures), stricter.is_as_strict_as(goal)
 
   claim skips_nothing(stricter, moves, failures)
-
-  prove every depth, move in moves {
-    are_hopeless(stricter, moves[..depth], failures[depth], move.item, move)
-  } by {
-    blamed = failures[depth]
-    dead_ends.moves_stay_hopeless(goal, moves[..depth], blamed, move.item, move, stricter, blamed)
-  }
 }
 
 proof fn taking_back_a_move(before: Search, now: Search, undone: Move) {

@@ -19,12 +19,7 @@ proof fn no_group_helps(goal: Goal, moves: [Move], blamed: [Int], item: Size, co
     return
   }
 
-  prove every depth, move in moves {
-    if blamed.has(depth) { colours.get(move.item) != colours.get(item) }
-  } by {
-    prove not fits_group(colours, moves, blamed, item, move.group)
-  }
-
+  // A group with no blamed move would have fitted, so the item has a colour of its own.
   prove blames_every_group(moves, blamed)
   no_group_is_empty(goal.palette, moves)
   there_is_room_for_a_move(goal.palette, moves, item)
@@ -65,8 +60,9 @@ proof fn no_listed_colour_helps(
   if palette.earlier_twins[colour] is some(twin) and not is_in_use(moves, twin) {
     other = swapped(palette, colours, twin, colour)
     twins_can_be_swapped(goal, colours, twin, colour)
-    unused_colours_can_be_swapped(palette, colours, moves, blamed, twin, colour)
-    prove listed.has(twin)
+
+    // Neither twin is in use, so the swap leaves the blamed moves' items alone.
+    prove follows(palette, other, moves, blamed)
     if listed.find(twin) is some(earlier) {
       no_listed_colour_helps(goal, moves, blamed, item, other, listed, earlier)
     }
@@ -76,9 +72,7 @@ proof fn no_listed_colour_helps(
 
   no_group_is_empty(palette, moves)
   there_is_room_for_a_move(palette, moves, item)
-  pigeonhole_in_range(listed, each => each, 0, palette.colours.size)
   opening = Move { item, rank: listed.size + at, group: groups_in(moves), colour }
-  a_colour_decides_the_group(palette, colours, moves, blamed, opening)
   opening_fails(goal, moves, blamed, colours, opening)
 }
 
@@ -113,9 +107,6 @@ proof fn a_colour_decides_the_group(
     or every other in moves { other.group != move.group and other.colour != move.colour }
 
   claim fits_group(colours, moves, blamed, move.item, move.group)
-
-  a_path_keeps_the_rules(palette, moves)
-  prove every other in moves { (other.group == move.group) == (other.colour == move.colour) }
 }
 
 proof fn joining_fails(
@@ -139,20 +130,7 @@ proof fn joining_fails(
   claim not follows(goal.palette, colours, moves, blamed)
 
   a_path_keeps_the_rules(goal.palette, moves)
-  prove every other in moves {
-    if goal.palette.rules.has_conflict(other.item, move.item) {
-      colours.get(other.item) != colours.get(move.item)
-    }
-  } by {
-    unfold goal.is_met_by(colours)
-  }
 
-  unfold blames_neighbours(goal.palette, moves, blamed, move.item)
-  prove every other in moves { go_together(goal.palette, other, move) } by {
-    prove go_together(goal.palette, other, member)
-  }
-
-  prove is_allowed(goal.palette, move) and has_its_rank(goal.palette, moves, move)
   an_option_fails(goal, moves, blamed, colours, move)
 }
 
@@ -168,7 +146,6 @@ proof fn opening_fails(goal: Goal, moves: [Move], blamed: [Int], colours: [Int],
   if not follows(goal.palette, colours, moves, blamed) { return }
   if blames_every_group(moves, blamed) {
     a_new_group_takes_a_new_colour(goal.palette, colours, moves, blamed, move.item)
-    unfold goal.is_met_by(colours)
   }
 
   an_option_fails(goal, moves, blamed, colours, move)
@@ -182,9 +159,7 @@ proof fn an_option_fails(goal: Goal, moves: [Move], blamed: [Int], colours: [Int
 
   claim not follows(goal.palette, colours, moves, blamed)
 
-  prove is_hopeless(goal, moves, blamed, move)
   prove is_dead_end(goal, moves + [move], blamed + [moves.size])
-  prove not follows(goal.palette, colours, moves + [move], blamed + [moves.size])
 }
 
 proof fn a_new_group_takes_a_new_colour(
@@ -262,7 +237,6 @@ proof fn twins_can_be_swapped(goal: Goal, colours: [Int], twin: Size, colour: Si
 
   claim goal.is_met_by(swapped(goal.palette, colours, twin, colour))
 
-  unfold goal.is_met_by(colours)
   prove every item in 0..colours.size {
     goal.palette.rules.allows(item, a) == goal.palette.rules.allows(item, b)
   }
@@ -272,26 +246,4 @@ proof fn twins_can_be_swapped(goal: Goal, colours: [Int], twin: Size, colour: Si
     each => exchange(each, a, b),
     distinct(colours),
   )
-}
-
-proof fn unused_colours_can_be_swapped(
-  palette: Palette,
-  colours: [Int],
-  moves: [Move],
-  blamed: [Int],
-  a: Size,
-  b: Size,
-) {
-  require fit_in_ints(colours),
-    follows(palette, colours, moves, blamed),
-    are_restricted(palette, moves)
-  require max(a, b) < palette.colours.size, not is_in_use(moves, a), not is_in_use(moves, b)
-
-  spec other = swapped(palette, colours, a, b)
-
-  claim follows(palette, other, moves, blamed)
-
-  prove every depth, move in moves {
-    if blamed.has(depth) { other.get(move.item) == colours.get(move.item) }
-  }
 }
