@@ -70,6 +70,9 @@ internal fn Partial.new(take neighbours: List<List<u32>>, take palette: Palette)
 
   claim identical(result.palette, palette) and result.moves.is_empty()
   claim never panics except [too_many_conflicts]
+  claim before too_many_conflicts {
+    any others in neighbours { others.size > 1_000_000_000 }
+  }
 
   degrees: List<Size> = neighbours.map(others => others.size)
   colour_weight = 1 + (degrees.max() else 0)
