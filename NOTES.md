@@ -13,6 +13,7 @@
 4. A bigger budget never gives me a worse answer.
 5. The search stays within my budget, and with enough of it finds the fewest colours or shows that there's no colouring.
 6. The same calls in the same order always give me the same answer.
+7. Solving a problem never panics or runs forever, apart from the two panics at the end of this page.
 
 ## Other rules
 - An unrestricted item shares a colour that's already in use if it can, and tries them in the order that they came into use. New colours for such items are the lowest from 0 up that nothing else in the colouring has.

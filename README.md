@@ -60,16 +60,24 @@ A step gives one item a colour, and the quick pass is free. Exact search can tak
 | 60 items, half of all pairs conflicting | no limit | 1 s, and minimal |
 | 250 items, half of all pairs conflicting | 1,000,000 | 3 s |
 
-## What's proved, checked and tested
-**Proved,** for calls that return, with items that are Ints (and Texts, apart from the rule about budgets):
+## What's proved and tested
+**Proved:**
 - Each call that builds a problem records just what it's given, and a refused one changes nothing.
-- `colour_count` is the number of different colours in the colouring.
-- A bigger budget never uses more colours, and never loses a colouring, an `is_minimal` or an `:impossible`. This rests on a check, at each new colouring, that it has fewer colours than the last.
-
-**Checked on every call,** by checks that are proved right. A bug in the solver would panic here, and not give a wrong answer:
-- A colouring covers every item, honours its restrictions, and gives conflicting items different colours.
+- A colouring covers every item, honours its restrictions, and gives conflicting items different colours. `colour_count` is the number of different colours in it.
+- If `is_minimal` is true, no colouring has fewer colours. If the answer is `:impossible`, there is no colouring. Both hold whether they come from the lower bound or from a finished search.
 - No colouring has fewer colours than `lower_bound`.
+- A problem with no restrictions is always coloured, whatever the budget.
+- `solve` ends, and doesn't panic, unless one item has more than a billion conflicts or the budget is negative. It still checks its colouring and its bound as it runs, but those checks are proved never to fail.
+- A bigger budget never uses more colours, and never loses a colouring, an `is_minimal` or an `:impossible`.
+
+**Where the proofs stop:**
+- They're for items that are Ints, and Texts too apart from the rule about budgets. The solver only sees items' numbers, so another type changes just the lookups in colouring.stet.
+- They assume that memory doesn't run out, and that Stet's std and graph packages do what they claim.
+- The calls that build a problem are only proved for when they return.
 
 **Only tested:**
-- That `is_minimal` and `:impossible` are true when they're reported, and that a big enough budget always reaches one of them. The search is compared with a plain one on random problems and on every problem of three items and three colours. It's also tried on graphs with published answers, and on problems with a hidden colouring.
-- That the search keeps to its budget, that the same calls give the same answer, how good the quick pass and the bound are, and that nothing panics.
+- That a big enough budget always reaches `is_minimal` or `:impossible`. The answers are compared with two exact models, on every problem of three items and three colours, and on random ones of up to 18 items and 24 named colours. Some smaller ones are set beside 62 fixed items. The search is also tried on graphs with published answers, and on problems with a hidden colouring.
+- That the quick pass is DSATUR, in the order and with the ties that NOTES.md gives. Each item's colour is compared with a plain version's.
+- That the search keeps to its budget, that the same calls give the same answer, how good the bound is, and that a colouring which meets it is marked minimal.
+
+To follow the proof of the search, read solver/moves.stet for the moves that it has to try, solver/dead_ends.stet for why it may skip the rest, and solver/proofs/search.stet for what holds between its steps. `stet doc solver/search.stet --code` prints a file without its proofs.
