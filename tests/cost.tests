@@ -2,7 +2,7 @@
 // steps and not by the clock, so these give the same result on any machine.
 
 import tasks
-import ./samples { Sample }
+import ./samples { Sample, chained_sample }
 
 // This is about three times what the costliest problems here need.
 const time_per_entry = 4us
@@ -34,4 +34,9 @@ fn necklace(diamond_count: Int) -> Sample {
 
 test "the quick pass goes back through a long necklace in linear time" {
   check_time(necklace(10_000), 0)
+}
+
+test "the quick pass takes linear time on any chain of one pattern" (seed: u64) {
+  set_time_limit(120s)
+  check_time(chained_sample(seed, 3000), 0)
 }

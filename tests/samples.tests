@@ -156,3 +156,28 @@ pub fn queens(side: Int) -> Sample {
     down == 0 or across == 0 or down == across
   })
 }
+
+// A small pattern that's repeated along a chain whose ends conflict. Each copy's last item is the
+// next one's first. An item's list may have colours that all the copies share, and one of its own.
+pub fn chained_sample(seed: u64, copies: Int) -> Sample {
+  var rng = random.new(seed)
+  period = rng.between(2, 5)
+  var sample = Sample { size: copies * period + 1, conflicts: [(0, copies * period)] }
+  density = 0.5 + 0.5 * rng.float()
+  pattern = graph_where(period + 1, (a, b) => b - a < period and rng.chance(density))
+  for start in 0..copies * period by period {
+    for (a, b) in pattern.conflicts { sample.conflicts.push((start + a, start + b)) }
+  }
+
+  restricted_share = [0.0, 0.5, 1.0][rng.below(3)]
+  for first in 0..period {
+    if not rng.chance(restricted_share) { continue }
+    shared = rng.sample([0, 1, 2, 3], rng.between(0, 3))
+    has_its_own = shared.is_empty() or rng.chance(0.5)
+    for item in first..sample.size by period {
+      sample.restrictions.push((item, if has_its_own { shared + [4 + item] } else { shared }))
+    }
+  }
+
+  sample
+}
