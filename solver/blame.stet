@@ -2,10 +2,15 @@
 //
 // No better colouring has all of the blamed moves, so it's no use changing only the others.
 
+import ./moves { Move }
+
 pub type Blame {
   is_blamed: List<Bool>,
   // The depths that are marked in `is_blamed`, and some that have been unwound since.
   blamed: List<Size> = [],
+  // Each group that has a blamed move, and the depth of its earliest. That's the last to be
+  // unwound.
+  pub readonly groups: Map<Size, Size> = Map(),
   // Whether every move that opened a group is among them. It saves adding those again and again.
   pub readonly has_openings: Bool = false,
   // For each depth, the earlier moves that were to blame when its item's other moves failed.
@@ -29,52 +34,56 @@ pub fn Blame.new(max_moves: Size) -> Blame {
   }
 }
 
-internal fn Blame.add(edit self, depth: Size) {
-  proved require depth < @earlier_failures.size
+internal fn Blame.add(edit self, depth: Size, moves: [Move]) {
+  proved require depth < moves.size <= @earlier_failures.size, @has_groups_of(moves)
 
   claim @has_added(old self, [depth]) and @has_openings == old @has_openings
+  claim @has_groups_of(moves)
   claim never panics
 
-  if not replace(edit @is_blamed[depth], true) { @blamed.push(depth) }
+  if replace(edit @is_blamed[depth], true) { return }
+  @blamed.push(depth)
+  edit earliest = @groups.get_or_insert(moves[depth].group, depth)
+  earliest = min(earliest, depth)
 }
 
-internal fn Blame.add_all(edit self, depths: [Size]) {
-  proved require every depth in depths { depth < @earlier_failures.size }
+internal fn Blame.add_all(edit self, depths: [Size], moves: [Move]) {
+  proved require every depth in depths { depth < moves.size }
+  proved require moves.size <= @earlier_failures.size, @has_groups_of(moves)
 
   claim @has_added(old self, depths) and @has_openings == old @has_openings
+  claim @has_groups_of(moves)
   claim never panics
 
-  for depth in depths { @add(depth) }
+  for depth in depths { @add(depth, moves) }
 }
 
 // Blames every move that opened a group.
-internal fn Blame.add_openings(edit self, openings: [Size]) {
-  proved require every depth in openings { depth < @earlier_failures.size }
+internal fn Blame.add_openings(edit self, openings: [Size], moves: [Move]) {
+  proved require every depth in openings { depth < moves.size }
+  proved require moves.size <= @earlier_failures.size, @has_groups_of(moves)
 
-  claim @has_added(old self, openings) and @has_openings
+  claim @has_added(old self, openings) and @has_openings and @has_groups_of(moves)
   claim never panics
 
   @has_openings = true
-  @add_all(openings)
+  @add_all(openings, moves)
 }
 
-pub fn Blame.depths(self) -> List<Size> {
-  claim result == @all()
+// Forgets a move that has been taken back from after these, and returns whether it was to blame. If
+// so, whatever made its item's other moves fail is now to blame too.
+internal fn Blame.unwind(edit self, undone: Move, moves: [Move]) -> Bool {
+  proved require moves.size < @earlier_failures.size, @has_groups_of(moves + [undone])
 
-  @blamed.filter(depth => @is_blamed[depth])
-}
-
-// Forgets the latest move, which has been taken back, and returns whether it was to blame. If so,
-// whatever made its item's other moves fail is now to blame too.
-internal fn Blame.unwind(edit self, depth: Size) -> Bool {
-  proved require depth < @earlier_failures.size
-
-  claim result == (old self).all().has(depth) and @has_unwound(old self, depth)
+  claim result == (old self).all().has(moves.size) and @has_unwound(old self, moves.size)
+  claim @has_groups_of(moves)
   claim never panics
 
+  depth = moves.size
   was_blamed = replace(edit @is_blamed[depth], false)
+  if was_blamed and @groups.get(undone.group) == depth { @groups.swap_remove(undone.group) }
   var failures = replace(edit @earlier_failures[depth], [])
-  if was_blamed { @add_all(failures) }
+  if was_blamed { @add_all(failures, moves) }
 
   // The list goes back, so that its memory is used again.
   failures.clear()
@@ -101,6 +110,7 @@ internal fn Blame.set_aside(edit self, depth: Size) {
   }
 
   @blamed.clear()
+  @groups.clear()
   @has_openings = false
 }
 
@@ -111,6 +121,13 @@ pub spec fn Blame.all(self) -> [Size] {
   claim every depth: Size { result.has(depth) == (@is_blamed.get(depth) == true) }
 
   @blamed.filter(depth => @is_blamed[depth])
+}
+
+// Whether the blamed moves are among these, and `groups` leaves out none of theirs.
+pub spec fn Blame.has_groups_of(self, moves: [Move]) -> Bool {
+  every depth in @all() {
+    depth < moves.size and @groups.get(moves[depth].group) is some(earliest) and earliest <= depth
+  }
 }
 
 pub spec fn Blame.is_clear(self) -> Bool {

@@ -203,6 +203,35 @@ fn Partial.unrestricted_move_from(self, item: Size, rank: Size, may_open: Bool) 
   Move { item, rank: @groups.size, group: @groups.size, colour: none }
 }
 
+// Returns an unrestricted item's first move of at least this rank that joins one of these groups.
+internal fn Partial.move_into(self, groups: [Size], item: Size, rank: Size) -> Move? {
+  proved require may_go_next(@palette, @moves, item) and @palette.choices[item] is none
+
+  claim if result is some(move) {
+    is_option(@palette, @moves, move)
+      and move.item == item
+      and move.rank >= rank
+      and move.group < groups_in(@moves)
+  }
+
+  claim every other: Move {
+    if is_option(@palette, @moves, other)
+        and other.item == item
+        and other.rank >= rank
+        and other.group < groups_in(@moves)
+        and groups.has(other.group) {
+      result is some(move) and move.rank <= other.rank
+    }
+  }
+
+  claim never panics
+
+  proof the_lists_give_the_options(self, item)
+  free = groups.filter(group => rank <= group < @groups.size and not @blocked.has(item, group))
+  group = try free.min()
+  Move { item, rank: group, group, colour: @groups[group].colour }
+}
+
 // Whether an item is restricted to a list that has a colour which isn't in use.
 internal fn Partial.lists_unused_colour(self, item: Size) -> Bool {
   proved require item < @palette.choices.size

@@ -190,7 +190,7 @@ fn Search.turn_back(edit self) {
     )
     prove colour_count > 0
     if @partial.latest_opening() is some(depth) {
-      @blame.add(depth)
+      @blame.add(depth, @partial.moves)
       prove @blame.all().has(depth)
     }
   }
@@ -242,7 +242,7 @@ fn Search.take_back_blamed(edit self) -> Move? {
     spec before = self
     undone = @partial.undo() else break
     proof there_is_room_for_a_move(@partial.palette, @partial.moves, undone.item)
-    was_blamed = @blame.unwind(@partial.moves.size)
+    was_blamed = @blame.unwind(undone, @partial.moves)
     proof taking_back_a_move(before, self, undone)
     if was_blamed { return undone }
   }
@@ -290,30 +290,17 @@ fn Search.move_after(self, failed: Move) -> Move? {
 
   proof what_a_failure_rules_out(self, failed)
   item = failed.item
-  var next = try @partial.move_from(item, failed.rank + 1, @may_open())
-  if @partial.palette.choices[item] is not none { return next }
-  blamed_groups = @blamed_groups()
-  if blamed_groups.has(failed.group) { return next }
-  while not blamed_groups.has(next.group) {
-    invariant next.item == item and next.rank > failed.rank and @is_next_given(@blame.all(), next)
-    decreases 2 * u32.max_value() - next.rank
+  if @partial.palette.choices[item] is none and not @blame.groups.has(failed.group) {
+    prove every group: Size {
+      if blames_group(@partial.moves, @blame.all(), group) {
+        group < groups_in(@partial.moves) and @blame.groups.keys().has(group)
+      }
+    }
 
-    next = try @partial.move_from(item, next.rank + 1, false)
+    return @partial.move_into(@blame.groups.keys(), item, failed.rank + 1)
   }
 
-  next
-}
-
-fn Search.blamed_groups(self) -> Set<Size> {
-  proved require @is_retreating()
-
-  claim every group: Size {
-    result.has(group) == blames_group(@partial.moves, @blame.all(), group)
-  }
-
-  claim never panics
-
-  Set.of(@blame.depths().map(depth => @partial.moves[depth].group))
+  @partial.move_from(item, failed.rank + 1, @may_open())
 }
 
 // Blames the moves that keep an uncoloured item from its colours.
@@ -328,11 +315,11 @@ fn Search.blame_obstacles(edit self, item: Size) {
   claim never panics
 
   proof blockers_are_the_neighbours_to_blame(@partial, item)
-  @blame.add_all(@partial.blockers[item])
+  @blame.add_all(@partial.blockers[item], @partial.moves)
   proof more_blame_keeps_the_openings(@partial.moves, (old @blame).all(), @blame.all())
   if not @may_open() and not @blame.has_openings and @partial.lists_unused_colour(item) {
     openings = @partial.openings()
-    @blame.add_openings(openings)
+    @blame.add_openings(openings, @partial.moves)
     proof more_blame_keeps_the_openings(@partial.moves, openings, @blame.all())
   }
 

@@ -71,7 +71,7 @@ spec fn Search.has_run_out(self, item: Size) -> Bool {
 // This holds all the way back from a dead end.
 spec fn Search.is_retreating(self) -> Bool {
   skips_nothing(@goal(), @partial.moves, @blame.earlier_failures)
-    and (every depth in @blame.all() { depth < @partial.moves.size })
+    and @blame.has_groups_of(@partial.moves)
     and if @blame.has_openings { has_openings(@partial.moves, @blame.all()) }
 }
 
@@ -137,6 +137,7 @@ proof fn taking_back_a_move(before: Search, now: Search, undone: Move) {
   require before.must_go_back(), now.has_the_goal_of(before)
   require before.partial.moves == moves + [undone], is_option(now.partial.palette, moves, undone)
   require moves.size < failures.size, now.blame.has_unwound(before.blame, moves.size)
+  require now.blame.has_groups_of(moves)
 
   claim if was_blamed { now.has_failed(undone) } else { now.must_go_back() }
 
