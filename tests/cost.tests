@@ -87,3 +87,9 @@ test "going back through a long ring, and trying again at each item, takes linea
 
   expect check_memory(sample)
 }
+
+// Only about one pattern in a hundred gathers much blame, so this tries several for each seed.
+test "a short search takes linear memory on any chain of one pattern" (seed: u64) {
+  set_time_limit(120s)
+  for offset in 0..4 { _ = check_memory(chained_sample(seed +% u64(offset), 2000)) }
+}
