@@ -11,7 +11,7 @@ test "it lists just the groups that the blamed moves are in" (seed: u64) {
     for _ in 0..rng.between(1, 11) {
       blame.add(rng.below(moves.size), moves)
       undone = moves.pop() else panic("a move is left")
-      _ = blame.unwind(undone, moves)
+      _ = blame.unwind(undone, false, moves)
       groups = moves.filter(move => blame.is_blamed[move.item]).map(move => move.group)
       expect Set.of(blame.groups.keys()) == Set.of(groups)
     }

@@ -107,11 +107,20 @@ pub spec fn has_its_rank(palette: Palette, moves: [Move], move: Move) -> Bool {
     and if palette.earlier_twins[colour] is some(twin) { is_in_use(moves, twin) }
 }
 
-// Whether these depths include the first move in each group.
-pub spec fn has_openings(moves: [Move], depths: [Int]) -> Bool {
-  every depth in 0..moves.size {
-    if is_opening(moves, depth) { depths.has(depth) }
+// These depths, and if it's asked for, that of the first move in each group.
+pub spec fn with_openings(moves: [Move], depths: [Int], has_openings: Bool) -> [Int] {
+  opaque
+
+  claim every depth in result {
+    depths.has(depth) or (has_openings and 0 <= depth < moves.size and is_opening(moves, depth))
   }
+
+  claim every depth in depths { result.has(depth) }
+  claim every depth in 0..moves.size {
+    if has_openings and is_opening(moves, depth) { result.has(depth) }
+  }
+
+  depths + range_list(0, moves.size).filter(depth => has_openings and is_opening(moves, depth))
 }
 
 pub spec fn is_opening(moves: [Move], depth: Int) -> Bool {
@@ -141,6 +150,14 @@ pub proof fn no_group_is_empty(palette: Palette, moves: [Move]) {
   }
 
   if moves.size > 0 { no_group_is_empty(palette, moves[..moves.size - 1]) }
+}
+
+pub proof fn the_first_move_in_a_group_opens_it(palette: Palette, moves: [Move], last: Move) {
+  require is_path(palette, moves), is_option(palette, moves, last)
+
+  claim is_opening(moves + [last], moves.size) == (last.group == groups_in(moves))
+
+  no_group_is_empty(palette, moves)
 }
 
 pub proof fn restricted_items_go_first(palette: Palette, moves: [Move], item: Size) {

@@ -11,8 +11,8 @@ part proofs/partial
 import ./blocked { Blocked }
 import ./dead_ends { blames_neighbours, has_unused_colour }
 import ./moves {
-  Move, a_complete_path_is_a_colouring, a_path_keeps_the_rules, groups_in, has_openings,
-  is_coloured, is_first_option, is_in_use, is_option, is_path, may_go_next, no_group_is_empty,
+  Move, a_complete_path_is_a_colouring, a_path_keeps_the_rules, groups_in, is_coloured,
+  is_first_option, is_in_use, is_option, is_path, may_go_next, no_group_is_empty,
 }
 import ./palette { Palette }
 import ./rules { distinct }
@@ -129,14 +129,6 @@ pub spec fn Partial.is_complete(self) -> Bool {
 }
 
 pub fn Partial.group_count(self) -> Size { @groups.size }
-
-// Returns the depth of each move that opened a group.
-pub fn Partial.openings(self) -> List<Size> {
-  claim has_openings(@moves, result) and every depth in result { depth < @moves.size }
-
-  prove every depth, move in @moves { @groups[move.group].opened_at <= depth }
-  @groups.map(group => group.opened_at)
-}
 
 // Returns the depth of the move that opened the newest group.
 pub fn Partial.latest_opening(self) -> Size? {

@@ -10,12 +10,13 @@
 
 part proofs/search
 
-import ./blame { Blame }
+import ./blame { Blame, Culprits }
 import ./bounds
 import ./dead_ends { Goal, are_hopeless, blames_group, is_dead_end, is_hopeless }
 import ./moves {
-  Move, a_path_is_no_longer_than_the_items, a_rank_has_one_option, groups_in, has_openings,
-  is_first_option, is_opening, is_option, may_go_next, ranks_are_small, there_is_room_for_a_move,
+  Move, a_path_is_no_longer_than_the_items, a_rank_has_one_option, groups_in, is_first_option,
+  is_opening, is_option, may_go_next, ranks_are_small, the_first_move_in_a_group_opens_it,
+  there_is_room_for_a_move, with_openings,
 }
 import ./palette { Palette }
 import ./partial { Partial, blockers_are_the_neighbours_to_blame, too_many_conflicts }
@@ -147,7 +148,7 @@ fn Search.descent(self) -> Move? {
   item = try @partial.next_item()
   proof there_is_room_for_a_move(@partial.palette, @partial.moves, item)
   first = @partial.move_from(item, 0, @may_open())
-  proof nothing_comes_before_the_first(@goal(), @partial.moves, @blame.all(), item, first)
+  proof nothing_comes_before_the_first(@goal(), @partial.moves, @blamed(), item, first)
   proof nothing_comes_before_the_first(@goal(), @partial.moves, @failures_here(), item, first)
   first
 }
@@ -191,7 +192,7 @@ fn Search.turn_back(edit self) {
     prove colour_count > 0
     if @partial.latest_opening() is some(depth) {
       @blame.add(depth, @partial.moves)
-      prove @blame.all().has(depth)
+      prove @blamed().has(depth)
     }
   }
 
@@ -242,20 +243,22 @@ fn Search.take_back_blamed(edit self) -> Move? {
     spec before = self
     undone = @partial.undo() else break
     proof there_is_room_for_a_move(@partial.palette, @partial.moves, undone.item)
-    was_blamed = @blame.unwind(undone, @partial.moves)
+    had_opened = undone.group == @partial.group_count()
+    was_blamed = @blame.unwind(undone, had_opened, @partial.moves)
+    proof unwinding_passes_on_the_blame(before, self, undone, was_blamed)
     proof taking_back_a_move(before, self, undone)
     if was_blamed { return undone }
   }
 
   prove @partial.moves == []
-  proof dead_ends.a_dead_end_at_the_start_is_final(@goal(), @blame.all())
+  proof dead_ends.a_dead_end_at_the_start_is_final(@goal(), @blamed())
   none
 }
 
 // Keeps the blame as the reason why the moves before the next one failed.
 fn Search.set_blame_aside(edit self, next: ProofOnly<Move>) {
   proved require @is_retreating() and groups_in(@partial.moves) < @goal().limit
-  proved require @is_next_given(@blame.all(), next)
+  proved require @is_next_given(@blamed(), next)
 
   claim @has_the_goal_of(old self) and @is_descending() and @is_next(next)
   claim never panics
@@ -265,7 +268,7 @@ fn Search.set_blame_aside(edit self, next: ProofOnly<Move>) {
   proof dead_ends.moves_stay_hopeless(
     @goal(),
     @partial.moves,
-    (old @blame).all(),
+    (old self).blamed(),
     next.item,
     next,
     @goal(),
@@ -281,7 +284,7 @@ fn Search.move_after(self, failed: Move) -> Move? {
   proved require @has_failed(failed)
 
   claim if result is some(move) {
-    @is_next_given(@blame.all(), move)
+    @is_next_given(@blamed(), move)
   } else {
     @has_run_out(failed.item)
   }
@@ -290,9 +293,9 @@ fn Search.move_after(self, failed: Move) -> Move? {
 
   proof what_a_failure_rules_out(self, failed)
   item = failed.item
-  if @partial.palette.choices[item] is none and not @blame.groups.has(failed.group) {
+  if @partial.palette.choices[item] is none and not @blame.has_group(failed.group) {
     prove every group: Size {
-      if blames_group(@partial.moves, @blame.all(), group) {
+      if blames_group(@partial.moves, @blamed(), group) {
         group < groups_in(@partial.moves) and @blame.groups.keys().has(group)
       }
     }
@@ -316,13 +319,7 @@ fn Search.blame_obstacles(edit self, item: Size) {
 
   proof blockers_are_the_neighbours_to_blame(@partial, item)
   @blame.add_all(@partial.blockers[item], @partial.moves)
-  proof more_blame_keeps_the_openings(@partial.moves, (old @blame).all(), @blame.all())
-  if not @may_open() and not @blame.has_openings and @partial.lists_unused_colour(item) {
-    openings = @partial.openings()
-    @blame.add_openings(openings, @partial.moves)
-    proof more_blame_keeps_the_openings(@partial.moves, openings, @blame.all())
-  }
-
+  if not @may_open() and @partial.lists_unused_colour(item) { @blame.add_openings() }
   proof blaming_the_obstacles(old self, self, item)
 }
 
