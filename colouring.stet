@@ -128,6 +128,10 @@ pub fn Problem.solve(self, budget: Budget = 0) -> Outcome<Item> {
   claim if result is :impossible { @is_impossible() }
   claim if @has_no_restrictions() { result is :coloured(_) }
   claim never panics except [too_many_conflicts]
+  claim before too_many_conflicts {
+    any others in @rules.neighbours() { others.size > 1_000_000_000 }
+  }
+
   claim terminates
 
   proof if @rules.are_impossible() { impossible_by_item(self) }
