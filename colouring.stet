@@ -49,6 +49,7 @@ pub fn Problem.new(items: [Item]) -> Problem<Item> {
   claim every item: Item { result.has_item(item) == items.has(item) }
   claim every a: Item, b: Item { not result.has_conflict(a, b) }
   claim every item: Item, colour: Int { result.allows(item, colour) == items.has(item) }
+  claim result.has_no_restrictions()
 
   var problem = Problem<Item> { items: Set(), rules: Rules.new() }
   for item in items { problem.add_item(item) }
@@ -67,6 +68,8 @@ pub fn Problem.add_item(edit self, item: Item) {
       == if (old self).has_item(other) { (old self).allows(other, colour) } else { other == item }
   }
 
+  claim @has_no_restrictions() == (old self).has_no_restrictions()
+
   if @items.add(item) { @rules.add_item() }
 }
 
@@ -81,6 +84,8 @@ pub fn Problem.add_conflict(edit self, a: Item, b: Item) fails Refusal<Item> {
         == ((old self).has_conflict(x, y) or (x == a and y == b) or (x == b and y == a))
     }
   }
+
+  claim never panics
 
   first = @number_of(a)
   second = @number_of(b)
@@ -98,6 +103,8 @@ pub fn Problem.restrict(edit self, item: Item, colours: [Int]) fails Refusal<Ite
       == ((old self).allows(other, colour) and (other != item or colours.has(colour)))
   }
 
+  claim never panics
+
   @rules.restrict(@number_of(item), colours)
 }
 
@@ -110,6 +117,8 @@ pub fn Problem.fix(edit self, item: Item, colour: Int) fails Refusal<Item> {
     @allows(other, choice)
       == ((old self).allows(other, choice) and (other != item or choice == colour))
   }
+
+  claim never panics
 
   @restrict(item, [colour])
 }
