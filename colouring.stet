@@ -134,6 +134,10 @@ pub fn Problem.solve(self, budget: Budget = 0) -> Outcome<Item> {
 
   // No colouring has fewer colours than one that's marked minimal.
   claim if result is :coloured(found) and found.is_minimal { @needs_at_least(found.colour_count) }
+  claim if result is :coloured(found) and found.colour_count == found.lower_bound {
+    found.is_minimal
+  }
+
   claim if result is :impossible { @is_impossible() }
   claim if @has_no_restrictions() { result is :coloured(_) }
   claim never panics except [too_many_conflicts]

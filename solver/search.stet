@@ -33,6 +33,7 @@ pub type Search {
   claim @blame.earlier_failures.size == @partial.palette.choices.size
   claim @partial.palette.rules.needs_at_least(@lower_bound)
   claim if @best is some(best) { @partial.palette.rules.are_met_by(best.colours) }
+  claim if @best?.colour_count == @lower_bound { @next_move is none }
 
 pub type Found { pub readonly colours: List<Int>, pub readonly colour_count: Size }
   claim @colour_count == distinct(@colours).size
@@ -162,6 +163,7 @@ fn Search.may_open(self) -> Bool {
 // Ends a descent. It keeps the colouring if that's complete, and finds the next move to try.
 fn Search.turn_back(edit self) {
   proved require @is_descending() and @has_no_way_down()
+  proved require @best?.colour_count != @lower_bound
 
   claim @has_missed_nothing() and @has_the_problem_of(old self)
   claim @goal().limit <= (old self).goal().limit
