@@ -100,14 +100,21 @@ test "a problem too large for the model is never denied its hidden colouring" (s
 
 // Items 0 to 3 are fixed, and open their groups in that order. Item 4 goes next, and the triangle
 // of 5, 6 and 7 leaves it only item 2's colour. So it has to fail with item 0, skip item 1, and go
-// on.
+// on. That's tried again behind 70 other fixed colours, which none of items 4 to 7 may share.
 test "an item that fails in an unrelated group still tries a later one that matters" {
   var sample = Sample { size: 12, conflicts: [(3, 4), (5, 6), (6, 7), (5, 7)] }
   for item in 0..4 { sample.restrictions.push((item, [item])) }
   for corner in 5..8 { sample.conflicts.extend([(2, corner), (4, corner)]) }
   for extra in 8..12 { sample.conflicts.extend([(0, extra), (1, extra)]) }
-  expect colouring_in(sample.problem().solve()).colour_count == 5
-  expect proven_count(sample, no_limit) == 4
+  other_count = each(0, 70)
+  sample = Sample { size: other_count }.beside(sample)
+  for other in 0..other_count {
+    sample.restrictions.push((other, [100 + other]))
+    for item in 4..8 { sample.conflicts.push((other, other_count + item)) }
+  }
+
+  expect colouring_in(sample.problem().solve()).colour_count == other_count + 5
+  expect proven_count(sample, no_limit) == other_count + 4
 }
 
 test "every problem of three items and three colours agrees with the model" {
