@@ -31,7 +31,6 @@ internal fn search_order(neighbours: [List<u32>]) -> List<Size> {
     is_placed[item] = true
     order.push(item)
     for done, other in neighbours[item] {
-      invariant every count in earlier_counts { 0 <= count <= order.size }
       invariant every later in neighbours[item][done..] { earlier_counts[later] < order.size }
 
       if is_placed[other] { continue }

@@ -239,12 +239,10 @@ fn Search.take_back_blamed(edit self) -> Move? {
 
   loop {
     invariant @has_the_goal_of(old self) and @must_go_back()
-    invariant @partial.moves.size <= old @partial.moves.size
     decreases @partial.moves.size
 
     spec before = self
     undone = @partial.undo() else break
-    proof there_is_room_for_a_move(@partial.palette, @partial.moves, undone.item)
     had_opened = undone.group == @partial.group_count()
     was_blamed = @blame.unwind(undone, had_opened, @partial.moves)
     proof unwinding_passes_on_the_blame(before, self, undone, was_blamed)
@@ -319,7 +317,6 @@ fn Search.blame_obstacles(edit self, item: Size) {
   claim @must_go_back() and @has_the_goal_of(old self) and @partial.moves == old @partial.moves
   claim never panics
 
-  proof blockers_are_the_neighbours_to_blame(@partial, item)
   @blame.add_all(@partial.blockers[item], @partial.moves)
   if not @may_open() and @partial.lists_unused_colour(item) { @blame.add_openings() }
   proof blaming_the_obstacles(old self, self, item)

@@ -80,7 +80,6 @@ fn Tournament.replay(edit self, entry: Entry) {
   @scores = proof_only(@scores.with_item_at(entry.item, entry.score))
   var at = @nodes.size / 2 + entry.item, winner = entry
   while @nodes[at] != winner {
-    invariant 1 <= at < @nodes.size and @nodes.size == 2 * @scores.size
     invariant is_due(winner, at, @nodes, @scores)
     invariant every other in 1..@nodes.size {
       other == at or is_due(@nodes[other], other, @nodes, @scores)

@@ -194,8 +194,6 @@ proof fn taking_back_a_blamed_move(
   claim groups_in(moves) < goal.limit and is_hopeless(goal, moves, now, undone)
   claim are_hopeless(goal, moves, now, undone.item, undone)
 
-  prove (moves + [undone])[..moves.size] == moves
-
   dead_ends.moves_stay_hopeless(goal, moves, failures, undone.item, undone, goal, now)
   if groups_in(moves + [undone]) < goal.limit {
     dead_ends.a_dead_end_stays_one(goal, moves + [undone], before, goal, now + [moves.size])
@@ -214,11 +212,9 @@ proof fn taking_back_an_unblamed_move(
 
   claim must_go_back_from(goal, moves, now)
 
-  prove every depth in 0..moves.size { (moves + [undone])[..depth] == moves[..depth] }
-
   if groups_in(moves + [undone]) < goal.limit {
+    // The prover doesn't need this step, but it's the reason why the search may jump.
     dead_ends.an_unblamed_move_makes_no_difference(goal, moves, undone, before)
-    dead_ends.a_dead_end_stays_one(goal, moves, before, goal, now)
   } else {
     prove now.has(before[0])
   }
@@ -244,7 +240,6 @@ proof fn taking_back_a_move(before: Search, now: Search, undone: Move) {
 
   goal = now.goal()
   one_more_move(goal, moves, undone, failures)
-  prove skips_nothing(goal, moves, now.blame.earlier_failures)
   if was_blamed {
     earlier = depths_of(failures[moves.size], moves)
     taking_back_a_blamed_move(goal, moves, undone, before.blamed(), earlier, now.blamed())
