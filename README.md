@@ -60,12 +60,14 @@ A step gives one item a colour, and the quick pass is free. Exact search can tak
 | 60 items, half of all pairs conflicting | no limit | 1 s, and minimal |
 | 250 items, half of all pairs conflicting | 1,000,000 | 3 s |
 
+The quick pass takes time and memory roughly in proportion to the problem. The search remembers why its moves failed, so at worst each step takes time and memory in proportion to the number of items. That much is rare: NOTES.md has an example.
+
 ## What's proved and tested
 **Proved:**
-- Each call that builds a problem records just what it's given, and a refused one changes nothing.
+- Each call that builds a problem records just what it's given, and a refused one changes nothing. `add_conflict`, `restrict` and `fix` never panic.
 - A colouring covers every item, honours its restrictions, and gives conflicting items different colours. `colour_count` is the number of different colours in it.
 - If `is_minimal` is true, no colouring has fewer colours. If the answer is `:impossible`, there is no colouring. Both hold whether they come from the lower bound or from a finished search.
-- No colouring has fewer colours than `lower_bound`.
+- No colouring has fewer colours than `lower_bound`, and one that has just that many is marked minimal.
 - A problem with no restrictions is always coloured, whatever the budget.
 - `solve` ends, and doesn't panic, unless one item has more than a billion conflicts or the budget is negative. It still checks its colouring and its bound as it runs, but those checks are proved never to fail.
 - A bigger budget never uses more colours, and never loses a colouring, an `is_minimal` or an `:impossible`.
@@ -73,11 +75,12 @@ A step gives one item a colour, and the quick pass is free. Exact search can tak
 **Where the proofs stop:**
 - They're for items that are Ints, and Texts too apart from the rule about budgets. The solver only sees items' numbers, so another type changes just the lookups in colouring.stet.
 - They assume that memory doesn't run out, and that Stet's std and graph packages do what they claim.
-- The calls that build a problem are only proved for when they return.
+- `Problem(items)` and `add_item` are only proved for when they return. NOTES.md gives the most items that they take.
 
 **Only tested:**
 - That a big enough budget always reaches `is_minimal` or `:impossible`. The answers are compared with two exact models, on every problem of three items and three colours, and on random ones of up to 18 items and 24 named colours. Some smaller ones are set beside 62 fixed items. The search is also tried on graphs with published answers, and on problems with a hidden colouring.
 - That the quick pass is DSATUR, in the order and with the ties that NOTES.md gives. Each item's colour is compared with a plain version's.
-- That the search keeps to its budget, that the same calls give the same answer, how good the bound is, and that a colouring which meets it is marked minimal.
+- That the search keeps to its budget, that the same calls give the same answer, and how good the bound is.
+- Time and memory. The quick pass's time and a short search's memory are held to limits in proportion to the problem, on long chains of random patterns.
 
 To follow the proof of the search, read solver/moves.stet for the moves that it has to try, solver/dead_ends.stet for why it may skip the rest, and solver/proofs/search.stet for what holds between its steps. `stet doc solver/search.stet --code` prints a file without its proofs.
