@@ -1,11 +1,7 @@
 # Notes
 
 ## Open questions about the spec
-- **What is "the number of colours"?** It's taken as the number of different colours, and not the highest one. Two items that are fixed to 3 and 900 use two.
-- **Is there a palette for the whole problem?** No. An item with no restriction may take any colour, even one that's in nobody's list. A caller with only 16 registers gives every item that list.
-- **What if an item is restricted twice?** Both restrictions hold, so only the colours that they share are left. Fixing an item to two different colours makes the problem impossible.
-- **Can an item conflict with itself?** That's refused as a mistake, and not reported as an impossible problem.
-- **Should the search's memory have a limit?** It has none, and at worst it grows with the items times the steps. That happens if one item has thousands of fixed neighbours, and thousands of separate choices each leave it with no colour: 40,000 items took 525 MB and 9 s, with a budget of 80,000. Past some limit the search could forget why its moves failed, but it might then need exponentially more steps.
+None.
 
 ## Rules that must always hold
 1. A colouring gives every item a colour that I allowed it, and never the same colour to two items that conflict.
@@ -15,8 +11,18 @@
 5. The search stays within my budget, and with enough of it finds the fewest colours or shows that there's no colouring.
 6. The same calls in the same order always give me the same answer.
 7. Solving a problem never panics or runs forever, unless the budget is negative or an item has over a billion conflicts.
+8. In any fit, each item is either coloured or left out, and no essential item is left out. The colours honour every restriction, conflict and the limit, and the reported count and cost are true.
+9. At any budget, nothing is left out needlessly: no left-out item could be given a colour, within the rules and the limit, while the others keep theirs.
+10. I'm told "cheapest" only if no fit costs less, and "impossible" only if there's no fit.
+11. A bigger budget never gives me a higher cost, and never loses a fit, a mark of cheapest or an impossible.
+12. Fitting takes at most twice my budget in steps, and with enough of it reaches a fit marked cheapest, or impossible. If solving with the same budget colours everything within the limit, fitting leaves nothing out.
 
 ## Other rules
+- The number of colours is the number of different ones, and not the highest. Two items that are fixed to 3 and 900 use two.
+- There's no palette for the whole problem. An item with no restriction may take any colour, even one that's in nobody's list.
+- If an item is restricted twice, only the colours that both restrictions allow are left. Fixing an item to two different colours leaves it none.
+- An item's conflict with itself is refused as a mistake, and not reported as an impossible problem.
+- The search's memory has no limit, and at worst it grows with the items times the steps. That happens if one item has thousands of fixed neighbours, and thousands of separate choices each leave it with no colour: 40,000 items took 525 MB and 9 s, with a budget of 80,000.
 - An unrestricted item shares a colour that's already in use if it can, and tries them in the order that they came into use. New colours for such items are the lowest from 0 up that nothing else in the colouring has.
 - Restricted items are coloured first, starting with the one that has the fewest colours left. The others follow in DSATUR's order. A tie goes to the item with the most uncoloured neighbours, and then to the one that was added first.
 - A restricted item tries its colours that are in use before its unused ones. Of either kind, the one that most items allow is tried first, and then the lowest.
@@ -26,4 +32,15 @@
 - A finished search doesn't raise `lower_bound`, so a minimal colouring may have more colours than that.
 - A negative budget is the caller's mistake, and panics.
 - A problem may have up to 4,294,967,295 items. Adding another panics.
-- An item may have up to a billion conflicts. With more, `solve` panics, since the item's place in DSATUR's order might not fit in an Int.
+- An item may have up to a billion conflicts. With more, `solve` and `fit` panic, since the item's place in DSATUR's order might not fit in an Int.
+
+For fitting:
+- An item's cost of being left out is from 1 to 1,000,000,000, and 1 until it's set. Setting it again replaces it. Solving ignores costs and essential marks.
+- Fixing or restricting an item doesn't make it essential, and an essential mark can't be taken back.
+- An unknown item or a cost out of range is refused, and changes nothing. If both are wrong, the refusal names the unknown item. Read back, an unknown item has no cost and isn't essential.
+- The limit counts different colours, and may be 0. A negative one is the caller's mistake, and panics.
+- With a limit of n, and no restriction that names a colour outside 0 to n - 1, every colour given is from 0 to n - 1.
+- The aim is the least total cost, and not the fewest colours. Of fits that cost the same, the first one found is kept. The orders above are solving's, and a fit needn't follow them.
+- A fit that leaves nothing out is marked cheapest. "Not found" never happens without essential items.
+- An item with no allowed colours is left out. If it's essential, the answer is impossible at any budget.
+- A budget of 0 is a quick pass that prefers to leave cheap items out. Its time and memory don't grow with the limit.
