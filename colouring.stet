@@ -5,20 +5,26 @@ pub module
 import ./solver/partial { too_many_conflicts }
 import ./solver/rules { Rules, distinct }
 import ./solver/search { Search, a_finished_search_is_right, more_steps_are_no_worse }
+import ./solver/terms { Cost, Stake, max_cost }
 
-// The items, the pairs of them that conflict, and the colours that each may have. An item is any
-// value that could be a Map's key, and a colour is any Int.
-pub type Problem<Item: Key + Copy + Owned> { items: Set<Item>, rules: Rules }
+// The items, the pairs of them that conflict, the colours that each may have, and what it would
+// cost to leave each out. An item is any value that could be a Map's key, and a colour is any Int.
+pub type Problem<Item: Key + Copy + Owned> { items: Set<Item>, rules: Rules, stakes: List<Stake> }
   claim @items.size == @rules.item_count()
+  claim @items.size == @stakes.size
 
 // Why a change to a Problem was refused. A refused change has no effect.
-pub type Refusal<Item: Owned> = unknown_item(Item) | conflicts_with_itself(Item)
+pub type Refusal<Item: Owned> =
+  | unknown_item(Item)
+  | conflicts_with_itself(Item)
+  | cost_out_of_range(Item)
 
 Refusal<Item: Owned + Shown> is Shown {
   fn text(self) -> Text {
     match self {
       :unknown_item(item) => "{item} isn't one of the items"
       :conflicts_with_itself(item) => "{item} can't conflict with itself"
+      :cost_out_of_range(item) => "the cost of {item} has to be from 1 to {max_cost.with_commas()}"
     }
   }
 }
@@ -50,8 +56,9 @@ pub fn Problem.new(items: [Item]) -> Problem<Item> {
   claim every a: Item, b: Item { not result.has_conflict(a, b) }
   claim every item: Item, colour: Int { result.allows(item, colour) == items.has(item) }
   claim result.has_no_restrictions()
+  claim every item in items { result.cost_of(item) == 1 and not result.is_essential(item) }
 
-  var problem = Problem<Item> { items: Set(), rules: Rules.new() }
+  var problem = Problem<Item> { items: Set(), rules: Rules.new(), stakes: [] }
   for item in items { problem.add_item(item) }
   problem
 }
@@ -69,8 +76,17 @@ pub fn Problem.add_item(edit self, item: Item) {
   }
 
   claim @has_no_restrictions() == (old self).has_no_restrictions()
+  claim every other: Item { @is_essential(other) == (old self).is_essential(other) }
+  claim every other: Item {
+    other == item or @cost_of(other) == (old self).cost_of(other)
+  }
 
-  if @items.add(item) { @rules.add_item() }
+  claim @cost_of(item) == ((old self).cost_of(item) else 1)
+
+  if @items.add(item) {
+    @rules.add_item()
+    @stakes.push(Stake {})
+  }
 }
 
 // Says that two items need different colours. Repeating a pair, in either order, changes nothing.
@@ -78,6 +94,7 @@ pub fn Problem.add_conflict(edit self, a: Item, b: Item) fails Refusal<Item> {
   claim succeeds == ((old self).has_item(a) and (old self).has_item(b) and a != b)
   claim if fails { identical(self, old self) }
   claim identical(@items, old @items) and identical(@rules.choices, old @rules.choices)
+  claim @stakes == old @stakes
   claim if succeeds {
     every x: Item, y: Item {
       @has_conflict(x, y)
@@ -98,6 +115,7 @@ pub fn Problem.restrict(edit self, item: Item, colours: [Int]) fails Refusal<Ite
   claim succeeds == (old self).has_item(item)
   claim if fails { identical(self, old self) }
   claim identical(@items, old @items) and identical(@rules.conflicts, old @rules.conflicts)
+  claim @stakes == old @stakes
   claim every other: Item, colour: Int {
     @allows(other, colour)
       == ((old self).allows(other, colour) and (other != item or colours.has(colour)))
@@ -113,6 +131,7 @@ pub fn Problem.fix(edit self, item: Item, colour: Int) fails Refusal<Item> {
   claim succeeds == (old self).has_item(item)
   claim if fails { identical(self, old self) }
   claim identical(@items, old @items) and identical(@rules.conflicts, old @rules.conflicts)
+  claim @stakes == old @stakes
   claim every other: Item, choice: Int {
     @allows(other, choice)
       == ((old self).allows(other, choice) and (other != item or choice == colour))
@@ -121,6 +140,39 @@ pub fn Problem.fix(edit self, item: Item, colour: Int) fails Refusal<Item> {
   claim never panics
 
   @restrict(item, [colour])
+}
+
+// Says what it costs to leave an item out of a fit, from 1 to 1,000,000,000. That replaces its
+// earlier cost, which is 1 at first.
+pub fn Problem.set_cost(edit self, item: Item, cost: Int) fails Refusal<Item> {
+  claim succeeds == ((old self).has_item(item) and 1 <= cost <= 1_000_000_000)
+  claim if succeeds { @cost_of(item) == cost } else { identical(self, old self) }
+  claim identical(@items, old @items) and identical(@rules, old @rules)
+  claim every other: Item {
+    other == item or @cost_of(other) == (old self).cost_of(other)
+  }
+
+  claim every other: Item { @is_essential(other) == (old self).is_essential(other) }
+  claim never panics
+
+  number = @number_of(item)
+  @stakes[number].cost = Cost.of(cost) else fail :cost_out_of_range(item)
+}
+
+// Says that a fit may never leave an item out.
+pub fn Problem.mark_essential(edit self, item: Item) fails Refusal<Item> {
+  claim succeeds == (old self).has_item(item)
+  claim if succeeds { @is_essential(item) } else { identical(self, old self) }
+  claim identical(@items, old @items) and identical(@rules, old @rules)
+  claim every other: Item { @cost_of(other) == (old self).cost_of(other) }
+  claim every other: Item {
+    other == item or @is_essential(other) == (old self).is_essential(other)
+  }
+
+  claim never panics
+
+  number = @number_of(item)
+  @stakes[number].is_essential = true
 }
 
 // Colours the items by DSATUR, and then searches for a better colouring for at most `budget` steps.
@@ -197,6 +249,14 @@ pub fn Problem.has_conflict(self, a: Item, b: Item) -> Bool {
 // Whether an item's own restrictions let it have a colour. It's false for an unknown item.
 pub fn Problem.allows(self, item: Item, colour: Int) -> Bool {
   @items.position(item) is some(number) and @rules.allows(number, colour)
+}
+
+// What it costs to leave an item out of a fit, or none for an unknown item.
+pub fn Problem.cost_of(self, item: Item) -> Int? { @stakes[try @items.position(item)].cost }
+
+// Whether a fit may never leave an item out. It's false for an unknown item.
+pub fn Problem.is_essential(self, item: Item) -> Bool {
+  @items.position(item) is some(number) and @stakes[number].is_essential
 }
 
 fn Problem.number_of(self, item: Item) -> Size fails Refusal<Item> {

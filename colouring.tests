@@ -28,4 +28,32 @@ test "an unknown item and a conflict with itself are refused" {
 test "a refusal names its item" {
   expect "{Refusal<Text>.unknown_item("latin")}" == "latin isn't one of the items"
   expect "{Refusal<Int>.conflicts_with_itself(4)}" == "4 can't conflict with itself"
+  expect "{Refusal<Int>.cost_out_of_range(4)}" == "the cost of 4 has to be from 1 to 1,000,000,000"
+}
+
+test "an item costs 1 until its cost is set, and a later cost replaces that" {
+  var problem = Problem<Text>(["art", "maths"])
+  problem.set_cost("art", 1_000_000_000)
+  expect problem.cost_of("art") == 1_000_000_000 and problem.cost_of("maths") == 1
+  problem.set_cost("art", 7)
+  problem.add_item("art")
+  expect problem.cost_of("art") == 7 and problem.cost_of("latin") is none
+}
+
+test "only marking an item makes it essential" {
+  var problem = Problem<Text>(["art", "maths", "music"])
+  problem.mark_essential("art")
+  problem.fix("maths", 0)
+  problem.restrict("music", [1, 2])
+  problem.add_item("art")
+  expect ["art", "maths", "music", "latin"].filter(exam => problem.is_essential(exam)) == ["art"]
+}
+
+test "a cost out of range, and a cost or a mark for an unknown item, are refused" {
+  var problem = Problem<Text>(["art"])
+  problem.set_cost("art", 5)
+  expect problem.set_cost("art", each(0, -1, 1_000_000_001)) fails :cost_out_of_range("art")
+  expect problem.set_cost("latin", each(0, 1)) fails :unknown_item("latin")
+  expect problem.mark_essential("latin") fails :unknown_item("latin")
+  expect problem.cost_of("art") == 5 and not problem.has_item("latin")
 }
