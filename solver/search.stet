@@ -25,6 +25,8 @@ import ./rules { Rules, count_colours, distinct, only_restrictions_make_it_impos
 pub type Search {
   partial: Partial,
   blame: Blame,
+  // It looks only for colourings with at most this many colours.
+  pub readonly limit: Limit,
   pub readonly lower_bound: Size,
   pub readonly best: Found? = none,
   // This is none once nothing better can exist.
@@ -34,6 +36,11 @@ pub type Search {
   claim @partial.palette.rules.needs_at_least(@lower_bound)
   claim if @best is some(best) { @partial.palette.rules.are_met_by(best.colours) }
   claim if @best?.colour_count == @lower_bound { @next_move is none }
+  claim if @best is some(best) { best.colour_count <= @limit }
+
+pub type Limit = Int where it >= 0
+
+pub const no_limit = Int.max_value()
 
 pub type Found { pub readonly colours: List<Int>, pub readonly colour_count: Size }
   claim @colour_count == distinct(@colours).size
@@ -44,7 +51,7 @@ pub fn Search.within(rules: Rules, budget: Int) -> Search? {
   require budget >= 0
 
   claim if result is some(search) {
-    identical(search.rules(), rules) and search.has_missed_nothing()
+    identical(search.rules(), rules) and search.limit == no_limit and search.has_missed_nothing()
   } else {
     rules.are_impossible()
   }
@@ -63,22 +70,29 @@ pub fn Search.within(rules: Rules, budget: Int) -> Search? {
   search
 }
 
-// Starts a search, and makes the quick pass. That ends at the first item that has no move.
-pub fn Search.start(rules: Rules) -> Search? {
+// Starts a search, and makes the quick pass. That ends at the first item that has no move. It
+// returns none if the lower bound shows that there's no colouring within the limit.
+pub fn Search.start(rules: Rules, limit: Limit = no_limit) -> Search? {
   claim if result is some(search) {
-    identical(search.rules(), rules) and search.has_missed_nothing()
+    identical(search.rules(), rules) and search.limit == limit and search.has_missed_nothing()
   } else {
-    rules.are_impossible()
+    rules.needs_at_least(limit + 1)
   }
 
-  claim if rules.restrict_nothing() { result is some(search) and search.best is not none }
+  claim if rules.restrict_nothing() and limit == no_limit {
+    result is some(search) and search.best is not none
+  }
+
   claim never panics except [too_many_conflicts]
 
   proof only_restrictions_make_it_impossible(rules)
   neighbours = rules.neighbours()
   palette = Palette(rules)
+  lower_bound = try bounds.lower_bound(rules, neighbours, palette)
+  if lower_bound > limit { return none }
   var search = Search {
-    lower_bound: try bounds.lower_bound(rules, neighbours, palette),
+    limit,
+    lower_bound,
     partial: Partial(neighbours, palette),
     blame: Blame(rules.item_count()),
   }
@@ -154,9 +168,9 @@ fn Search.descent(self) -> Move? {
   first
 }
 
-// Whether a colouring with one more group could still beat the best.
+// Whether a colouring with one more group could still beat the best, or else keep to the limit.
 fn Search.may_open(self) -> Bool {
-  best = @best else return true
+  best = @best else return @partial.group_count() < @limit
   @partial.group_count() + 1 < best.colour_count
 }
 
@@ -337,12 +351,16 @@ pub proof fn a_finished_search_is_right(search: Search) {
   claim if search.best is some(best) {
     search.rules().needs_at_least(best.colour_count)
   } else {
-    search.rules().are_impossible()
+    search.rules().needs_at_least(search.limit + 1)
   }
+
+  claim if search.best is none and search.limit == no_limit { search.rules().are_impossible() }
 }
 
 pub spec fn Search.has_the_problem_of(self, earlier: Search) -> Bool {
-  identical(@rules(), earlier.rules()) and @lower_bound == earlier.lower_bound
+  identical(@rules(), earlier.rules())
+    and @limit == earlier.limit
+    and @lower_bound == earlier.lower_bound
 }
 
 // Whether a search has a colouring that's as good as the earlier one's, and is unchanged if that

@@ -2,17 +2,18 @@
 
 part of search
 
-// The search looks for a colouring with fewer colours than its best.
+// The search looks for a colouring with fewer colours than its best, or else within its limit.
 spec fn Search.goal(self) -> Goal {
   Goal {
     palette: @partial.palette,
-    limit: if @best is some(best) { Int(best.colour_count) } else { Int.max_value() },
+    limit: if @best is some(best) { Int(best.colour_count) } else { @limit + 1 },
   }
 }
 
 spec fn Search.has_the_goal_of(self, earlier: Search) -> Bool {
   identical(@partial.palette, earlier.partial.palette)
     and identical(@best, earlier.best)
+    and @limit == earlier.limit
     and @lower_bound == earlier.lower_bound
 }
 
