@@ -1,5 +1,6 @@
 // What a fit is asked for, with the items numbered from 0.
 
+import ./cliques
 import ./rules { Rules }
 import ./search { Limit }
 
@@ -15,6 +16,10 @@ pub type Terms {
   pub readonly stakes: [Stake],
   pub readonly limit: Limit,
   pub readonly neighbours: List<List<u32>>,
+  // Two orders of all the items. Restricted items come first in both, so that the limit isn't used
+  // up on colours that they can't have.
+  pub readonly by_conflicts: List<Size>,
+  pub readonly by_cost: List<Size>,
   // For each colour that restrictions name, the total cost of the items whose lists have it.
   demand: Map<Int, Int>,
 }
@@ -22,13 +27,15 @@ pub type Terms {
 pub fn Terms.new(rules: Rules, stakes: [Stake], limit: Limit) -> Terms {
   require stakes.size == rules.item_count()
 
-  Terms {
-    rules,
-    stakes,
-    limit,
-    neighbours: rules.neighbours(),
-    demand: demand_for_colours(rules, stakes),
-  }
+  neighbours = rules.neighbours()
+  order = cliques.search_order(neighbours)
+  by_conflicts = order.sorted_by(item => rules.choices[item]?.size else Int.max_value())
+  by_cost = by_conflicts.sorted_by(item => {
+    (rules.choices[item] is none, not stakes[item].is_essential, -stakes[item].cost)
+  })
+
+  demand = demand_for_colours(rules, stakes)
+  Terms { rules, stakes, limit, neighbours, by_conflicts, by_cost, demand }
 }
 
 fn demand_for_colours(rules: Rules, stakes: [Stake]) -> Map<Int, Int> {
