@@ -1,11 +1,13 @@
-// Gives conflicting items different colours, using as few as it can.
+// Gives conflicting items different colours, using as few as it can. If the colours run short, it
+// finds the cheapest items to leave out.
 
 pub module
 
+import ./solver/fitting { Fitting }
 import ./solver/partial { too_many_conflicts }
-import ./solver/rules { Rules, distinct }
-import ./solver/search { Search, a_finished_search_is_right, more_steps_are_no_worse }
-import ./solver/terms { Cost, Stake, max_cost }
+import ./solver/rules { Rules, count_colours, distinct }
+import ./solver/search { Search, a_finished_search_is_right, more_steps_are_no_worse, no_limit }
+import ./solver/terms { Cost, Stake, Terms, max_cost }
 
 // The items, the pairs of them that conflict, the colours that each may have, and what it would
 // cost to leave each out. An item is any value that could be a Map's key, and a colour is any Int.
@@ -31,6 +33,9 @@ Refusal<Item: Owned + Shown> is Shown {
 
 pub type Budget = Int where it >= 0
 
+// The most different colours that a fit may have.
+pub type Limit = Int where it >= 0
+
 pub type Outcome<Item: Key + Copy + Owned> =
   | coloured(Colouring<Item>)
   // The budget ran out before a colouring was found, but there may be one.
@@ -48,6 +53,26 @@ pub type Colouring<Item: Key + Copy + Owned> {
   // Whether the bound or a finished search shows that no colouring has fewer. If not, this one may
   // still be the best.
   pub readonly is_minimal: Bool,
+}
+
+pub type FitOutcome<Item: Key + Copy + Owned> =
+  | fitted(Fit<Item>)
+  // The budget ran out before all the essential items were placed, but there may be a fit.
+  | not_found
+  // The essential items can't all be coloured within the limit, even with the others left out.
+  | impossible
+
+pub type Fit<Item: Key + Copy + Owned> {
+  // The kept items' colours, in the order that the items were added.
+  pub readonly colours: Map<Item, Int>,
+  // The other items, in that order too.
+  pub readonly left_out: List<Item>,
+  // How many different colours the kept items have. It needn't be the fewest possible.
+  pub readonly colour_count: Size,
+  // The total cost of the items that are left out.
+  pub readonly cost: Int,
+  // Whether it's been shown that no fit costs less. If not, this one may still be the best.
+  pub readonly is_cheapest: Bool,
 }
 
 // Starts a problem with no conflicts or restrictions. An item that's repeated counts once.
@@ -214,6 +239,26 @@ pub fn Problem.solve(self, budget: Budget = 0) -> Outcome<Item> {
   })
 }
 
+// Colours the items with at most `limit` different colours, leaving out the cheapest that it can.
+// It makes a quick pass, and then searches for a cheaper fit for at most twice `budget` steps. A
+// step gives one item a colour or leaves one out.
+pub fn Problem.fit(self, budget: Budget = 0, limit: Limit? = none) -> FitOutcome<Item> {
+  terms = Terms(@rules, @stakes, limit else no_limit)
+  @outcome_of(Fitting.within(terms, budget))
+}
+
+fn Problem.outcome_of(self, fitting: Fitting) -> FitOutcome<Item> {
+  best = fitting.best else return :not_found
+  (colours, left_out) = @split(best.colours)
+  :fitted(Fit {
+    colour_count: count_colours(colours.values()),
+    colours,
+    left_out,
+    cost: best.cost,
+    is_cheapest: fitting.is_cheapest(),
+  })
+}
+
 // Whether these are colours for just the problem's items, which keep all of its rules.
 pub spec fn Problem.is_solved_by(self, colours: Map<Item, Int>) -> Bool {
   (every item: Item { colours.has(item) == @has_item(item) })
@@ -276,6 +321,19 @@ fn Problem.by_item(self, numbered: [Int]) -> Map<Item, Int> {
   }
 
   colours
+}
+
+// Returns the colours of the items that have one, and the other items.
+fn Problem.split(self, numbered: [Int?]) -> (Map<Item, Int>, List<Item>) {
+  require numbered.size == @items.size
+
+  var colours = Map<Item, Int>(), left_out = List<Item>()
+  for number, given in numbered {
+    item = @items.key_at(number)
+    if given is some(colour) { colours[item] = colour } else { left_out.push(item) }
+  }
+
+  (colours, left_out)
 }
 
 // Whether an outcome keeps all that an earlier one had found or shown.

@@ -15,6 +15,15 @@ pub fn Draft.new(terms: Terms) -> Draft {
   Draft { terms, colours: List<Int?>.filled(terms.item_count(), none) }
 }
 
+// Starts with a colouring of all the items.
+internal fn Draft.of(terms: Terms, colours: [Int]) -> Draft {
+  from terms
+
+  var draft = Draft(terms)
+  for item, colour in colours { draft.put(item, colour) }
+  draft
+}
+
 pub fn Draft.has(self, item: Size) -> Bool { @colours[item] is not none }
 
 // Gives a left-out item a colour, or returns false if it can't have one while the others keep

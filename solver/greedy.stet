@@ -3,7 +3,7 @@
 import ./draft { Draft }
 
 // A fit that leaves nothing out needlessly, and the total cost of what it does leave out.
-pub type Candidate { pub readonly draft: Draft, pub readonly cost: Int }
+pub type Candidate { pub readonly colours: List<Int?>, pub readonly cost: Int }
 
 // Colours what it can of the items that a draft leaves out, while the others keep their colours.
 // Returns none if an essential item is still left out.
@@ -52,7 +52,7 @@ fn colour_to_free(draft: Draft, item: Size, pinned: Draft) -> Int? {
 
 // Gives each left-out item one more try, since pushing others out may have made room for it. Once
 // is enough, because placing an item never makes room for another.
-fn finish(take draft: Draft) -> Candidate? {
+internal fn finish(take draft: Draft) -> Candidate? {
   terms = draft.terms
   for item in terms.by_cost {
     if not draft.has(item) { _ = draft.place(item) }
@@ -65,5 +65,5 @@ fn finish(take draft: Draft) -> Candidate? {
     cost += stake.cost
   }
 
-  Candidate { draft, cost }
+  Candidate { colours: draft.colours, cost }
 }
