@@ -41,6 +41,12 @@ internal fn Draft.remove(edit self, item: Size) {
   if @holders[colour] == 1 { @holders.swap_remove(colour) } else { @holders[colour] -= 1 }
 }
 
+// Gives these items these colours. They have to include every item that has one now.
+internal fn Draft.recolour(edit self, items: [Size], colours: [Int]) {
+  for item in items { @remove(item) }
+  for at, item in items { @put(item, colours[at]) }
+}
+
 fn Draft.put(edit self, item: Size, colour: Int) {
   @colours[item] = colour
   @holders.increment(colour)

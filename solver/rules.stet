@@ -86,6 +86,21 @@ pub fn Rules.neighbours(self) -> List<List<u32>> {
   neighbours
 }
 
+// The problem of colouring just these items, each numbered by its position here. It takes time in
+// proportion to them, their choices and their neighbours.
+internal fn Rules.among(self, items: [Size], neighbours: [List<u32>]) -> Rules {
+  var positions = Map<Size, Size>(), conflicts = Set<(Size, Size)>()
+  for at, item in items {
+    for other in neighbours[item] {
+      if positions.get(other) is some(earlier) { conflicts.add((earlier, at)) }
+    }
+
+    positions[item] = at
+  }
+
+  Rules { choices: items.map(item => @choices[item]), conflicts }
+}
+
 // Whether each item's list has just the items that it conflicts with, once each.
 pub spec fn Rules.has_neighbours(self, neighbours: [List<u32>]) -> Bool {
   neighbours.size == @choices.size

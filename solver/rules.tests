@@ -18,3 +18,9 @@ test "a clash, a forbidden colour, a missing item and an extra one are each reje
   expect not sample().accept([0, 1])
   expect not sample().accept([0, 1, 5, 5])
 }
+
+test "a problem among some of the items has just their conflicts and choices" {
+  part = sample().among([2, 1, 0], sample().neighbours())
+  expect part.conflicts.keys() == [(1, 2)] and part.allows(0, 7) and not part.allows(0, 6)
+  expect sample().among([1, 2], sample().neighbours()).conflicts.is_empty()
+}
