@@ -248,7 +248,7 @@ pub fn Problem.fit(self, budget: Budget = 0, limit: Limit? = none) -> FitOutcome
 }
 
 fn Problem.outcome_of(self, fitting: Fitting) -> FitOutcome<Item> {
-  best = fitting.best else return :not_found
+  best = fitting.best else return if fitting.is_impossible() { :impossible } else { :not_found }
   (colours, left_out) = @split(best.colours)
   :fitted(Fit {
     colour_count: count_colours(colours.values()),

@@ -1,6 +1,10 @@
-// Looks for the cheapest fit. It runs the search that solving would make, so as to leave nothing
-// out whenever that colours everything within the limit.
+// Looks for the cheapest fit, by two searches side by side. One is for the least cost. The other is
+// the one that solving would make, so that nothing is left out whenever that keeps to the limit.
+//
+// The budget decides only when to stop, and never what comes next. That's why a bigger one can't
+// give a worse answer.
 
+import ./dolls { Dolls }
 import ./draft { Draft }
 import ./greedy { Candidate }
 import ./search { Search }
@@ -9,6 +13,7 @@ import ./terms { Terms }
 pub type Fitting {
   pub readonly terms: read Terms,
   pub readonly best: Candidate? = none,
+  dolls: Dolls,
   // This is none if solving's lower bound shows that there's no colouring.
   solving: Search?,
 }
@@ -26,18 +31,33 @@ pub fn Fitting.within(terms: Terms, budget: Int) -> Fitting {
 
 // Makes the quick pass.
 pub fn Fitting.start(terms: Terms) -> Fitting {
-  var fitting = Fitting { terms, solving: Search.start(terms.rules) }
+  var fitting = Fitting { terms, dolls: Dolls(terms), solving: Search.start(terms.rules) }
   fitting.offer_solution()
-  if not fitting.is_cheapest() { fitting.offer(greedy.complete(Draft(terms))) }
+  if fitting.is_cheapest() { return fitting }
+
+  // The dolls' first fit places the essential items before any others. If they're scattered, it's
+  // often cheaper to place them as they come.
+  fitting.offer(fitting.dolls.advance())
+  if not fitting.is_finished() and terms.stakes.any(stake => stake.is_essential) {
+    fitting.offer(greedy.complete(Draft(terms)))
+  }
+
   fitting
 }
 
 // Whether no fit costs less than `best`.
-pub fn Fitting.is_cheapest(self) -> Bool { @best?.cost == 0 }
+pub fn Fitting.is_cheapest(self) -> Bool { @best is some(best) and best.cost <= @dolls.floor() }
 
-fn Fitting.is_finished(self) -> Bool { @is_cheapest() or (@solving?.is_finished() else true) }
+// Whether it has shown that there's no fit.
+pub fn Fitting.is_impossible(self) -> Bool { @dolls.is_impossible() }
+
+fn Fitting.is_finished(self) -> Bool { @is_cheapest() or @dolls.is_finished() }
 
 fn Fitting.step(edit self) {
+  @offer(@dolls.step())
+
+  // Solving can't help once something has to be left out.
+  if @dolls.floor() > 0 { return }
   if edit @solving is some(search) { search.run(1) }
   @offer_solution()
 }

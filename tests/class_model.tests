@@ -8,6 +8,11 @@ import ./samples { Sample }
 
 // Returns none if there's no colouring.
 pub fn fewest_classes(sample: Sample) -> Int? {
+  fewest_for_each_set(sample)[(1 << sample.size) - 1]
+}
+
+// Has none for a set of items that can't be coloured.
+pub fn fewest_for_each_set(sample: Sample) -> List<Int?> {
   named = Set.of(sample.restrictions.flat_map(((_, colours)) => colours)).keys()
   too_many = sample.size + 1
 
@@ -27,8 +32,7 @@ pub fn fewest_classes(sample: Sample) -> Int? {
     fewest = next
   }
 
-  count = fewest[fewest.size - 1]
-  if count < too_many { count } else { none }
+  fewest.map(count => if count < too_many { some(count) } else { none })
 }
 
 fn with_one_more(fewest: [Int], classes: [Int]) -> List<Int> {

@@ -1,6 +1,8 @@
 import colouring { FitOutcome, Limit }
 import ./fit_samples { Priced, fit_in, randomly_priced }
-import ./samples { Sample, clique, mycielski, planted_sample, random_sample }
+import ./samples {
+  Sample, banked_sample, clique, cycle, graph_where, mycielski, planted_sample, random_sample,
+}
 
 const ample = Int.max_value()
 
@@ -14,15 +16,20 @@ fn is_no_worse(later: FitOutcome<Int>, earlier: FitOutcome<Int>) -> Bool {
   }
 }
 
-// Every budget gives a true answer that's no worse than the last.
+// Every budget gives a true answer that's no worse than the last, and a big enough one is exact.
 fn check_budgets(priced: Priced) {
   problem = priced.problem()
+  least = priced.least_cost()
   var earlier = FitOutcome<Int>.not_found
   for budget in [0, 1, 5, 20, 100, ample] {
     outcome = problem.fit(budget, priced.limit)
     match outcome {
-      :not_found | :impossible => expect not priced.essential.is_empty()
-      :fitted(found) => priced.check(found)
+      :not_found => expect budget != ample and not priced.essential.is_empty()
+      :impossible => expect least is none
+      :fitted(found) => {
+        priced.check(found)
+        expect if found.is_cheapest { found.cost == least } else { budget != ample }
+      }
     }
 
     expect is_no_worse(outcome, earlier)
@@ -34,10 +41,18 @@ fn at_cost_1(sample: Sample, limit: Limit?) -> Priced {
   Priced { sample, costs: List.filled(sample.size, 1), limit }
 }
 
-test "random problems get true answers" (seed: u64) {
+test "random problems agree with the model" (seed: u64) {
   for offset in 0..10 {
     next = seed +% u64(offset)
     check_budgets(randomly_priced(next, random_sample(next, 9)))
+  }
+}
+
+test "problems of 11 items and up to 12 named colours agree with the model" (seed: u64) {
+  set_time_limit(120s)
+  for offset in 0..3 {
+    next = seed +% u64(offset)
+    check_budgets(randomly_priced(next, banked_sample(next, 11, 12)))
   }
 }
 
@@ -69,4 +84,54 @@ test "the same calls give the same fit" (seed: u64) {
   priced = Priced { ..randomly_priced(seed, random_sample(seed, 20)), essential: [] }
   (a, b) = (fit_in(priced.fit(500)), fit_in(priced.fit(500)))
   expect a.colours == b.colours and a.is_cheapest == b.is_cheapest
+}
+
+test "a fit isn't marked cheapest just because it happens to be" {
+  found = fit_in(at_cost_1(mycielski(5), 4).fit(10))
+  expect found.cost == 1 and not found.is_cheapest
+}
+
+// Item 0 tries colour 1 first, which leaves items 1 and 2 only colour 2 between them. Item 3 has no
+// colours, so solving is no help.
+test "essential items that the quick pass misses are not found, and take a step each" {
+  restrictions: List<(Int, List<Int>)> = [(0, [1, 3]), (1, [1, 2]), (2, [1, 2]), (3, [])]
+  trap = Priced {
+    ..at_cost_1(Sample { ..clique(3), size: 4, restrictions }, none),
+    essential: [0, 1, 2],
+  }
+
+  expect trap.fit(each(0, 2)) is :not_found
+  expect fit_in(trap.fit(3)).colours.values() == [3, 1, 2]
+}
+
+test "an essential item with no colours, or with a limit of 0, is impossible at once" {
+  sample = Sample { ..cycle(9), restrictions: [(2, [1]), (7, [])] }
+  expect Priced { ..at_cost_1(sample, none), essential: [1, 2, 7] }.fit(0) is :impossible
+  expect Priced { ..at_cost_1(sample, 0), essential: [1] }.fit(0) is :impossible
+}
+
+test "essential items far over the limit are impossible, without finding their fewest colours" {
+  priced = at_cost_1(mycielski(8), 3)
+  essential = List.filled_by(priced.sample.size, item => Int(item))
+  expect Priced { ..priced, essential }.fit(1000) is :impossible
+}
+
+// The cost, if it's marked cheapest.
+fn proven_cost(priced: Priced, budget: Int) -> Int? {
+  found = fit_in(priced.fit(budget))
+  if found.is_cheapest { found.cost } else { none }
+}
+
+test "separate parts don't multiply each other's search" {
+  var sample = Sample { size: 0 }
+  for _ in 0..30 { sample = sample.beside(cycle(5)) }
+  costs = List.filled_by(sample.size, item => 10 + item * 3 % 5)
+  expect proven_cost(Priced { sample, costs, limit: 2 }, 100_000) == 300
+}
+
+test "a hub is weighed against many leaves without trying each choice of them" {
+  (hub, hub_cost) = (each(0, 60), each(50, 70))
+  sample = graph_where(61, (a, b) => a == hub or b == hub)
+  costs = List.filled_by(61, item => if item == hub { hub_cost } else { 1 })
+  expect proven_cost(Priced { sample, costs, limit: 1 }, 100_000) == min(hub_cost, 60)
 }

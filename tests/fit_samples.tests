@@ -1,7 +1,9 @@
-// Problems to fit, as plain data, and a check of a fit that calls nothing of the package's.
+// Problems to fit, as plain data, with a model and a check of a fit that call nothing of the
+// package's.
 
 import colouring { Fit, FitOutcome, Limit, Problem }
 import random
+import ./class_model { fewest_for_each_set }
 import ./samples { Sample }
 
 pub data Priced {
@@ -41,6 +43,22 @@ pub fn randomly_priced(seed: u64, take sample: Sample) -> Priced {
     essential: items.filter(_ => rng.chance(essential_share)),
     limit: if rng.chance(0.15) { none } else { Limit.of(rng.between(0, 5)) },
   }
+}
+
+// Tries every set of items to keep. Returns none if there's no fit.
+pub fn Priced.least_cost(self) -> Int? {
+  var totals = List<Int>()
+  for kept, fewest in fewest_for_each_set(@sample) {
+    count = fewest else continue
+    if @limit is some(limit) and count > limit { continue }
+    left_out =
+      List.filled_by(@sample.size, item => Int(item)).filter(item => ((kept >> item) & 1) == 0)
+    if not left_out.any(item => @essential.has(item)) {
+      totals.push(left_out.sum(item => @costs[item]))
+    }
+  }
+
+  totals.min()
 }
 
 // Checks all that must hold of a fit at any budget, apart from its mark of cheapest.
