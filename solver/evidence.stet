@@ -74,7 +74,7 @@ fn is_clique(rules: Rules, items: [Size]) -> Bool {
 }
 
 // Returns every colour that any of the items may have, or none if one of them is unrestricted.
-fn colours_allowed(rules: Rules, items: [Size]) -> Set<Int>? {
+internal fn colours_allowed(rules: Rules, items: [Size]) -> Set<Int>? {
   claim if result is some(colours) { are_confined(rules, items, colours) }
   claim if result is some(colours) {
     every colour in colours {

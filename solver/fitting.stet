@@ -4,6 +4,7 @@
 // The budget decides only when to stop, and never what comes next. That's why a bigger one can't
 // give a worse answer.
 
+import ./crowds
 import ./dolls { Dolls }
 import ./draft { Draft }
 import ./greedy { Candidate }
@@ -14,6 +15,8 @@ pub type Fitting {
   pub readonly terms: read Terms,
   pub readonly best: Candidate? = none,
   dolls: Dolls,
+  // What the problem's cliques alone show that a fit has to cost.
+  clique_floor: Int = 0,
   // This is none if solving's lower bound shows that there's no colouring.
   solving: Search?,
 }
@@ -34,6 +37,7 @@ pub fn Fitting.start(terms: Terms) -> Fitting {
   var fitting = Fitting { terms, dolls: Dolls(terms), solving: Search.start(terms.rules) }
   fitting.offer_solution()
   if fitting.is_cheapest() { return fitting }
+  fitting.clique_floor = crowds.least_cost(terms)
 
   // The dolls' first fit places the essential items before any others. If they're scattered, it's
   // often cheaper to place them as they come.
@@ -46,10 +50,13 @@ pub fn Fitting.start(terms: Terms) -> Fitting {
 }
 
 // Whether no fit costs less than `best`.
-pub fn Fitting.is_cheapest(self) -> Bool { @best is some(best) and best.cost <= @dolls.floor() }
+pub fn Fitting.is_cheapest(self) -> Bool { @best is some(best) and best.cost <= @floor() }
 
 // Whether it has shown that there's no fit.
 pub fn Fitting.is_impossible(self) -> Bool { @dolls.is_impossible() }
+
+// No fit costs less than this.
+fn Fitting.floor(self) -> Int { max(@clique_floor, @dolls.floor()) }
 
 fn Fitting.is_finished(self) -> Bool { @is_cheapest() or @dolls.is_finished() }
 
@@ -57,7 +64,7 @@ fn Fitting.step(edit self) {
   @offer(@dolls.step())
 
   // Solving can't help once something has to be left out.
-  if @dolls.floor() > 0 { return }
+  if @floor() > 0 { return }
   if edit @solving is some(search) { search.run(1) }
   @offer_solution()
 }

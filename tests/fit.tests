@@ -135,3 +135,8 @@ test "a hub is weighed against many leaves without trying each choice of them" {
   costs = List.filled_by(61, item => if item == hub { hub_cost } else { 1 })
   expect proven_cost(Priced { sample, costs, limit: 1 }, 100_000) == min(hub_cost, 60)
 }
+
+test "a large clique doesn't need each choice of its items to be tried" {
+  expect proven_cost(at_cost_1(clique(40), 16), 0) == 24
+  expect proven_cost(at_cost_1(clique(40).with_palette(16), none), 0) == 24
+}
