@@ -9,11 +9,11 @@ pub type Candidate { pub readonly colours: List<Int?>, pub readonly cost: Int }
 // Returns none if an essential item is still left out.
 //
 // It takes the cheaper of two tries. Following the conflicts packs overlapping intervals tightly,
-// but in a tangled problem it's often better to start with the dearest items.
+// but in a tangled problem it's often better to start with the items most worth keeping.
 internal fn complete(start: Draft) -> Candidate? {
   packed = sweep(start, start.terms.by_conflicts)
-  dearest_first = sweep(start, start.terms.by_cost) else return packed
-  if packed is some(found) and found.cost <= dearest_first.cost { packed } else { dearest_first }
+  worthiest = sweep(start, start.terms.by_worth) else return packed
+  if packed is some(found) and found.cost <= worthiest.cost { packed } else { worthiest }
 }
 
 // Places the items in this order. One that has no colour left pushes out cheaper neighbours.
@@ -54,7 +54,7 @@ fn colour_to_free(draft: Draft, item: Size, pinned: Draft) -> Int? {
 // is enough, because placing an item never makes room for another.
 internal fn finish(take draft: Draft) -> Candidate? {
   terms = draft.terms
-  for item in terms.by_cost {
+  for item in terms.by_worth {
     if not draft.has(item) { _ = draft.place(item) }
   }
 

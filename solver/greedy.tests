@@ -24,6 +24,11 @@ test "a dearer item pushes out a cheaper one, and not the other way round" {
   expect cost_of_star(Stake { cost: 7 }, Stake { cost: 2 }) == 6
 }
 
+test "a hub gives way to leaves that cost more between them" {
+  expect cost_of_star(Stake {}, Stake {}) == 1
+  expect cost_of_star(Stake { cost: 5 }, Stake { cost: 2 }) == 5
+}
+
 test "an essential item pushes out a dearer one" {
   expect cost_of_star(Stake { cost: 7 }, Stake { is_essential: true }) == 7
 }

@@ -16,10 +16,11 @@ pub type Terms {
   pub readonly stakes: [Stake],
   pub readonly limit: Limit,
   pub readonly neighbours: List<List<u32>>,
-  // Two orders of all the items. Restricted items come first in both, so that the limit isn't used
-  // up on colours that they can't have.
+  // Two orders of all the items. One goes from neighbour to neighbour, and the other starts with
+  // the highest cost for each conflict. Restricted items come first in both, so that the limit
+  // isn't used up on colours that they can't have.
   pub readonly by_conflicts: List<Size>,
-  pub readonly by_cost: List<Size>,
+  pub readonly by_worth: List<Size>,
   // For each colour that restrictions name, the total cost of the items whose lists have it.
   demand: Map<Int, Int>,
 }
@@ -30,12 +31,13 @@ pub fn Terms.new(rules: Rules, stakes: [Stake], limit: Limit) -> Terms {
   neighbours = rules.neighbours()
   order = cliques.search_order(neighbours)
   by_conflicts = order.sorted_by(item => rules.choices[item]?.size else Int.max_value())
-  by_cost = by_conflicts.sorted_by(item => {
-    (rules.choices[item] is none, not stakes[item].is_essential, -stakes[item].cost)
+  by_worth = by_conflicts.sorted_by(item => {
+    worth = F64(stakes[item].cost) / F64(max(neighbours[item].size, 1))
+    (rules.choices[item] is none, not stakes[item].is_essential, -worth)
   })
 
   demand = demand_for_colours(rules, stakes)
-  Terms { rules, stakes, limit, neighbours, by_conflicts, by_cost, demand }
+  Terms { rules, stakes, limit, neighbours, by_conflicts, by_worth, demand }
 }
 
 fn demand_for_colours(rules: Rules, stakes: [Stake]) -> Map<Int, Int> {
