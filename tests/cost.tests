@@ -1,7 +1,8 @@
-// Checks that what `solve` costs stays in proportion to the problem. A test counts CPU time in
-// steps and not by the clock, so these give the same result on any machine.
+// Checks that what `solve` and `fit` cost stays in proportion to the problem. A test counts CPU
+// time in steps and not by the clock, so these give the same result on any machine.
 
 import tasks
+import ./fit_samples { randomly_priced }
 import ./samples { Sample, chained_sample }
 
 // These are two or three times what the costliest problems here need.
@@ -92,4 +93,24 @@ test "going back through a long ring, and trying again at each item, takes linea
 test "a short search takes linear memory on any chain of one pattern" (seed: u64) {
   set_time_limit(120s)
   for offset in 0..4 { _ = check_memory(chained_sample(seed +% u64(offset), 2000)) }
+}
+
+// The item with no colours keeps solving from being any help.
+test "fitting's quick pass takes linear time and memory on any chain, whatever the limit" (
+  seed: u64,
+) {
+  set_time_limit(120s)
+  sample = chained_sample(seed, 1000).beside(Sample { size: 1, restrictions: [(0, [])] })
+  var priced = randomly_priced(seed, sample)
+  priced.essential.retain(item => item < sample.size - 1)
+  problem = priced.problem()
+  entries = sample.entry_count()
+  limits = tasks.Limits {
+    cpu: :total(2 * time_per_entry * entries),
+    memory: 2 * bytes_per_entry * entries,
+  }
+
+  for limit in [priced.limit, 1_000_000_000] {
+    _ = tasks.isolated(limits, () => problem.fit(0, limit) is :fitted(_))
+  }
 }

@@ -1,4 +1,6 @@
 import colouring { FitOutcome, Limit }
+import sim
+import tasks
 import ./fit_samples { Priced, fit_in, randomly_priced }
 import ./samples {
   Sample, banked_sample, clique, cycle, graph_where, mycielski, planted_sample, random_sample,
@@ -139,4 +141,14 @@ test "a hub is weighed against many leaves without trying each choice of them" {
 test "a large clique doesn't need each choice of its items to be tried" {
   expect proven_cost(at_cost_1(clique(40), 16), 0) == 24
   expect proven_cost(at_cost_1(clique(40).with_palette(16), none), 0) == 24
+}
+
+test "a negative budget or limit panics" {
+  sim.allow_panics(1)
+  (budget, limit) = each((-1, 2), (0, -1))
+  problem = clique(3).problem()
+  expect tasks.isolated(
+    tasks.Limits {},
+    () => problem.fit(budget, limit) is :fitted(_),
+  ) fails tasks.StopReport { .. }
 }
