@@ -1,6 +1,7 @@
 // Colours for some of the items, which always honour the rules and the limit.
 
-import ./terms { Terms }
+import ./rules { distinct }
+import ./terms { Terms, extends, in_use, keeps }
 
 pub type Draft {
   pub readonly terms: read Terms,
@@ -9,9 +10,17 @@ pub type Draft {
   // How many items have each colour that's in use.
   holders: Map<Int, Int> = Map(),
 }
+  claim @terms.permit(@colours)
+  claim every _, count in @holders { count > 0 }
+  claim every colour: Int {
+    (@holders.get(colour) else 0) == @colours.count(given => given == colour)
+  }
 
 // Starts with every item left out.
 pub fn Draft.new(terms: Terms) -> Draft {
+  claim identical(result.terms, terms) and every given in result.colours { given is none }
+  claim never panics
+
   Draft { terms, colours: List<Int?>.filled(terms.item_count(), none) }
 }
 
@@ -19,8 +28,21 @@ pub fn Draft.new(terms: Terms) -> Draft {
 internal fn Draft.of(terms: Terms, colours: [Int]) -> Draft {
   from terms
 
+  proved require terms.rules.are_met_by(colours) and distinct(colours).size <= terms.limit
+
+  claim identical(result.terms, terms) and every given in result.colours { given is not none }
+  claim never panics
+
   var draft = Draft(terms)
-  for item, colour in colours { draft.put(item, colour) }
+  for item, colour in colours {
+    invariant identical(draft.terms, terms)
+    invariant every other, given in draft.colours {
+      given == if other < item { some(colours[other]) } else { none }
+    }
+
+    draft.put(item, colour, proof_only(distinct(colours)))
+  }
+
   draft
 }
 
@@ -29,33 +51,98 @@ pub fn Draft.has(self, item: Size) -> Bool { @colours[item] is not none }
 // Gives a left-out item a colour, or returns false if it can't have one while the others keep
 // theirs.
 internal fn Draft.place(edit self, item: Size) -> Bool {
+  proved require item < @colours.size and @colours[item] is none
+
+  claim identical(@terms, old @terms)
+    and @colours == (old @colours).with_item_at(item, @colours[item])
+  claim result == keeps(@colours, item) and (result or @terms.shut_out(@colours, item))
+  claim never panics
+
+  proof no_free_colour_shuts_out(self, item)
+  proof holders_are_in_use(self)
   colour = @free_colour(item) else return false
-  @put(item, colour)
+  @put(
+    item,
+    colour,
+    proof_only(if @holders.has(colour) { @holders.keys() } else { @holders.keys() + [colour] }),
+  )
   true
 }
 
 // Leaves an item out, if it isn't already.
 internal fn Draft.remove(edit self, item: Size) {
+  proved require item < @colours.size
+
+  claim identical(@terms, old @terms) and @colours == (old @colours).with_item_at(item, none)
+  claim never panics
+
   colour = @colours[item] else return
   @colours[item] = none
+  proof pigeonhole(in_use(@colours), held => held, in_use(old @colours))
   if @holders[colour] == 1 { @holders.swap_remove(colour) } else { @holders[colour] -= 1 }
 }
 
 // Gives these items these colours. They have to include every item that has one now.
 internal fn Draft.recolour(edit self, items: [Size], colours: [Int]) {
-  for item in items { @remove(item) }
-  for at, item in items { @put(item, colours[at]) }
+  proved require @terms.rules.are_met_among(items, colours)
+    and distinct(colours).size <= @terms.limit
+  proved require items.all_distinct(item => item)
+  proved require every item, given in @colours { given is none or items.has(item) }
+
+  claim identical(@terms, old @terms)
+  claim every item, given in @colours { (given is not none) == items.has(item) }
+  claim never panics
+
+  for at, item in items {
+    invariant identical(@terms, old @terms)
+    invariant every other, given in @colours { given is none or items[at..].has(other) }
+
+    @remove(item)
+  }
+
+  for at, item in items {
+    invariant identical(@terms, old @terms)
+    invariant every other, given in @colours { given is none or items[..at].has(other) }
+    invariant every done in 0..at { @colours[items[done]] == colours[done] }
+
+    @put(item, colours[at], proof_only(distinct(colours)))
+  }
 }
 
-fn Draft.put(edit self, item: Size, colour: Int) {
+// `palette` shows that the limit is kept, by listing every colour that will be in use.
+fn Draft.put(edit self, item: Size, colour: Int, palette: ProofOnly<List<Int>>) {
+  proved require item < @colours.size and @colours[item] is none and @suits(item, colour)
+  proved require palette.size <= @terms.limit and palette.has(colour)
+  proved require every given in @colours {
+    if given is some(held) { palette.has(held) }
+  }
+
+  claim identical(@terms, old @terms) and @colours == (old @colours).with_item_at(item, colour)
+  claim never panics
+
   @colours[item] = colour
+  proof pigeonhole(in_use(@colours), held => held, palette)
   @holders.increment(colour)
 }
 
 // A colour that's in use comes before a new one, which would use up more of the limit. This takes
 // time in proportion to the item's neighbours and choices, however many colours are in use.
 fn Draft.free_colour(self, item: Size) -> Int? {
+  proved require item < @colours.size
+
+  claim if result is some(colour) {
+    @is_free(item, colour)
+  } else {
+    every colour: Int { not @is_free(item, colour) }
+  }
+
+  claim never panics
+
   taken = Set.of(@terms.neighbours[item].filter_map(other => @colours[other]))
+  prove every colour: Int {
+    @suits(item, colour) == (@terms.rules.allows(item, colour) and not taken.has(colour))
+  }
+
   may_open = @holders.size < @terms.limit
   if @terms.rules.choices[item] is some(allowed) {
     free = allowed.keys().filter(colour => not taken.has(colour))
@@ -71,9 +158,52 @@ fn Draft.free_colour(self, item: Size) -> Int? {
 }
 
 fn Draft.lowest_unused(self) -> Int {
+  claim not @holders.has(result) and 0 <= result <= @holders.size
+
   for colour in 0..@holders.size {
     if not @holders.has(colour) { return colour }
   }
 
+  proof pigeonhole(range_list(0, @holders.size), colour => colour, @holders.keys())
   @holders.size
+}
+
+// Whether an item may have a colour, and no item that it conflicts with has it.
+spec fn Draft.suits(self, item: Size, colour: Int) -> Bool {
+  item < @colours.size and @terms.rules.allows(item, colour) and every other, given in @colours {
+    given != colour or not @terms.rules.has_conflict(item, other)
+  }
+}
+
+spec fn Draft.is_free(self, item: Size, colour: Int) -> Bool {
+  @suits(item, colour) and (@holders.has(colour) or @holders.size < @terms.limit)
+}
+
+proof fn holders_are_in_use(draft: Draft) {
+  claim every colour: Int { draft.holders.has(colour) == draft.colours.has(colour) }
+  claim draft.holders.size == in_use(draft.colours).size
+
+  prove every colour: Int { draft.holders.has(colour) == draft.colours.has(colour) }
+
+  pigeonhole(draft.holders.keys(), colour => colour, in_use(draft.colours))
+  pigeonhole(in_use(draft.colours), colour => colour, draft.holders.keys())
+}
+
+proof fn no_free_colour_shuts_out(draft: Draft, item: Size) {
+  require item < draft.colours.size
+
+  claim if every colour: Int { not draft.is_free(item, colour) } {
+    draft.terms.shut_out(draft.colours, item)
+  }
+
+  holders_are_in_use(draft)
+  prove every more: List<Int?> {
+    if draft.terms.permit(more) and extends(more, draft.colours) and more[item] is some(colour) {
+      draft.is_free(item, colour)
+    }
+  } by {
+    if more[item] is some(colour) and not draft.holders.has(colour) {
+      pigeonhole(draft.holders.keys() + [colour], held => held, in_use(more))
+    }
+  }
 }

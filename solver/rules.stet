@@ -89,9 +89,28 @@ pub fn Rules.neighbours(self) -> List<List<u32>> {
 // The problem of colouring just these items, each numbered by its position here. It takes time in
 // proportion to them, their choices and their neighbours.
 internal fn Rules.among(self, items: [Size], neighbours: [List<u32>]) -> Rules {
+  proved require @has_neighbours(neighbours)
+  proved require items.all_distinct(item => item) and every item in items { item < @choices.size }
+
+  claim result.are_part_of(self, items)
+  claim never panics
+
+  proof pigeonhole_in_range(items, item => item, 0, @choices.size)
   var positions = Map<Size, Size>(), conflicts = Set<(Size, Size)>()
   for at, item in items {
-    for other in neighbours[item] {
+    invariant every other, position in positions { position < at and items[position] == other }
+    invariant every done in 0..at { positions.get(items[done]) == done }
+    invariant every a: Size, b: Size {
+      conflicts.has((a, b)) == (a < b < at and @has_conflict(items[a], items[b]))
+    }
+
+    for done, other in neighbours[item] {
+      invariant every a: Size, b: Size {
+        conflicts.has((a, b))
+          == ((a < b < at and @has_conflict(items[a], items[b]))
+            or (a < b and b == at and neighbours[item][..done].has(u32(items[a]))))
+      }
+
       if positions.get(other) is some(earlier) { conflicts.add((earlier, at)) }
     }
 
@@ -99,6 +118,30 @@ internal fn Rules.among(self, items: [Size], neighbours: [List<u32>]) -> Rules {
   }
 
   Rules { choices: items.map(item => @choices[item]), conflicts }
+}
+
+// Whether this is the problem of colouring just these items of another.
+pub spec fn Rules.are_part_of(self, whole: Rules, items: [Size]) -> Bool {
+  opaque
+
+  @choices.size == items.size
+    and (every at, item in items {
+      item < whole.choices.size and identical(@choices[at], whole.choices[item])
+    })
+    and every a: Size, b: Size {
+      @conflicts.has((a, b)) == (a < b < items.size and whole.has_conflict(items[a], items[b]))
+    }
+}
+
+// Whether these items could have these colours, if the others were left out.
+pub spec fn Rules.are_met_among(self, items: [Size], colours: [Int]) -> Bool {
+  colours.size == items.size and every at, item in items {
+    item < @choices.size
+      and (if @choices[item] is some(allowed) { allowed.has(colours[at]) })
+      and every earlier in 0..at {
+        colours[earlier] != colours[at] or not @has_conflict(items[earlier], item)
+      }
+  }
 }
 
 // Whether each item's list has just the items that it conflicts with, once each.

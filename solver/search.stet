@@ -154,7 +154,7 @@ fn Search.descent(self) -> Move? {
   proved require @is_descending()
 
   claim if result is some(move) { @is_next(move) } else { @has_no_way_down() }
-  claim if result is none and @best is none and @rules().restrict_nothing() {
+  claim if result is none and @best is none and @limit == no_limit and @rules().restrict_nothing() {
     @partial.next_item() is none
   }
 

@@ -1,7 +1,7 @@
-// What a fit is asked for, with the items numbered from 0.
+// What a fit is asked for, with the items numbered from 0, and what it means to be one.
 
 import ./cliques
-import ./rules { Rules }
+import ./rules { Rules, distinct }
 import ./search { Limit }
 
 pub const max_cost = 1_000_000_000
@@ -24,9 +24,14 @@ pub type Terms {
   // For each colour that restrictions name, the total cost of the items whose lists have it.
   demand: Map<Int, Int>,
 }
+  claim @stakes.size == @rules.choices.size and @rules.has_neighbours(@neighbours)
+  claim cliques.is_order(@by_conflicts, @stakes.size) and cliques.is_order(@by_worth, @stakes.size)
 
 pub fn Terms.new(rules: Rules, stakes: [Stake], limit: Limit) -> Terms {
   require stakes.size == rules.item_count()
+
+  claim identical(result.rules, rules) and result.stakes == stakes and result.limit == limit
+  claim never panics
 
   neighbours = rules.neighbours()
   order = cliques.search_order(neighbours)
@@ -41,10 +46,22 @@ pub fn Terms.new(rules: Rules, stakes: [Stake], limit: Limit) -> Terms {
 }
 
 fn demand_for_colours(rules: Rules, stakes: [Stake]) -> Map<Int, Int> {
+  proved require stakes.size == rules.choices.size
+
+  claim never panics
+
   var demand = Map<Int, Int>()
   for item, choice in rules.choices {
+    invariant every _, total in demand { total <= item * max_cost }
+
     allowed = choice else continue
-    for colour in allowed { demand.get_or_insert(colour, 0) += stakes[item].cost }
+    for colour in allowed {
+      invariant every named, total in demand {
+        total <= (if _rest.has(named) { item } else { item + 1 }) * max_cost
+      }
+
+      demand.get_or_insert(colour, 0) += stakes[item].cost
+    }
   }
 
   demand
@@ -54,5 +71,89 @@ pub fn Terms.item_count(self) -> Size { @stakes.size }
 
 // Returns the one of these colours that the most cost depends on.
 pub fn Terms.most_wanted(self, colours: [Int]) -> Int? {
+  claim if result is some(colour) { colours.has(colour) } else { colours.is_empty() }
+
   colours.max_by(colour => @demand.get(colour) else 0)
+}
+
+// Whether the items that have a colour honour their restrictions, their conflicts and the limit.
+pub spec fn Terms.permit(self, colours: [Int?]) -> Bool {
+  colours.size == @stakes.size
+    and (every item, given in colours {
+      if given is some(colour) { @rules.allows(item, colour) }
+    })
+    and (every pair in @rules.conflicts {
+      colours[pair.0] is none or colours[pair.0] != colours[pair.1]
+    })
+    and in_use(colours).size <= @limit
+}
+
+pub spec fn Terms.has_essentials(self, colours: [Int?]) -> Bool {
+  every item, stake in @stakes { not stake.is_essential or keeps(colours, item) }
+}
+
+pub spec fn Terms.is_fit(self, colours: [Int?]) -> Bool {
+  opaque
+
+  claim if result { colours.size == @stakes.size }
+
+  @permit(colours) and @has_essentials(colours)
+}
+
+// Whether an item can't be given a colour while the others keep theirs.
+pub spec fn Terms.shut_out(self, colours: [Int?], item: Int) -> Bool {
+  every more: List<Int?> {
+    if @permit(more) and extends(more, colours) { not keeps(more, item) }
+  }
+}
+
+pub spec fn Terms.loss_on(self, colours: [Int?], item: Int) -> Int {
+  claim 0 <= result <= max_cost
+
+  if @stakes.get(item) is some(stake) and not keeps(colours, item) { stake.cost } else { 0 }
+}
+
+// The cost of those of these items that have no colour.
+pub spec fn Terms.loss_among(self, colours: [Int?], items: [Size]) -> Int {
+  items.sum(item => @loss_on(colours, item))
+}
+
+pub spec fn Terms.cost_of(self, colours: [Int?]) -> Int {
+  range_list(0, @stakes.size).sum(item => @loss_on(colours, item))
+}
+
+// Whether no fit costs less than this.
+pub spec fn Terms.cost_at_least(self, cost: Int) -> Bool {
+  every colours: List<Int?> {
+    if @is_fit(colours) { @cost_of(colours) >= cost }
+  }
+}
+
+pub spec fn Terms.are_impossible(self) -> Bool {
+  every colours: List<Int?> { not @is_fit(colours) }
+}
+
+pub spec fn keeps(colours: [Int?], item: Int) -> Bool {
+  0 <= item < colours.size and colours[item] is not none
+}
+
+// Whether every item that has a colour in `fewer` has the same one in `more`.
+pub spec fn extends(more: [Int?], fewer: [Int?]) -> Bool {
+  more.size == fewer.size and every item, given in fewer { given is none or more[item] == given }
+}
+
+// The colours that any item has, without their repeats.
+pub spec fn in_use(colours: [Int?]) -> [Int] {
+  opaque
+
+  claim result.all_distinct(colour => colour)
+  claim every colour in result {
+    any given in colours { given is some(held) and held == colour }
+  }
+
+  claim every given in colours {
+    if given is some(colour) { result.has(colour) }
+  }
+
+  distinct(colours.filter(given => given is not none).map(given => given else 0))
 }
