@@ -129,6 +129,13 @@ pub spec fn Terms.cost_at_least(self, cost: Int) -> Bool {
   }
 }
 
+// Whether every fit leaves out at least this much cost from among these items.
+pub spec fn Terms.lose_at_least(self, items: [Size], cost: Int) -> Bool {
+  every colours: List<Int?> {
+    if @is_fit(colours) { @loss_among(colours, items) >= cost }
+  }
+}
+
 pub spec fn Terms.are_impossible(self) -> Bool {
   every colours: List<Int?> { not @is_fit(colours) }
 }
@@ -156,4 +163,33 @@ pub spec fn in_use(colours: [Int?]) -> [Int] {
   }
 
   distinct(colours.filter(given => given is not none).map(given => given else 0))
+}
+
+pub proof fn a_part_costs_no_more(terms: Terms, items: [Size], cost: Int) {
+  require items.all_distinct(item => item), every item in items { item < terms.stakes.size }
+  require terms.lose_at_least(items, cost)
+
+  claim terms.cost_at_least(cost)
+
+  prove every colours: List<Int?> {
+    terms.loss_among(colours, items) <= terms.cost_of(colours)
+  } by {
+    no_loss_counts_twice(terms, colours, items, terms.stakes.size)
+  }
+}
+
+proof fn no_loss_counts_twice(terms: Terms, colours: [Int?], items: [Size], count: Int) {
+  require count >= 0, items.all_distinct(item => item), every item in items { item < count }
+  decreases count
+
+  claim terms.loss_among(colours, items)
+    <= range_list(0, count).sum(item => terms.loss_on(colours, item))
+
+  if count == 0 {
+    prove items.first() is none
+  } else if items.find_where(item => item == count - 1) is some(at) {
+    no_loss_counts_twice(terms, colours, items.without(at), count - 1)
+  } else {
+    no_loss_counts_twice(terms, colours, items, count - 1)
+  }
 }
