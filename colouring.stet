@@ -3,11 +3,14 @@
 
 pub module
 
+part solver/proofs/fit_by_item
+
 import ./solver/fitting { Fitting }
+import ./solver/greedy { Candidate }
 import ./solver/partial { too_many_conflicts }
 import ./solver/rules { Rules, count_colours, distinct }
 import ./solver/search { Search, a_finished_search_is_right, more_steps_are_no_worse, no_limit }
-import ./solver/terms { Cost, Stake, Terms, max_cost }
+import ./solver/terms { Cost, Stake, Terms, extends, in_use, keeps, max_cost }
 
 // The items, the pairs of them that conflict, the colours that each may have, and what it would
 // cost to leave each out. An item is any value that could be a Map's key, and a colour is any Int.
@@ -243,11 +246,46 @@ pub fn Problem.solve(self, budget: Budget = 0) -> Outcome<Item> {
 // It makes a quick pass, and then searches for a cheaper fit for at most twice `budget` steps. A
 // step gives one item a colour or leaves one out.
 pub fn Problem.fit(self, budget: Budget = 0, limit: Limit? = none) -> FitOutcome<Item> {
+  claim if result is :fitted(found) {
+    @is_fitted_by(found.colours, limit)
+      and found.is_a_true_account_of(self)
+      and @has_no_room_beside(found.colours, limit)
+  }
+
+  claim if result is :fitted(found) and found.is_cheapest { @costs_at_least(found.cost, limit) }
+  claim if result is :fitted(found) and found.left_out.is_empty() { found.is_cheapest }
+  claim if result is :impossible { @has_no_fit(limit) }
+  claim result is :fitted(_) or any item in @items { @is_essential(item) }
+  claim never panics except [too_many_conflicts]
+  claim terminates
+
   terms = Terms(@rules, @stakes, limit else no_limit)
-  @outcome_of(Fitting.within(terms, budget))
+  fitting = Fitting.within(terms, budget)
+  outcome = @outcome_of(fitting)
+  proof if fitting.is_impossible() { no_fit_by_item(self, limit, terms) }
+  proof if outcome is :fitted(found) and fitting.best is some(best) {
+    a_candidate_is_right_by_item(self, limit, terms, best, found.colours)
+  }
+
+  outcome
 }
 
 fn Problem.outcome_of(self, fitting: Fitting) -> FitOutcome<Item> {
+  require fitting.terms.stakes.size == @items.size
+
+  claim match result {
+    :fitted(found) => fitting.best is some(best)
+      and @numbers(found.colours, best.colours)
+      and found.cost == best.cost
+      and found.is_cheapest == fitting.is_cheapest()
+      and found.colour_count == distinct(found.colours.values()).size
+      and @is_split_into(found.colours, found.left_out)
+    :not_found => fitting.best is none and not fitting.is_impossible()
+    :impossible => fitting.best is none and fitting.is_impossible()
+  }
+
+  claim never panics
+
   best = fitting.best else return if fitting.is_impossible() { :impossible } else { :not_found }
   (colours, left_out) = @split(best.colours)
   :fitted(Fit {
@@ -278,6 +316,55 @@ pub spec fn Problem.needs_at_least(self, count: Int) -> Bool {
 // Whether no colouring solves the problem.
 pub spec fn Problem.is_impossible(self) -> Bool {
   every colours: Map<Item, Int> { not @is_solved_by(colours) }
+}
+
+// Whether these are colours for some of the problem's items, including all the essential ones,
+// which keep its rules and the limit.
+pub spec fn Problem.is_fitted_by(self, colours: Map<Item, Int>, limit: Limit?) -> Bool {
+  (every item, colour in colours { @allows(item, colour) })
+    and (every item: Item { colours.has(item) or not @is_essential(item) })
+    and (every a: Item, b: Item {
+      if @has_conflict(a, b) and colours.has(a) { colours.get(a) != colours.get(b) }
+    })
+    and if limit is some(most) { distinct(colours.values()).size <= most }
+}
+
+// Whether no other item could be given a colour while these keep theirs.
+pub spec fn Problem.has_no_room_beside(self, colours: Map<Item, Int>, limit: Limit?) -> Bool {
+  every more: Map<Item, Int> {
+    if @is_fitted_by(more, limit) and every item, colour in colours { more.get(item) == colour } {
+      every item, _ in more { colours.has(item) }
+    }
+  }
+}
+
+// The total cost of the items that have no colour here.
+pub spec fn Problem.cost_left_out(self, colours: Map<Item, Int>) -> Int {
+  @items.keys().sum(item => if colours.has(item) { 0 } else { @cost_of(item) else 0 })
+}
+
+// Whether no fit costs less than this.
+pub spec fn Problem.costs_at_least(self, cost: Int, limit: Limit?) -> Bool {
+  every colours: Map<Item, Int> {
+    if @is_fitted_by(colours, limit) { @cost_left_out(colours) >= cost }
+  }
+}
+
+pub spec fn Problem.has_no_fit(self, limit: Limit?) -> Bool {
+  every colours: Map<Item, Int> { not @is_fitted_by(colours, limit) }
+}
+
+// Whether each item is either coloured or left out, and the count and the cost are true.
+pub spec fn Fit.is_a_true_account_of(self, problem: Problem<Item>) -> Bool {
+  problem.is_split_into(@colours, @left_out)
+    and @colour_count == distinct(@colours.values()).size
+    and @cost == problem.cost_left_out(@colours)
+}
+
+// Whether each item is in just one of these, and both are in the order that items were added.
+pub spec fn Problem.is_split_into(self, colours: Map<Item, Int>, left_out: [Item]) -> Bool {
+  colours.keys() == @items.keys().filter(item => colours.has(item))
+    and left_out == @items.keys().filter(item => not colours.has(item))
 }
 
 // Whether every item may have any colour, as it may until it's fixed or restricted.
@@ -327,8 +414,19 @@ fn Problem.by_item(self, numbered: [Int]) -> Map<Item, Int> {
 fn Problem.split(self, numbered: [Int?]) -> (Map<Item, Int>, List<Item>) {
   require numbered.size == @items.size
 
+  claim @numbers(result.0, numbered) and @is_split_into(result.0, result.1)
+
   var colours = Map<Item, Int>(), left_out = List<Item>()
   for number, given in numbered {
+    invariant every other: Item {
+      colours.get(other)
+        == if @items.position(other) is some(at) and at < number { numbered[at] } else { none }
+    }
+
+    invariant colours.keys()
+      == @items.keys()[..number].filter(other => @is_kept_by(numbered, other))
+    invariant left_out == @items.keys()[..number].filter(other => not @is_kept_by(numbered, other))
+
     item = @items.key_at(number)
     if given is some(colour) { colours[item] = colour } else { left_out.push(item) }
   }

@@ -50,6 +50,7 @@ type Decision { item: Size, is_kept: Bool, is_final: Bool, spent: Int }
 
 pub fn Dolls.new(terms: Terms) -> Dolls {
   claim identical(result.terms(), terms)
+  claim result.has_passed() or terms.stakes.any(stake => stake.is_essential)
   claim never panics
 
   optional = terms.by_conflicts.filter(item => not terms.stakes[item].is_essential)
@@ -66,7 +67,7 @@ pub fn Dolls.terms(self) -> read Terms { @kept.draft.terms }
 
 // No fit costs less than this.
 pub fn Dolls.floor(self) -> Int {
-  claim @terms().cost_at_least(result)
+  claim result >= 0 and @terms().cost_at_least(result)
 
   proof a_part_costs_no_more(@terms(), @order[..@floors.size - 1], @floors[@floors.size - 1])
   @floors[@floors.size - 1]
@@ -82,6 +83,22 @@ pub fn Dolls.is_impossible(self) -> Bool {
 pub fn Dolls.is_finished(self) -> Bool {
   @is_impossible() or (@kept.trial is :passed and @floors.size > @order.size)
 }
+
+// Makes the quick pass, and returns a fit if that places all the essential items.
+internal fn Dolls.start(edit self) -> Candidate? {
+  claim identical(@terms(), (old self).terms())
+  claim if result is some(found) {
+    found.is_right_for(@terms())
+  } else {
+    not (old self).has_passed()
+  }
+
+  claim never panics except [too_many_conflicts]
+
+  if @kept.trial is :passed { @complete() } else { @advance() }
+}
+
+pub spec fn Dolls.has_passed(self) -> Bool { @kept.trial is :passed }
 
 // Takes one step, and returns a fit if that makes one.
 internal fn Dolls.step(edit self) -> Candidate? {
@@ -109,7 +126,7 @@ fn Dolls.steps_needed(self) -> Int {
 }
 
 // Does the next piece of work, and returns a fit if that makes one.
-internal fn Dolls.advance(edit self) -> Candidate? {
+fn Dolls.advance(edit self) -> Candidate? {
   claim identical(@terms(), (old self).terms())
   claim if result is some(found) { found.is_right_for(@terms()) }
   claim never panics except [too_many_conflicts]

@@ -123,7 +123,7 @@ spec fn must_all_differ(rules: Rules, items: [Size]) -> Bool {
 }
 
 // Whether these items may have no colours but these.
-spec fn are_confined(rules: Rules, items: [Size], colours: Set<Int>) -> Bool {
+pub spec fn are_confined(rules: Rules, items: [Size], colours: Set<Int>) -> Bool {
   every item in items {
     item < rules.choices.size and every colour: Int {
       if rules.allows(item, colour) { colours.has(colour) }

@@ -8,6 +8,7 @@ import ./crowds
 import ./dolls { Dolls }
 import ./draft { Draft }
 import ./greedy { Candidate }
+import ./partial { too_many_conflicts }
 import ./search { Search }
 import ./terms { Terms }
 
@@ -20,9 +21,18 @@ pub type Fitting {
   // This is none if solving's lower bound shows that there's no colouring.
   solving: Search?,
 }
+  claim identical(@dolls.terms(), @terms) and @terms.cost_at_least(@clique_floor)
+  claim if @best is some(best) { best.is_right_for(@terms) }
+  claim if @solving is some(search) {
+    identical(search.rules(), @terms.rules) and search.has_missed_nothing()
+  }
 
 // Makes the quick pass, and then takes at most `budget` steps of each search.
 pub fn Fitting.within(terms: Terms, budget: Int) -> Fitting {
+  claim identical(result.terms, terms)
+  claim result.best is not none or terms.stakes.any(stake => stake.is_essential)
+  claim never panics except [too_many_conflicts]
+
   var fitting = Fitting.start(terms)
   for _ in 0..budget {
     if fitting.is_finished() { break }
@@ -34,6 +44,10 @@ pub fn Fitting.within(terms: Terms, budget: Int) -> Fitting {
 
 // Makes the quick pass.
 pub fn Fitting.start(terms: Terms) -> Fitting {
+  claim identical(result.terms, terms)
+  claim result.best is not none or terms.stakes.any(stake => stake.is_essential)
+  claim never panics except [too_many_conflicts]
+
   var fitting = Fitting { terms, dolls: Dolls(terms), solving: Search.start(terms.rules) }
   fitting.offer_solution()
   if fitting.is_cheapest() { return fitting }
@@ -41,7 +55,7 @@ pub fn Fitting.start(terms: Terms) -> Fitting {
 
   // The dolls' first fit places the essential items before any others. If they're scattered, it's
   // often cheaper to place them as they come.
-  fitting.offer(fitting.dolls.advance())
+  fitting.offer(fitting.dolls.start())
   if not fitting.is_finished() and terms.stakes.any(stake => stake.is_essential) {
     fitting.offer(greedy.complete(Draft(terms)))
   }
@@ -50,7 +64,13 @@ pub fn Fitting.start(terms: Terms) -> Fitting {
 }
 
 // Whether no fit costs less than `best`.
-pub fn Fitting.is_cheapest(self) -> Bool { @best is some(best) and best.cost <= @floor() }
+pub fn Fitting.is_cheapest(self) -> Bool {
+  claim if @best is some(best) {
+    if result { @terms.cost_at_least(best.cost) } else { best.cost > 0 }
+  }
+
+  @best is some(best) and best.cost <= @floor()
+}
 
 // Whether it has shown that there's no fit.
 pub fn Fitting.is_impossible(self) -> Bool { @dolls.is_impossible() }
@@ -58,9 +78,12 @@ pub fn Fitting.is_impossible(self) -> Bool { @dolls.is_impossible() }
 // No fit costs less than this.
 fn Fitting.floor(self) -> Int { max(@clique_floor, @dolls.floor()) }
 
-fn Fitting.is_finished(self) -> Bool { @is_cheapest() or @dolls.is_finished() }
+fn Fitting.is_finished(self) -> Bool { @is_cheapest() or @is_impossible() }
 
 fn Fitting.step(edit self) {
+  claim identical(@terms, old @terms) and @costs_no_more_than(old self)
+  claim never panics except [too_many_conflicts]
+
   @offer(@dolls.step())
 
   // Solving can't help once something has to be left out.
@@ -71,6 +94,9 @@ fn Fitting.step(edit self) {
 
 // Offers solving's colouring, if it has found one that's within the limit.
 fn Fitting.offer_solution(edit self) {
+  claim identical(self, Fitting { ..old self, best: @best }) and @costs_no_more_than(old self)
+  claim never panics
+
   search = @solving else return
   if search.best is some(found) and found.colour_count <= @terms.limit {
     @offer(greedy.finish(Draft.of(@terms, found.colours)))
@@ -78,7 +104,17 @@ fn Fitting.offer_solution(edit self) {
 }
 
 fn Fitting.offer(edit self, take candidate: Candidate?) {
+  proved require if candidate is some(found) { found.is_right_for(@terms) }
+
+  claim identical(self, Fitting { ..old self, best: @best }) and @costs_no_more_than(old self)
+  claim if old candidate is some(found) { @best is some(best) and best.cost <= found.cost }
+
   cost = candidate?.cost else return
   if @best is some(best) and best.cost <= cost { return }
   @best = candidate
+}
+
+pub spec fn Fitting.costs_no_more_than(self, earlier: Fitting) -> Bool {
+  before = earlier.best else return true
+  @best is some(best) and best.cost <= before.cost
 }

@@ -31,13 +31,14 @@ pub type Trial = waiting | searching(Search) | passed | failed
 
 // Starts with the essential items.
 pub fn Kept.new(terms: Terms) -> Kept {
-  claim identical(result.draft.terms, terms) and result.trial is :waiting
+  claim identical(result.draft.terms, terms)
+  claim result.trial is :passed or terms.stakes.any(stake => stake.is_essential)
   claim every item in result.items { terms.stakes[item].is_essential }
   claim never panics
 
   proof pigeonhole_in_range(terms.by_conflicts, item => item, 0, terms.stakes.size)
   items = terms.by_conflicts.filter(item => terms.stakes[item].is_essential)
-  Kept { items, draft: Draft(terms), trial: :waiting }
+  Kept { trial: if items.is_empty() { :passed } else { :waiting }, items, draft: Draft(terms) }
 }
 
 // Adds an item to ones that have passed.

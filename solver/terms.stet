@@ -80,7 +80,7 @@ pub fn Terms.most_wanted(self, colours: [Int]) -> Int? {
 pub spec fn Terms.permit(self, colours: [Int?]) -> Bool {
   colours.size == @stakes.size
     and (every item, given in colours {
-      if given is some(colour) { @rules.allows(item, colour) }
+      if given is some(colour) and @rules.choices[item] is some(allowed) { allowed.has(colour) }
     })
     and (every pair in @rules.conflicts {
       colours[pair.0] is none or colours[pair.0] != colours[pair.1]
