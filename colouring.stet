@@ -254,6 +254,7 @@ pub fn Problem.fit(self, budget: Budget = 0, limit: Limit? = none) -> FitOutcome
 
   claim if result is :fitted(found) and found.is_cheapest { @costs_at_least(found.cost, limit) }
   claim if result is :fitted(found) and found.left_out.is_empty() { found.is_cheapest }
+  claim if result is :fitted(found) { found.cost >= found.left_out.size }
   claim if result is :impossible { @has_no_fit(limit) }
   claim result is :fitted(_) or any item in @items { @is_essential(item) }
   claim never panics except [too_many_conflicts]
@@ -265,6 +266,7 @@ pub fn Problem.fit(self, budget: Budget = 0, limit: Limit? = none) -> FitOutcome
   proof if fitting.is_impossible() { no_fit_by_item(self, limit, terms) }
   proof if outcome is :fitted(found) and fitting.best is some(best) {
     a_candidate_is_right_by_item(self, limit, terms, best, found.colours)
+    each_loss_costs_something(self, found.colours)
   }
 
   outcome
@@ -459,6 +461,43 @@ pub proof fn a_bigger_budget_is_no_worse<Item: Key + Copy + Owned>(
 
   if Search.start(problem.rules) is some(search) {
     more_steps_are_no_worse(search, smaller, bigger)
+  }
+}
+
+// Whether an outcome keeps all that an earlier one had found or shown.
+pub spec fn FitOutcome.is_no_worse_than(self, earlier: FitOutcome<Item>) -> Bool {
+  match earlier {
+    :not_found => true
+    :impossible => self is :impossible
+    :fitted(before) => self is :fitted(found)
+      and found.cost <= before.cost
+      and (found.is_cheapest or not before.is_cheapest)
+  }
+}
+
+pub proof fn a_bigger_budget_fits_no_worse<Item: Key + Copy + Owned>(
+  problem: Problem<Item>,
+  limit: Limit?,
+  smaller: Budget,
+  bigger: Budget,
+) {
+  require smaller <= bigger
+
+  claim if problem.fit(smaller, limit) returns earlier
+      and problem.fit(bigger, limit) returns later {
+    later.is_no_worse_than(earlier)
+  }
+}
+
+pub proof fn what_solving_colours_is_all_kept<Item: Key + Copy + Owned>(
+  problem: Problem<Item>,
+  limit: Limit?,
+  budget: Budget,
+) {
+  claim if problem.solve(budget) returns :coloured(solved)
+      and problem.fit(budget, limit) returns outcome {
+    (limit is some(most) and solved.colour_count > most)
+      or (outcome is :fitted(found) and found.left_out.is_empty())
   }
 }
 

@@ -9,8 +9,9 @@ import ./dolls { Dolls }
 import ./draft { Draft }
 import ./greedy { Candidate }
 import ./partial { too_many_conflicts }
-import ./search { Search }
-import ./terms { Terms }
+import ./rules { distinct }
+import ./search { Found, Search, after }
+import ./terms { Terms, in_use }
 
 pub type Fitting {
   pub readonly terms: read Terms,
@@ -29,21 +30,23 @@ pub type Fitting {
 
 // Makes the quick pass, and then takes at most `budget` steps of each search.
 pub fn Fitting.within(terms: Terms, budget: Int) -> Fitting {
+  require budget >= 0
+
   claim identical(result.terms, terms)
   claim result.best is not none or terms.stakes.any(stake => stake.is_essential)
+  claim identical(some(result), Fitting.start(terms).later(budget))
+  claim every fewer in 0..=budget { result.is_no_worse_than(Fitting.start(terms).later(fewer)) }
+  claim if Search.start(terms.rules) is some(first) { result.matches(after(first, budget)) }
   claim never panics except [too_many_conflicts]
 
   var fitting = Fitting.start(terms)
-  for _ in 0..budget {
-    if fitting.is_finished() { break }
-    fitting.step()
-  }
-
+  fitting.run(budget)
   fitting
 }
 
 // Makes the quick pass.
 pub fn Fitting.start(terms: Terms) -> Fitting {
+  claim identical(result.solving, Search.start(terms.rules)) and result.matches(result.solving)
   claim identical(result.terms, terms)
   claim result.best is not none or terms.stakes.any(stake => stake.is_essential)
   claim never panics except [too_many_conflicts]
@@ -80,7 +83,45 @@ fn Fitting.floor(self) -> Int { max(@clique_floor, @dolls.floor()) }
 
 fn Fitting.is_finished(self) -> Bool { @is_cheapest() or @is_impossible() }
 
+fn Fitting.run(edit self, budget: Int) {
+  require budget >= 0
+  proved require @matches(@solving)
+
+  claim identical(@terms, old @terms) and @costs_no_more_than(old self)
+  claim identical(some(self), (old self).later(budget))
+  claim every fewer in 0..=budget { @is_no_worse_than((old self).later(fewer)) }
+  claim if old @solving is some(first) { @matches(after(first, budget)) }
+  claim never panics except [too_many_conflicts]
+
+  for taken in 0..budget {
+    invariant identical(@terms, old @terms) and @costs_no_more_than(old self) and @matches(@solving)
+    invariant identical(some(self), (old self).later(taken))
+    invariant every fewer in 0..=taken { @is_no_worse_than((old self).later(fewer)) }
+    invariant if old @solving is some(first) {
+      @terms.cost_at_least(1) or identical(@solving, after(first, taken))
+    }
+
+    if @is_finished() {
+      proof a_finished_fitting_stays(old self, taken, budget)
+      break
+    }
+
+    @step()
+  }
+
+  proof if old @solving is some(first)
+      and after(first, budget) is some(search)
+      and search.best is some(found) {
+    a_colouring_costs_nothing(@terms, found)
+  }
+}
+
 fn Fitting.step(edit self) {
+  claim if (old self).matches(old @solving) { @matches(@solving) }
+  claim if old @solving is some(search) {
+    @terms.cost_at_least(1) or (@solving is not none and identical(@solving, after(search, 1)))
+  }
+
   claim identical(@terms, old @terms) and @costs_no_more_than(old self)
   claim never panics except [too_many_conflicts]
 
@@ -94,6 +135,7 @@ fn Fitting.step(edit self) {
 
 // Offers solving's colouring, if it has found one that's within the limit.
 fn Fitting.offer_solution(edit self) {
+  claim @matches(@solving)
   claim identical(self, Fitting { ..old self, best: @best }) and @costs_no_more_than(old self)
   claim never panics
 
@@ -117,4 +159,51 @@ fn Fitting.offer(edit self, take candidate: Candidate?) {
 pub spec fn Fitting.costs_no_more_than(self, earlier: Fitting) -> Bool {
   before = earlier.best else return true
   @best is some(best) and best.cost <= before.cost
+}
+
+// Whether it keeps all that an earlier one had found or shown.
+pub spec fn Fitting.is_no_worse_than(self, earlier: Fitting?) -> Bool {
+  before = earlier else return false
+  if before.is_finished() { identical(self, before) } else { @costs_no_more_than(before) }
+}
+
+// Whether nothing is left out, if this search has a colouring within the limit.
+pub spec fn Fitting.matches(self, solving: Search?) -> Bool {
+  if solving is some(search) and search.best is some(found) and found.colour_count <= @terms.limit {
+    @best is some(best) and best.cost <= 0
+  }
+}
+
+// The fitting after some steps, or none if one of them would panic.
+pub spec fn Fitting.later(self, steps: Int) -> Fitting? {
+  if steps <= 0 { return self }
+  before = try @later(steps - 1)
+  if before.is_finished() { before } else { stepped(before) }
+}
+
+// Only proofs call this, since they can't call a method that edits.
+fn stepped(fitting: Fitting) -> Fitting? {
+  var next = copy fitting
+  next.step()
+  next
+}
+
+proof fn a_finished_fitting_stays(first: Fitting, fewer: Int, more: Int) {
+  require 0 <= fewer <= more, first.later(fewer) is some(fitting) and fitting.is_finished()
+  decreases more
+
+  claim every steps in fewer..=more { identical(first.later(steps), first.later(fewer)) }
+
+  if fewer < more { a_finished_fitting_stays(first, fewer, more - 1) }
+}
+
+proof fn a_colouring_costs_nothing(terms: Terms, found: Found) {
+  require terms.rules.are_met_by(found.colours)
+
+  claim found.colour_count > terms.limit or not (terms.cost_at_least(1) or terms.are_impossible())
+
+  all = found.colours.map(colour => some(colour))
+  pigeonhole(in_use(all), colour => colour, distinct(found.colours))
+  prove found.colour_count > terms.limit or terms.is_fit(all)
+  prove terms.cost_of(all) == 0
 }

@@ -91,3 +91,12 @@ proof fn a_candidate_is_right_by_item<Item: Key + Copy + Owned>(
     prove extends(problem.by_number(more), best.colours)
   }
 }
+
+proof fn each_loss_costs_something<Item: Key + Copy + Owned>(
+  problem: Problem<Item>,
+  colours: Map<Item, Int>,
+) {
+  claim problem.cost_left_out(colours) >= problem.items.keys().count(item => not colours.has(item))
+
+  prove every item in problem.items.keys() { problem.cost_of(item) is some(cost) and cost >= 1 }
+}
