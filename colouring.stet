@@ -258,6 +258,10 @@ pub fn Problem.fit(self, budget: Budget = 0, limit: Limit? = none) -> FitOutcome
   claim if result is :impossible { @has_no_fit(limit) }
   claim result is :fitted(_) or any item in @items { @is_essential(item) }
   claim never panics except [too_many_conflicts]
+  claim before too_many_conflicts {
+    any others in @rules.neighbours() { others.size > 1_000_000_000 }
+  }
+
   claim terminates
 
   terms = Terms(@rules, @stakes, limit else no_limit)

@@ -94,6 +94,7 @@ internal fn Dolls.start(edit self) -> Candidate? {
   }
 
   claim never panics except [too_many_conflicts]
+  claim before too_many_conflicts { (old self).terms().have_too_many_conflicts() }
 
   if @kept.trial is :passed { @complete() } else { @advance() }
 }
@@ -105,6 +106,7 @@ internal fn Dolls.step(edit self) -> Candidate? {
   claim identical(@terms(), (old self).terms())
   claim if result is some(found) { found.is_right_for(@terms()) }
   claim never panics except [too_many_conflicts]
+  claim before too_many_conflicts { (old self).terms().have_too_many_conflicts() }
 
   if @saved_steps + 1 < @steps_needed() {
     @saved_steps += 1
@@ -130,6 +132,7 @@ fn Dolls.advance(edit self) -> Candidate? {
   claim identical(@terms(), (old self).terms())
   claim if result is some(found) { found.is_right_for(@terms()) }
   claim never panics except [too_many_conflicts]
+  claim before too_many_conflicts { (old self).terms().have_too_many_conflicts() }
 
   if @is_finished() { return none }
   if @kept.trial is :waiting | :searching(_) {

@@ -38,6 +38,7 @@ pub fn Fitting.within(terms: Terms, budget: Int) -> Fitting {
   claim every fewer in 0..=budget { result.is_no_worse_than(Fitting.start(terms).later(fewer)) }
   claim if Search.start(terms.rules) is some(first) { result.matches(after(first, budget)) }
   claim never panics except [too_many_conflicts]
+  claim before too_many_conflicts { terms.have_too_many_conflicts() }
 
   var fitting = Fitting.start(terms)
   fitting.run(budget)
@@ -50,6 +51,7 @@ pub fn Fitting.start(terms: Terms) -> Fitting {
   claim identical(result.terms, terms)
   claim result.best is not none or terms.stakes.any(stake => stake.is_essential)
   claim never panics except [too_many_conflicts]
+  claim before too_many_conflicts { terms.have_too_many_conflicts() }
 
   var fitting = Fitting { terms, dolls: Dolls(terms), solving: Search.start(terms.rules) }
   fitting.offer_solution()
@@ -92,6 +94,7 @@ fn Fitting.run(edit self, budget: Int) {
   claim every fewer in 0..=budget { @is_no_worse_than((old self).later(fewer)) }
   claim if old @solving is some(first) { @matches(after(first, budget)) }
   claim never panics except [too_many_conflicts]
+  claim before too_many_conflicts { (old @terms).have_too_many_conflicts() }
 
   for taken in 0..budget {
     invariant identical(@terms, old @terms) and @costs_no_more_than(old self) and @matches(@solving)
@@ -124,6 +127,7 @@ fn Fitting.step(edit self) {
 
   claim identical(@terms, old @terms) and @costs_no_more_than(old self)
   claim never panics except [too_many_conflicts]
+  claim before too_many_conflicts { (old @terms).have_too_many_conflicts() }
 
   @offer(@dolls.step())
 

@@ -70,12 +70,14 @@ internal fn Kept.advance(edit self) {
 
   claim identical(@draft.terms, old @draft.terms) and @items == old @items
   claim never panics except [too_many_conflicts]
+  claim before too_many_conflicts { (old @draft.terms).have_too_many_conflicts() }
 
   terms = @draft.terms
   match replace(edit @trial, :waiting) {
     :waiting => {
       part = terms.rules.among(@items, terms.neighbours)
       proof a_part_can_be_too_many(terms, @items, part)
+      proof a_part_has_no_more_conflicts(terms, @items, part)
       if Search.start(part, terms.limit) is some(search) {
         @judge(search)
       } else {
@@ -141,4 +143,45 @@ proof fn a_part_can_be_too_many(terms: Terms, items: [Size], part: Rules) {
     prove part.are_met_by(theirs)
     pigeonhole(distinct(theirs), colour => colour, in_use(colours))
   }
+}
+
+proof fn a_part_has_no_more_conflicts(terms: Terms, items: [Size], part: Rules) {
+  require part.are_part_of(terms.rules, items), items.all_distinct(item => item)
+
+  claim every lists: List<List<u32>> {
+    if part.has_neighbours(lists) {
+      every at, others in lists { others.size <= terms.neighbours[items[at]].size }
+    }
+  }
+
+  prove every at: Size, others: List<u32> {
+    if at < items.size and part.has_these_neighbours(at, others) {
+      others.size <= terms.neighbours[items[at]].size
+    }
+  } by {
+    an_item_has_no_more_conflicts(terms.rules, items, part, at, others, terms.neighbours[items[at]])
+  }
+}
+
+proof fn an_item_has_no_more_conflicts(
+  whole: Rules,
+  items: [Size],
+  part: Rules,
+  at: Size,
+  fewer: [u32],
+  all: [u32],
+) {
+  require part.are_part_of(whole, items), items.all_distinct(item => item), at < items.size
+  require part.has_these_neighbours(at, fewer), whole.has_these_neighbours(items[at], all)
+
+  claim fewer.size <= all.size
+
+  prove every other in fewer {
+    other < items.size and whole.has_conflict(items[at], items[other])
+  }
+
+  numbers = all.map(other => Int(other))
+  prove every other in fewer { numbers.has(items[other]) }
+  prove fewer.all_distinct(other => Int(items[other]))
+  pigeonhole(fewer, other => Int(items[other]), numbers)
 }

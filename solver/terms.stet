@@ -25,6 +25,7 @@ pub type Terms {
   demand: Map<Int, Int>,
 }
   claim @stakes.size == @rules.choices.size and @rules.has_neighbours(@neighbours)
+  claim @neighbours == @rules.neighbours()
   claim cliques.is_order(@by_conflicts, @stakes.size) and cliques.is_order(@by_worth, @stakes.size)
 
 pub fn Terms.new(rules: Rules, stakes: [Stake], limit: Limit) -> Terms {
@@ -138,6 +139,10 @@ pub spec fn Terms.lose_at_least(self, items: [Size], cost: Int) -> Bool {
 
 pub spec fn Terms.are_impossible(self) -> Bool {
   every colours: List<Int?> { not @is_fit(colours) }
+}
+
+pub spec fn Terms.have_too_many_conflicts(self) -> Bool {
+  any others in @neighbours { others.size > 1_000_000_000 }
 }
 
 pub spec fn keeps(colours: [Int?], item: Int) -> Bool {
