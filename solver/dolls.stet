@@ -80,7 +80,7 @@ pub fn Dolls.is_impossible(self) -> Bool {
   @decisions.is_empty() and @kept.trial is :failed
 }
 
-pub fn Dolls.is_finished(self) -> Bool {
+fn Dolls.is_finished(self) -> Bool {
   @is_impossible() or (@kept.trial is :passed and @floors.size > @order.size)
 }
 
@@ -168,7 +168,6 @@ fn Dolls.open_doll(edit self) {
     @floors.push(@floor())
   } else {
     @ceiling = @floor() + @terms().stakes[item].cost
-    proof the_new_item_is_kept(@doll(), @floor())
     @decide(is_kept: true, is_final: true)
   }
 }
@@ -188,13 +187,8 @@ fn Dolls.decide(edit self, is_kept: Bool, is_final: Bool) {
   item = @next_item()
   proof a_trail_goes_in_order(@doll(), @decisions)
   spent = @spent() + if is_kept { 0 } else { @terms().stakes[item].cost }
-  decision = Decision { item, is_kept, is_final, spent }
-  proof one_more_decision(@doll(), @decisions, decision)
-  @decisions.push(decision)
-  prove @decisions[..@decisions.size - 1] == old @decisions
+  @decisions.push(Decision { item, is_kept, is_final, spent })
   if is_kept { @kept.push(item) }
-  prove identical(@kept.draft.terms, old @kept.draft.terms)
-    and @decisions == old @decisions + [decision]
 }
 
 // Takes back decisions until one is worth reversing. If none is, the doll is solved.
@@ -205,8 +199,7 @@ fn Dolls.turn_back(edit self) {
   claim never panics
 
   while @decisions.size > 0 {
-    invariant identical(@terms(), (old self).terms()) and @order == old @order
-    invariant @floors == old @floors and @ceiling == old @ceiling
+    // Each pass turns one dead end into an earlier one.
     invariant is_dead_end(@doll(), @decisions)
     decreases @decisions.size
 

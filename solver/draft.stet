@@ -35,7 +35,6 @@ internal fn Draft.of(terms: Terms, colours: [Int]) -> Draft {
 
   var draft = Draft(terms)
   for item, colour in colours {
-    invariant identical(draft.terms, terms)
     invariant every other, given in draft.colours {
       given == if other < item { some(colours[other]) } else { none }
     }
@@ -196,7 +195,6 @@ proof fn no_free_colour_shuts_out(draft: Draft, item: Size) {
     draft.terms.shut_out(draft.colours, item)
   }
 
-  holders_are_in_use(draft)
   prove every more: List<Int?> {
     if draft.terms.permit(more) and extends(more, draft.colours) and more[item] is some(colour) {
       draft.is_free(item, colour)

@@ -129,7 +129,6 @@ internal fn finish(take draft: Draft) -> Candidate? {
   var cost = 0
   for item, stake in terms.stakes {
     invariant cost == range_list(0, item).sum(done => terms.loss_on(draft.colours, done))
-    invariant 0 <= cost <= item * max_cost
 
     if draft.has(item) { continue }
     if stake.is_essential { return none }

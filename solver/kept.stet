@@ -176,12 +176,6 @@ proof fn an_item_has_no_more_conflicts(
 
   claim fewer.size <= all.size
 
-  prove every other in fewer {
-    other < items.size and whole.has_conflict(items[at], items[other])
-  }
-
   numbers = all.map(other => Int(other))
-  prove every other in fewer { numbers.has(items[other]) }
-  prove fewer.all_distinct(other => Int(items[other]))
   pigeonhole(fewer, other => Int(items[other]), numbers)
 }

@@ -190,11 +190,9 @@ proof fn no_loss_counts_twice(terms: Terms, colours: [Int?], items: [Size], coun
   claim terms.loss_among(colours, items)
     <= range_list(0, count).sum(item => terms.loss_on(colours, item))
 
-  if count == 0 {
-    prove items.first() is none
-  } else if items.find_where(item => item == count - 1) is some(at) {
+  if items.find_where(item => item == count - 1) is some(at) {
     no_loss_counts_twice(terms, colours, items.without(at), count - 1)
-  } else {
+  } else if count > 0 {
     no_loss_counts_twice(terms, colours, items, count - 1)
   }
 }

@@ -88,12 +88,6 @@ spec fn are_floors(terms: Terms, order: [Size], floors: [Int]) -> Bool {
   }
 }
 
-proof fn one_more_decision(doll: Doll, earlier: [Decision], last: Decision) {
-  require is_trail(doll, earlier), may_come_next(doll, earlier, last)
-
-  claim is_trail(doll, earlier + [last])
-}
-
 proof fn a_trail_goes_in_order(doll: Doll, decisions: [Decision]) {
   require is_trail(doll, decisions)
 
@@ -128,15 +122,6 @@ proof fn a_follower_has_spent_as_much(doll: Doll, decisions: [Decision], colours
   }
 }
 
-proof fn the_new_item_is_kept(doll: Doll, floor: Int) {
-  require doll.items.last() is some(item)
-    and doll.terms.stakes.get(item) is some(stake)
-    and doll.ceiling == floor + stake.cost
-  require doll.terms.lose_at_least(doll.items[..doll.items.size - 1], floor)
-
-  claim is_forced(doll, [], doll.items[doll.items.size - 1], true)
-}
-
 proof fn a_dead_end_forces_the_other_choice(doll: Doll, earlier: [Decision], last: Decision) {
   require is_trail(doll, earlier + [last]), is_dead_end(doll, earlier + [last])
 
@@ -153,7 +138,6 @@ proof fn too_dear_is_a_dead_end(dolls: Dolls) {
   claim if least >= dolls.ceiling { is_dead_end(dolls.doll(), dolls.decisions) }
 
   doll = dolls.doll()
-  a_trail_goes_in_order(doll, dolls.decisions)
   prove every colours: List<Int?> {
     if doll.terms.is_fit(colours) and follows(colours, dolls.decisions) {
       doll.terms.loss_among(colours, doll.items) >= least
@@ -161,7 +145,6 @@ proof fn too_dear_is_a_dead_end(dolls: Dolls) {
   } by {
     a_follower_has_spent_as_much(doll, dolls.decisions, colours)
     prove doll.items[..dolls.undecided()] == dolls.order[..dolls.undecided()]
-    prove doll.terms.loss_among(colours, dolls.order[..dolls.floors.size - 1]) >= dolls.floor()
   }
 }
 

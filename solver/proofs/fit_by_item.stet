@@ -97,6 +97,4 @@ proof fn each_loss_costs_something<Item: Key + Copy + Owned>(
   colours: Map<Item, Int>,
 ) {
   claim problem.cost_left_out(colours) >= problem.items.keys().count(item => not colours.has(item))
-
-  prove every item in problem.items.keys() { problem.cost_of(item) is some(cost) and cost >= 1 }
 }
