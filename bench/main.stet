@@ -14,6 +14,25 @@ fn main() {
   report("60 items, searched to the end", dense(60, 0.5, edit rng), Int.max_value())
   report("250 items, a million steps", dense(250, 0.5, edit rng), 1_000_000)
   report("100,000 items, a million steps", sparse(100_000, 500_000, edit rng), 1_000_000)
+  report_fit("a million items in 3 colours", sparse(1_000_000, 5_000_000, edit rng), 0, 3)
+  report_fit("5,000 items in 100 colours", dense(5000, 0.5, edit rng), 0, 100)
+  report_fit("200,000 values in 16 registers", registers(200_000, edit rng), 0, 16)
+  report_fit("30 items in 4 colours, to the end", dense(30, 0.5, edit rng), Int.max_value(), 4)
+  report_fit("250 items in 16 colours, a million steps", dense(250, 0.5, edit rng), 1_000_000, 16)
+}
+
+// Each item costs from 1 to 100.
+fn report_fit(title: Str, take problem: Problem<Int>, budget: Int, limit: Int) {
+  var rng = random.new(2), item = 0
+  while problem.has_item(item) {
+    problem.set_cost(item, rng.between(1, 100))
+    item += 1
+  }
+
+  start = Clock.monotonic()
+  :fitted(found) = problem.fit(budget, limit) else panic("no item is essential")
+  answer = "a cost of {found.cost}{if found.is_cheapest { ", cheapest" } else { "" }}"
+  Console.print("{title}: {answer}, in {(Clock.monotonic() - start).ms()} ms")
 }
 
 fn report(title: Str, problem: Problem<Int>, budget: Int) {
