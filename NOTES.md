@@ -10,7 +10,7 @@ None.
 4. A bigger budget never gives me a worse answer.
 5. The search stays within my budget, and with enough of it finds the fewest colours or shows that there's no colouring.
 6. The same calls in the same order always give me the same answer.
-7. Solving a problem never panics or runs forever, unless the budget is negative or an item has over a billion conflicts.
+7. Solving or fitting a problem never panics or runs forever, unless the budget or limit is negative or an item has over a billion conflicts.
 8. In any fit, each item is either coloured or left out, and no essential item is left out. The colours honour every restriction, conflict and the limit, and the reported count and cost are true.
 9. At any budget, nothing is left out needlessly: no left-out item could be given a colour, within the rules and the limit, while the others keep theirs.
 10. I'm told "cheapest" only if no fit costs less, and "impossible" only if there's no fit.
@@ -27,8 +27,8 @@ None.
 - Restricted items are coloured first, starting with the one that has the fewest colours left. The others follow in DSATUR's order. A tie goes to the item with the most uncoloured neighbours, and then to the one that was added first.
 - A restricted item tries its colours that are in use before its unused ones. Of either kind, the one that most items allow is tried first, and then the lowest.
 - Repeating an item, a conflict or a colour in a list changes nothing.
-- An empty list of colours makes the problem impossible. A problem with no items has a minimal colouring of 0 colours.
-- Going back from a dead end costs no steps, so even a budget of 0 can finish the search.
+- An empty list of colours makes the problem impossible to solve. A problem with no items has a minimal colouring of 0 colours.
+- In solving, going back from a dead end costs no steps, so even a budget of 0 can finish the search.
 - A finished search doesn't raise `lower_bound`, so a minimal colouring may have more colours than that.
 - A negative budget is the caller's mistake, and panics.
 - A problem may have up to 4,294,967,295 items. Adding another panics.

@@ -1,5 +1,5 @@
 # colouring
-A Stet package that gives conflicting items different colours, using as few as it can, as when a compiler assigns registers or a school timetables exams. DSATUR gives a quick answer, and an exact search can improve it within a budget of steps.
+A Stet package that gives conflicting items different colours, using as few as it can, as when a compiler assigns registers or a school timetables exams. DSATUR gives a quick answer, and an exact search can improve it within a budget of steps. When the colours run short, [fitting](#fitting) finds the cheapest items to leave out.
 
 Add it with `stet add DIR local/colouring`, where DIR is this folder.
 
@@ -39,15 +39,69 @@ An item is any value that could be a Map's key, and a colour is any Int.
 | `Problem<Item>(items)`, `add_item(item)` | Adds items. Each may have any colour until it's restricted. |
 | `add_conflict(a, b)` | Says that two items need different colours. |
 | `fix(item, colour)`, `restrict(item, colours)` | Limits an item's colours. Its earlier limits still hold. |
-| `has_item`, `has_conflict`, `allows` | Read the problem back. |
+| `set_cost(item, cost)` | Sets what it costs to leave an item out of a fit, from 1 to 1,000,000,000. It's 1 at first. |
+| `mark_essential(item)` | Says that a fit may never leave an item out. |
+| `has_item`, `has_conflict`, `allows`, `cost_of`, `is_essential` | Read the problem back. |
 | `solve(budget = 0)` | Makes the quick pass, and then searches for at most `budget` steps. |
+| `fit(budget = 0, limit = none)` | Colours what it can with at most `limit` different colours, leaving out the least cost that it finds. |
 
-Naming an unknown item, or making an item conflict with itself, fails with a `Refusal` and changes nothing. To keep to a fixed set of colours, such as 16 registers, restrict every item to it.
+Naming an unknown item, making an item conflict with itself, or giving a cost out of range fails with a `Refusal` and changes nothing. To keep to a fixed set of colours, such as 16 registers, restrict every item to it.
 
-`solve` returns one of these:
+`solve` ignores costs and essential marks. It returns one of these:
 - `:coloured(found)`. `found.colours` maps each item to its colour, and `colour_count` is how many different ones that is. `lower_bound` is a number that no colouring can beat, from cliques and restrictions. `is_minimal` is true if the colouring meets that bound or the search finished.
 - `:not_found`: the budget ran out first, and a colouring may exist. This only happens when items are restricted.
 - `:impossible`: there is no colouring.
+
+## Fitting
+Here a loop has more live values than the machine has registers, so some have to be spilled:
+
+```stet
+import local/colouring { Problem }
+
+fn main() {
+  var problem = Problem<Text>(["sum", "index", "count", "scale", "address"])
+  for live in [["sum", "index", "count", "scale"], ["sum", "index", "count", "address"]] {
+    for at, value in live {
+      for earlier in live[..at] { problem.add_conflict(earlier, value) }
+    }
+  }
+
+  // A value costs more to spill the more often it's used, and the address can't be spilled at all.
+  for (value, cost) in [("sum", 200), ("index", 300), ("count", 100), ("scale", 60)] {
+    problem.set_cost(value, cost)
+  }
+
+  problem.mark_essential("address")
+  problem.fix("sum", 0)
+
+  match problem.fit(budget: 100_000, limit: 3) {
+    :fitted(found) => {
+      for value, register in found.colours { Console.print("{value}: r{register}") }
+      for value in found.left_out { Console.print("{value}: spilled") }
+      Console.print("cost: {found.cost}, cheapest: {found.is_cheapest}")
+    }
+    :not_found => Console.print("none found, but a bigger budget might find one")
+    :impossible => Console.print("the essential values need more registers")
+  }
+}
+```
+```text
+sum: r0
+index: r1
+scale: r2
+address: r2
+count: spilled
+cost: 100, cheapest: true
+```
+
+`fit` returns one of these:
+- `:fitted(found)`. `found.colours` has the kept items' colours and `left_out` has the other items, each in the order that they were added. `colour_count` is how many different colours that is, and needn't be the fewest. `cost` is the total left out, and `is_cheapest` is true if it's been shown that no fit costs less. At any budget, no left-out item could be given a colour while the others keep theirs.
+- `:not_found`: the budget ran out before all the essential items were placed.
+- `:impossible`: the essential items can't all be coloured within the limit, even with everything else left out.
+
+The limit counts different colours, and may be 0. With a limit of 16, every colour is from 0 to 15, unless a restriction names one outside that range. A negative limit or budget panics.
+
+**A step of fitting** gives one item a colour, leaves one out, or turns back from a dead end. Where the search colours many items afresh at once, that takes a step for each. The quick pass is free, and so is filling in the other items when the essential ones are first placed. `fit` takes up to `budget` steps to look for a cheaper fit, and up to as many again of `solve`'s search. So it leaves nothing out whenever `solve(budget)` keeps to the limit.
 
 ## Speed
 A step gives one item a colour, and the quick pass is free. Exact search can take exponential time, so choose a budget by how long you can wait. These are random problems from bench/main.stet, on one core:
@@ -62,18 +116,35 @@ A step gives one item a colour, and the quick pass is free. Exact search can tak
 
 The quick pass takes time and memory roughly in proportion to the problem. The search remembers why its moves failed, so at worst each step takes time and memory in proportion to the number of items. That much is rare: NOTES.md has an example.
 
+Fitting's quick pass is roughly in proportion to the problem too, however large the limit, and takes about twice as long as solving's. The warning about memory applies to its search as well. These have costs from 1 to 100, and were timed on a somewhat slower machine:
+
+| Problem | Limit | Budget | Time |
+|-|-|-|-|
+| A million items, five million conflicts | 3 | 0 | 8 s |
+| 200,000 values in two banks of 16 registers | 16 | 0 | 0.9 s |
+| 30 items, half of all pairs conflicting | 4 | no limit | 0.04 s, and cheapest |
+| 250 items, half of all pairs conflicting | 16 | 1,000,000 | 5 s |
+
+A tangled problem of 40 items can need over ten million steps to be marked cheapest. Each new fit takes a step for every item, so with thousands of items, expect little more than the quick pass's answer.
+
 ## What's proved and tested
 **Proved:**
-- Each call that builds a problem records just what it's given, and a refused one changes nothing. `add_conflict`, `restrict` and `fix` never panic.
+- Each call that builds a problem records just what it's given, and a refused one changes nothing. `add_conflict`, `restrict`, `fix`, `set_cost` and `mark_essential` never panic.
 - A colouring covers every item, honours its restrictions, and gives conflicting items different colours. `colour_count` is the number of different colours in it.
 - If `is_minimal` is true, no colouring has fewer colours. If the answer is `:impossible`, there is no colouring. Both hold whether they come from the lower bound or from a finished search.
 - No colouring has fewer colours than `lower_bound`, and one that has just that many is marked minimal.
 - A problem with no restrictions is always coloured, whatever the budget.
 - `solve` ends, and doesn't panic, unless one item has more than a billion conflicts or the budget is negative. It still checks its colouring and its bound as it runs, but those checks are proved never to fail.
 - A bigger budget never uses more colours, and never loses a colouring, an `is_minimal` or an `:impossible`.
+- In a fit, each item is either coloured or left out, in the order added, and every essential item is coloured. The colours honour every restriction, conflict and the limit, and `colour_count` and `cost` are true.
+- No left-out item could be given a colour, within the rules and the limit, while the others keep theirs.
+- If `is_cheapest` is true, no fit costs less, and a fit that leaves nothing out is marked cheapest. If `fit` says `:impossible`, there is no fit. With no essential items, it always gives a fit.
+- A bigger budget never gives a higher cost, and never loses a fit, an `is_cheapest` or an `:impossible`.
+- If `solve` colours everything within the limit, `fit` with the same budget leaves nothing out.
+- `fit` ends, and doesn't panic, unless one item has more than a billion conflicts or the budget or limit is negative.
 
 **Where the proofs stop:**
-- They're for items that are Ints, and Texts too apart from the rule about budgets. The solver only sees items' numbers, so another type changes just the lookups in colouring.stet.
+- They're for items that are Ints, and Texts too apart from the rule about budgets and all that concerns fitting. The solver only sees items' numbers, so another type changes just the lookups in colouring.stet.
 - They assume that memory doesn't run out, and that Stet's std and graph packages do what they claim.
 - `Problem(items)` and `add_item` are only proved for when they return. NOTES.md gives the most items that they take.
 
@@ -81,6 +152,9 @@ The quick pass takes time and memory roughly in proportion to the problem. The s
 - That a big enough budget always reaches `is_minimal` or `:impossible`. The answers are compared with two exact models, on every problem of three items and three colours, and on random ones of up to 18 items and 24 named colours. Some smaller ones are set beside 62 fixed items. The search is also tried on graphs with published answers, and on problems with a hidden colouring.
 - That the quick pass is DSATUR, in the order and with the ties that NOTES.md gives. Each item's colour is compared with a plain version's.
 - That the search keeps to its budget, that the same calls give the same answer, and how good the bound is.
-- Time and memory. The quick pass's time and a short search's memory are held to limits in proportion to the problem, on long chains of random patterns.
+- That a big enough budget always reaches `is_cheapest` or `:impossible`. Fits are compared with a model that tries every set of items, on random problems of up to 11 items and 12 named colours.
+- That a fit's colours are below the limit when the restrictions' colours are, that the quick pass prefers to leave cheap items out, and that the same calls give the same fit. That `fit` keeps to its budget is tried on just two small problems.
+- The time and memory of fitting's quick pass, on chains of random patterns. test/large_fit.stet checks its answers on 200,000 items.
+- Solving's time and memory. The quick pass's time and a short search's memory are held to limits in proportion to the problem, on long chains of random patterns.
 
-To follow the proof of the search, read solver/moves.stet for the moves that it has to try, solver/dead_ends.stet for why it may skip the rest, and solver/proofs/search.stet for what holds between its steps. `stet doc solver/search.stet --code` prints a file without its proofs.
+To follow the proof of the search, read solver/moves.stet for the moves that it has to try, solver/dead_ends.stet for why it may skip the rest, and solver/proofs/search.stet for what holds between its steps. For fitting, read solver/terms.stet for what a fit is, solver/greedy.stet for the quick pass, and solver/dolls.stet for the search. `stet doc solver/search.stet --code` prints a file without its proofs.

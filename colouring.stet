@@ -244,7 +244,7 @@ pub fn Problem.solve(self, budget: Budget = 0) -> Outcome<Item> {
 
 // Colours the items with at most `limit` different colours, leaving out the cheapest that it can.
 // It makes a quick pass, and then searches for a cheaper fit for at most twice `budget` steps. A
-// step gives one item a colour or leaves one out.
+// step gives one item a colour, leaves one out, or turns back from a dead end.
 pub fn Problem.fit(self, budget: Budget = 0, limit: Limit? = none) -> FitOutcome<Item> {
   claim if result is :fitted(found) {
     @is_fitted_by(found.colours, limit)
