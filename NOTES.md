@@ -16,6 +16,7 @@ None.
 10. I'm told "cheapest" only if no fit costs less, and "impossible" only if there's no fit.
 11. A bigger budget never gives me a higher cost, and never loses a fit, a mark of cheapest or an impossible.
 12. Fitting takes at most twice my budget in steps, and with enough of it reaches a fit marked cheapest, or impossible. If solving with the same budget colours everything within the limit, fitting leaves nothing out.
+13. In any colouring or fit, no coloured item is denied its preferred colour when it's allowed that colour, the answer uses that colour, and none of the items that it conflicts with has it.
 
 ## Other rules
 - The number of colours is the number of different ones, and not the highest. Two items that are fixed to 3 and 900 use two.
@@ -44,3 +45,11 @@ For fitting:
 - A fit that leaves nothing out is marked cheapest. "Not found" never happens without essential items.
 - An item with no allowed colours is left out. If it's essential, the answer is impossible at any budget.
 - A budget of 0 is a quick pass that prefers to leave cheap items out. Its time and memory don't grow with the limit.
+
+For preferences:
+- An item has no preferred colour until one is set, and setting it again replaces it. It can be any Int, and can't be taken back.
+- An unknown item is refused, and changes nothing. Read back, it has no preference.
+- A preference doesn't change what an item is allowed. One that it isn't allowed is accepted and reads back, but is never granted.
+- Nothing is promised beyond rule 13. A preferred colour that nobody has needn't come into use, no item has to give way to another's wish, and the number of wishes granted needn't be the greatest.
+- Wishes are granted after the items have been coloured, so the orders above say where an item starts, and it may then move to its preferred colour. Of two conflicting items that prefer one colour, either may get it.
+- Granting wishes never adds to a colouring's count or to a fit's cost. If it frees a colour, the count falls. If it makes room for a left-out item, that item is coloured.
