@@ -12,8 +12,9 @@ import ./solver/rules { Rules, count_colours, distinct }
 import ./solver/search { Search, a_finished_search_is_right, more_steps_are_no_worse, no_limit }
 import ./solver/terms { Cost, Stake, Terms, extends, in_use, keeps, max_cost }
 
-// The items, the pairs of them that conflict, the colours that each may have, and what it would
-// cost to leave each out. An item is any value that could be a Map's key, and a colour is any Int.
+// The items, the pairs of them that conflict, the colours that each may have and prefers, and what
+// it would cost to leave each out. An item is any value that could be a Map's key, and a colour is
+// any Int.
 pub type Problem<Item: Key + Copy + Owned> { items: Set<Item>, rules: Rules, stakes: List<Stake> }
   claim @items.size == @rules.item_count()
   claim @items.size == @stakes.size
@@ -85,6 +86,7 @@ pub fn Problem.new(items: [Item]) -> Problem<Item> {
   claim every item: Item, colour: Int { result.allows(item, colour) == items.has(item) }
   claim result.has_no_restrictions()
   claim every item in items { result.cost_of(item) == 1 and not result.is_essential(item) }
+  claim every item: Item { result.preference_of(item) is none }
 
   var problem = Problem<Item> { items: Set(), rules: Rules.new(), stakes: [] }
   for item in items { problem.add_item(item) }
@@ -110,6 +112,7 @@ pub fn Problem.add_item(edit self, item: Item) {
   }
 
   claim @cost_of(item) == ((old self).cost_of(item) else 1)
+  claim every other: Item { @preference_of(other) == (old self).preference_of(other) }
 
   if @items.add(item) {
     @rules.add_item()
@@ -122,7 +125,7 @@ pub fn Problem.add_conflict(edit self, a: Item, b: Item) fails Refusal<Item> {
   claim succeeds == ((old self).has_item(a) and (old self).has_item(b) and a != b)
   claim if fails { identical(self, old self) }
   claim identical(@items, old @items) and identical(@rules.choices, old @rules.choices)
-  claim @stakes == old @stakes
+  claim @stakes == old @stakes and identical(@rules.preferences, old @rules.preferences)
   claim if succeeds {
     every x: Item, y: Item {
       @has_conflict(x, y)
@@ -143,7 +146,7 @@ pub fn Problem.restrict(edit self, item: Item, colours: [Int]) fails Refusal<Ite
   claim succeeds == (old self).has_item(item)
   claim if fails { identical(self, old self) }
   claim identical(@items, old @items) and identical(@rules.conflicts, old @rules.conflicts)
-  claim @stakes == old @stakes
+  claim @stakes == old @stakes and identical(@rules.preferences, old @rules.preferences)
   claim every other: Item, colour: Int {
     @allows(other, colour)
       == ((old self).allows(other, colour) and (other != item or colours.has(colour)))
@@ -159,7 +162,7 @@ pub fn Problem.fix(edit self, item: Item, colour: Int) fails Refusal<Item> {
   claim succeeds == (old self).has_item(item)
   claim if fails { identical(self, old self) }
   claim identical(@items, old @items) and identical(@rules.conflicts, old @rules.conflicts)
-  claim @stakes == old @stakes
+  claim @stakes == old @stakes and identical(@rules.preferences, old @rules.preferences)
   claim every other: Item, choice: Int {
     @allows(other, choice)
       == ((old self).allows(other, choice) and (other != item or choice == colour))
@@ -168,6 +171,23 @@ pub fn Problem.fix(edit self, item: Item, colour: Int) fails Refusal<Item> {
   claim never panics
 
   @restrict(item, [colour])
+}
+
+// Says that an item would like this colour, in place of any that it preferred before. That doesn't
+// change what it's allowed. If it's coloured, it has this colour whenever it's allowed it, the
+// answer uses it, and no item that it conflicts with has it.
+pub fn Problem.prefer(edit self, item: Item, colour: Int) fails Refusal<Item> {
+  claim succeeds == (old self).has_item(item)
+  claim if succeeds { @preference_of(item) == colour } else { identical(self, old self) }
+  claim identical(@items, old @items) and identical(@rules.choices, old @rules.choices)
+  claim @stakes == old @stakes and identical(@rules.conflicts, old @rules.conflicts)
+  claim every other: Item {
+    other == item or @preference_of(other) == (old self).preference_of(other)
+  }
+
+  claim never panics
+
+  @rules.prefer(@number_of(item), colour)
 }
 
 // Says what it costs to leave an item out of a fit, from 1 to 1,000,000,000. That replaces its
@@ -387,6 +407,11 @@ pub fn Problem.has_conflict(self, a: Item, b: Item) -> Bool {
 // Whether an item's own restrictions let it have a colour. It's false for an unknown item.
 pub fn Problem.allows(self, item: Item, colour: Int) -> Bool {
   @items.position(item) is some(number) and @rules.allows(number, colour)
+}
+
+// The colour that an item prefers, or none if it has no preference or is unknown.
+pub fn Problem.preference_of(self, item: Item) -> Int? {
+  @rules.preferences.get(try @items.position(item))
 }
 
 // What it costs to leave an item out of a fit, or none for an unknown item.

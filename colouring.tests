@@ -57,3 +57,28 @@ test "a cost out of range, and a cost or a mark for an unknown item, are refused
   expect problem.mark_essential("latin") fails :unknown_item("latin")
   expect problem.cost_of("art") == 5 and not problem.has_item("latin")
 }
+
+test "an item has no preference until one is set, and a later one replaces that" {
+  var problem = Problem<Text>(["art", "maths"])
+  problem.prefer("art", Int.min_value())
+  expect problem.preference_of("art") == Int.min_value() and problem.preference_of("maths") is none
+  problem.prefer("art", 7)
+  problem.add_item("art")
+  expect problem.preference_of("art") == 7
+}
+
+test "a preference and a restriction don't change each other" {
+  var problem = Problem<Text>(["art"])
+  problem.prefer("art", 1)
+  expect problem.allows("art", 2)
+  problem.restrict("art", [0, 5])
+  expect problem.preference_of("art") == 1 and not problem.allows("art", 1)
+}
+
+test "a preference for an unknown item is refused" {
+  var problem = Problem<Text>(["art"])
+  expect problem.prefer("latin", 1) fails :unknown_item("latin")
+  expect problem.preference_of("latin") is none and not problem.has_item("latin")
+  problem.add_item("latin")
+  expect problem.preference_of("latin") is none
+}

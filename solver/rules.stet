@@ -5,8 +5,11 @@ pub type Rules {
   pub readonly choices: List<Set<Int>?> = [],
   // Each pair is stored once, with its lower item first.
   pub readonly conflicts: Set<(Size, Size)> = Set(),
+  // The preferred colours of the items that have one. They have no say in what meets the rules.
+  pub readonly preferences: Map<Size, Int> = Map(),
 }
   claim every pair in @conflicts { pair.0 < pair.1 < @choices.size }
+  claim every item, _ in @preferences { item < @choices.size }
   claim @choices.size <= u32.max_value()
 
 pub fn Rules.new() -> Rules { Rules {} }
@@ -30,6 +33,12 @@ pub fn Rules.restrict(edit self, item: Size, colours: [Int]) {
   require item < @item_count()
 
   @choices[item] = Set.of(colours.filter(colour => @allows(item, colour)))
+}
+
+pub fn Rules.prefer(edit self, item: Size, colour: Int) {
+  require item < @item_count()
+
+  @preferences[item] = colour
 }
 
 pub fn Rules.has_conflict(self, a: Size, b: Size) -> Bool { @conflicts.has((min(a, b), max(a, b))) }
