@@ -130,17 +130,15 @@ pub spec fn Partial.is_complete(self) -> Bool {
 
 pub fn Partial.group_count(self) -> Size { @groups.size }
 
-// Returns the depth of the move that opened the newest group.
-pub fn Partial.latest_opening(self) -> Size? {
+// Returns the depth of the move that opened a group.
+pub fn Partial.opening_of(self, group: Int) -> Size? {
   claim if result is some(depth) {
-    depth < @moves.size
-      and groups_in(@moves[..depth]) < groups_in(@moves)
-      and @moves[depth].group == groups_in(@moves) - 1
+    depth < @moves.size and groups_in(@moves[..depth]) <= group and @moves[depth].group == group
   } else {
-    groups_in(@moves) == 0
+    not (0 <= group < groups_in(@moves))
   }
 
-  @groups.last()?.opened_at
+  @groups.get(group)?.opened_at
 }
 
 // Returns an item's first move of at least this rank. Joining a group comes before opening one.

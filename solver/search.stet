@@ -6,7 +6,8 @@
 // unrelated part.
 //
 // The budget decides only when to stop, and never which move comes next. That's why a bigger one
-// can't give a worse answer.
+// can't give a worse answer. It's also why wishes are granted in each colouring as it's found, and
+// not just in the last: that can free a colour, and might free more in an earlier one.
 
 part proofs/search
 
@@ -21,10 +22,13 @@ import ./moves {
 import ./palette { Palette }
 import ./partial { Partial, blockers_are_the_neighbours_to_blame, too_many_conflicts }
 import ./rules { Rules, count_colours, distinct, only_restrictions_make_it_impossible }
+import ./wishes { granted }
 
 pub type Search {
   partial: Partial,
   blame: Blame,
+  // A copy of the rules to grant wishes by, or none if no item has a preference.
+  wishful_rules: Rules?,
   // It looks only for colourings with at most this many colours.
   pub readonly limit: Limit,
   pub readonly lower_bound: Size,
@@ -95,6 +99,7 @@ pub fn Search.start(rules: Rules, limit: Limit = no_limit) -> Search? {
     lower_bound,
     partial: Partial(neighbours, palette),
     blame: Blame(rules.item_count()),
+    wishful_rules: if rules.preferences.is_empty() { none } else { rules },
   }
 
   while search.descent() is some(move) {
@@ -187,7 +192,8 @@ fn Search.turn_back(edit self) {
   if @partial.next_item() is some(stuck) {
     @blame_obstacles(stuck)
   } else {
-    colours = @partial.colours()
+    var colours = @partial.colours()
+    if @wishful_rules is some(rules) { colours = granted(rules, @partial.neighbours, colours) }
     colour_count = count_colours(colours)
     if @best is some(best) and colour_count >= best.colour_count {
       panic("the search went on with too many colours")
@@ -206,7 +212,7 @@ fn Search.turn_back(edit self) {
       @blame.earlier_failures,
     )
     prove colour_count > 0
-    if @partial.latest_opening() is some(depth) {
+    if @partial.opening_of(colour_count - 1) is some(depth) {
       @blame.add(depth, @partial.moves)
       prove @blamed().has(depth)
     }

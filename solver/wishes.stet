@@ -20,6 +20,13 @@ pub type Wishes {
 // A colour that an item might be able to take.
 pub data Offer { item: Size, colour: Int }
 
+// Returns a colouring of all the items with their wishes granted, which may take fewer colours.
+internal fn granted(rules: Rules, neighbours: [List<u32>], colours: [Int]) -> List<Int> {
+  var wishes = Wishes(rules, neighbours, colours.map(colour => some(colour)))
+  wishes.grant()
+  wishes.colours.map(given => given else panic("an item lost its colour"))
+}
+
 internal fn Wishes.new(rules: Rules, neighbours: [List<u32>], take colours: List<Int?>) -> Wishes {
   var holders = Map<Int, Int>(), rivals = Map<(Size, Int), Int>()
   for item, given in colours {

@@ -8,12 +8,15 @@ pub data Sample {
   size: Int,
   conflicts: List<(Int, Int)> = [],
   restrictions: List<(Int, List<Int>)> = [],
+  // An item and its preferred colour. No item is listed twice.
+  preferences: List<(Int, Int)> = [],
 }
 
 pub fn Sample.problem(self) -> Problem<Int> {
   var problem = Problem<Int>(List.filled_by(@size, item => Int(item)))
   for (a, b) in @conflicts { problem.add_conflict(a, b) }
   for (item, colours) in @restrictions { problem.restrict(item, colours) }
+  for (item, colour) in @preferences { problem.prefer(item, colour) }
   problem
 }
 
@@ -21,6 +24,18 @@ pub fn Sample.is_solved_by(self, colours: [Int]) -> Bool {
   colours.size == @size
     and @conflicts.all(((a, b)) => colours[a] != colours[b])
     and @restrictions.all(((item, allowed)) => allowed.has(colours[item]))
+}
+
+// Whether a coloured item is without its preferred colour, though it's allowed it, some item has it
+// and none of its neighbours does.
+pub fn Sample.denies_a_wish(self, colours: Map<Int, Int>) -> Bool {
+  @preferences.any(((item, wish)) => {
+    colours.get(item) is some(colour)
+      and colour != wish
+      and @restrictions.all(((other, allowed)) => other != item or allowed.has(wish))
+      and colours.values().has(wish)
+      and @neighbours_of(item).all(other => colours.get(other) != wish)
+  })
 }
 
 // The items that conflict with this one, each listed once.
@@ -45,12 +60,29 @@ pub fn Sample.with_palette(self, count: Int) -> Sample {
   sample
 }
 
+// The same problem, in which some or all of the items prefer a colour. That's mostly one from the
+// item's own list if it has one, and otherwise a low one or one that's named.
+pub fn Sample.with_preferences(self, seed: u64) -> Sample {
+  var rng = random.new(seed ^ 0x5555), sample = copy self
+  lists = Map.of_pairs(@restrictions)
+  known = Set.of(@restrictions.flat_map(((_, list)) => list) + [0, 1, 2, 3]).keys()
+  share = [0.3, 0.7, 1.0][rng.below(3)]
+  for item in 0..@size {
+    if not rng.chance(share) { continue }
+    colours = if lists.get(item) is some(list) and rng.chance(0.9) { list } else { known }
+    if rng.choice(colours) is some(colour) { sample.preferences.push((item, colour)) }
+  }
+
+  sample
+}
+
 // Both problems as one, with no conflicts between them.
 pub fn Sample.beside(self, other: Sample) -> Sample {
   Sample {
     size: @size + other.size,
     conflicts: @conflicts + other.conflicts.map(((a, b)) => (@size + a, @size + b)),
     restrictions: @restrictions + other.restrictions.map(((item, list)) => (@size + item, list)),
+    preferences: @preferences + other.preferences.map(((item, colour)) => (@size + item, colour)),
   }
 }
 

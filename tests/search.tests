@@ -37,6 +37,8 @@ fn check_budgets(sample: Sample, fewest: Int?) {
       :impossible => expect fewest is none
       :coloured(found) => {
         expect sample.is_solved_by(found.colours.values())
+        expect found.colour_count == Set.of(found.colours.values()).size
+        expect not sample.denies_a_wish(found.colours)
         expect fewest is some(count) and found.lower_bound <= count
         expect found.is_minimal or found.colour_count > found.lower_bound
         expect if found.is_minimal { found.colour_count == fewest } else { budget != no_limit }
@@ -51,6 +53,16 @@ fn check_budgets(sample: Sample, fewest: Int?) {
 // A wrong jump spoils only a few problems in a thousand, so these tests try many for each seed.
 test "random problems agree with the model" (seed: u64) {
   for offset in 0..20 { check_against_model(random_sample(seed +% u64(offset), 9)) }
+}
+
+test "random problems with preferences agree with the model" (seed: u64) {
+  set_time_limit(120s)
+  for offset in 0..20 {
+    next = seed +% u64(offset)
+    for sample in [random_sample(next, 9), banked_sample(next, 10, 12)] {
+      check_budgets(sample.with_preferences(next), fewest_classes(sample))
+    }
+  }
 }
 
 test "the two models agree with each other" (seed: u64) {

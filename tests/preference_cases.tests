@@ -1,0 +1,78 @@
+// The owner's small cases for preferences.
+
+import colouring { Colouring, Problem }
+
+const ample = 10_000
+
+// These items come after a, which is fixed to 0, and b, which is fixed to 1.
+fn beside_a_and_b(items: [Text]) -> Problem<Text> {
+  var problem = Problem<Text>(["a", "b"])
+  problem.fix("a", 0)
+  problem.fix("b", 1)
+  for item in items { problem.add_item(item) }
+  problem
+}
+
+fn solved(problem: Problem<Text>, budget: Int = ample) -> Colouring<Text> {
+  :coloured(found) = problem.solve(budget) else panic("there's no colouring")
+  found
+}
+
+test "a free item has its preferred colour, if that's in use" {
+  budget = each(0, ample)
+  var problem = beside_a_and_b(["c"])
+  problem.prefer("c", 1)
+  found = solved(problem, budget)
+  expect found.colours["c"] == 1 and found.colour_count == 2 and found.is_minimal
+  problem.prefer("c", 0)
+  expect solved(problem, budget).colours["c"] == 0
+  expect problem.preference_of("c") == 0 and problem.preference_of("a") is none
+  problem.prefer("c", 7)
+  expect solved(problem, budget).colours["c"] is 0 | 1
+}
+
+test "a preference gives way to a conflict" {
+  var problem = beside_a_and_b(["c"])
+  problem.prefer("c", 1)
+  problem.add_conflict("c", "b")
+  expect solved(problem).colours["c"] == 0
+}
+
+test "a preference gives way to a restriction, whichever came first" {
+  var problem = beside_a_and_b(["c"])
+  prefers_first = each(true, false)
+  if prefers_first { problem.prefer("c", 1) }
+  problem.restrict("c", [0, 5])
+  if not prefers_first { problem.prefer("c", 1) }
+  expect solved(problem).colours["c"] == 0
+  expect not problem.allows("c", 1) and problem.preference_of("c") == 1
+}
+
+test "one granted wish clears the way for another" {
+  var problem = beside_a_and_b(["c"])
+  for item in each(["x", "y"], ["y", "x"]) { problem.add_item(item) }
+  problem.fix("c", 2)
+  problem.add_conflict("x", "y")
+  problem.restrict("x", [0, 1])
+  problem.prefer("x", 1)
+  problem.prefer("y", 2)
+  found = solved(problem, each(0, ample))
+  expect found.colours["x"] == 1 and found.colours["y"] == 2
+}
+
+test "of two conflicting items that prefer one colour, the same one has it each time" {
+  var problem = beside_a_and_b(["c", "x", "y"])
+  problem.fix("c", 2)
+  problem.add_conflict("x", "y")
+  for item in ["x", "y"] { problem.prefer(item, 2) }
+  found = solved(problem)
+  expect ["x", "y"].count(item => found.colours[item] == 2) == 1 and found.colour_count == 3
+  expect solved(problem).colours == found.colours
+}
+
+test "a refused preference doesn't change the answer" {
+  var problem = beside_a_and_b(["c"])
+  before = solved(problem)
+  expect problem.prefer("d", 1) fails :unknown_item("d")
+  expect problem.preference_of("d") is none and solved(problem).colours == before.colours
+}
