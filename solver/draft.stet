@@ -153,18 +153,18 @@ fn Draft.free_colour(self, item: Size) -> Int? {
     if not taken.has(colour) { return colour }
   }
 
-  if may_open { @lowest_unused() } else { none }
+  if may_open { lowest_unused(@holders) } else { none }
 }
 
-fn Draft.lowest_unused(self) -> Int {
-  claim not @holders.has(result) and 0 <= result <= @holders.size
+pub fn lowest_unused(holders: Map<Int, Int>) -> Int {
+  claim not holders.has(result) and 0 <= result <= holders.size
 
-  for colour in 0..@holders.size {
-    if not @holders.has(colour) { return colour }
+  for colour in 0..holders.size {
+    if not holders.has(colour) { return colour }
   }
 
-  proof pigeonhole(range_list(0, @holders.size), colour => colour, @holders.keys())
-  @holders.size
+  proof pigeonhole(range_list(0, holders.size), colour => colour, holders.keys())
+  holders.size
 }
 
 // Whether an item may have a colour, and no item that it conflicts with has it.

@@ -9,6 +9,7 @@ import ./dolls { Dolls }
 import ./draft { Draft }
 import ./greedy { Candidate }
 import ./partial { too_many_conflicts }
+import ./refill { with_wishes_granted }
 import ./rules { distinct }
 import ./search { Found, Search, after }
 import ./terms { Terms, in_use }
@@ -155,9 +156,9 @@ fn Fitting.offer(edit self, take candidate: Candidate?) {
   claim identical(self, Fitting { ..old self, best: @best }) and @costs_no_more_than(old self)
   claim if old candidate is some(found) { @best is some(best) and best.cost <= found.cost }
 
-  cost = candidate?.cost else return
-  if @best is some(best) and best.cost <= cost { return }
-  @best = candidate
+  fit = take candidate else return
+  if @best is some(best) and best.cost <= fit.cost { return }
+  @best = with_wishes_granted(@terms, fit)
 }
 
 pub spec fn Fitting.costs_no_more_than(self, earlier: Fitting) -> Bool {

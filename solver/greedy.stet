@@ -126,14 +126,21 @@ internal fn finish(take draft: Draft) -> Candidate? {
     if not draft.has(item) { _ = draft.place(item) }
   }
 
+  Candidate.of(terms, draft.colours)
+}
+
+// Adds up the cost of what these colours leave out, or returns none if any of it is essential.
+internal fn Candidate.of(terms: Terms, colours: [Int?]) -> Candidate? {
+  proved require colours.size == terms.stakes.size
+
   var cost = 0
   for item, stake in terms.stakes {
-    invariant cost == range_list(0, item).sum(done => terms.loss_on(draft.colours, done))
+    invariant cost == range_list(0, item).sum(done => terms.loss_on(colours, done))
 
-    if draft.has(item) { continue }
+    if colours[item] is not none { continue }
     if stake.is_essential { return none }
     cost += stake.cost
   }
 
-  Candidate { colours: draft.colours, cost }
+  Candidate { colours, cost }
 }

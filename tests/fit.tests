@@ -58,6 +58,16 @@ test "problems of 11 items and up to 12 named colours agree with the model" (see
   }
 }
 
+test "random problems with preferences agree with the model" (seed: u64) {
+  set_time_limit(120s)
+  for offset in 0..5 {
+    next = seed +% u64(offset)
+    for sample in [random_sample(next, 9), banked_sample(next, 9, 10)] {
+      check_budgets(randomly_priced(next, sample.with_preferences(next)))
+    }
+  }
+}
+
 test "a problem with no items has a cheapest fit, even with a limit of 0" {
   found = fit_in(at_cost_1(Sample { size: 0 }, 0).fit(0))
   expect found.colour_count == 0 and found.cost == 0 and found.is_cheapest

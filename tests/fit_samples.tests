@@ -70,6 +70,7 @@ pub fn Priced.check(self, found: Fit<Int>) {
   expect found.colour_count == Set.of(found.colours.values()).size
   expect found.cost == found.left_out.sum(item => @costs[item])
   expect found.is_cheapest or not found.left_out.is_empty()
+  expect not @sample.denies_a_wish(found.colours)
 
   named = @sample.restrictions.flat_map(((_, colours)) => colours)
   if @limit is some(limit) and named.all(colour => 0 <= colour < limit) {

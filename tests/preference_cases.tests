@@ -1,6 +1,7 @@
 // The owner's small cases for preferences.
 
 import colouring { Colouring, Problem }
+import ./fit_samples { fit_in }
 
 const ample = 10_000
 
@@ -68,6 +69,19 @@ test "of two conflicting items that prefer one colour, the same one has it each 
   found = solved(problem)
   expect ["x", "y"].count(item => found.colours[item] == 2) == 1 and found.colour_count == 3
   expect solved(problem).colours == found.colours
+}
+
+test "fitting grants the wishes of the items that it keeps" {
+  var problem = beside_a_and_b(["c", "p"])
+  problem.restrict("p", [])
+  problem.set_cost("p", 7)
+  problem.prefer("p", 0)
+  for colour in [1, 0] {
+    problem.prefer("c", colour)
+    found = fit_in(problem.fit(ample, limit: 2))
+    expect found.left_out == ["p"] and found.cost == 7 and found.is_cheapest
+    expect found.colours["c"] == colour and fit_in(problem.fit(limit: 2)).colours["c"] == colour
+  }
 }
 
 test "a refused preference doesn't change the answer" {

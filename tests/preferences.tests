@@ -1,5 +1,6 @@
 // Checks what granting wishes does to the package's other promises.
 
+import ./fit_samples { Priced, fit_in, randomly_priced }
 import ./samples { Sample, banked_sample, colouring_in }
 
 // Items 0 to 2 could share colour 9. The quick pass gives each its own instead, since three of its
@@ -45,4 +46,20 @@ test "preferences never add to the quick pass's colours, and its answer is repea
   found = colouring_in(wishful.problem().solve())
   expect Set.of(plain.colours.values()).has_all(Set.of(found.colours.values()))
   expect found.colours == colouring_in(wishful.problem().solve()).colours
+}
+
+test "fitting leaves nothing out where only wishes keep solving within the limit" {
+  problem = preferring_9(scattered().beside(latecomer())).problem()
+  expect fit_in(problem.fit(limit: 3)).left_out.is_empty()
+}
+
+test "preferences never add to the quick pass's cost, and its fit is repeatable" (seed: u64) {
+  set_time_limit(120s)
+  sample = banked_sample(seed, 20, 12)
+  plain = Priced { ..randomly_priced(seed, sample), essential: [] }
+  wishful = Priced { ..plain, sample: plain.sample.with_preferences(seed) }
+  found = fit_in(wishful.fit(0))
+  wishful.check(found)
+  expect found.cost <= fit_in(plain.fit(0)).cost
+  expect found.colours == fit_in(wishful.fit(0)).colours
 }
