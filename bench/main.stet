@@ -19,6 +19,20 @@ fn main() {
   report_fit("200,000 values in 16 registers", registers(200_000, edit rng), 0, 16)
   report_fit("30 items in 4 colours, to the end", dense(30, 0.5, edit rng), Int.max_value(), 4)
   report_fit("250 items in 16 colours, a million steps", dense(250, 0.5, edit rng), 1_000_000, 16)
+  wishful = with_preferences(sparse(1_000_000, 5_000_000, edit rng), edit rng)
+  report("a million items, each with a preference", wishful, 0)
+  report_fit("a million items in 3 colours, each with a preference", wishful, 0, 3)
+}
+
+// Each item prefers a colour from 0 to 5.
+fn with_preferences(take problem: Problem<Int>, edit rng: random.Rng) -> Problem<Int> {
+  var item = 0
+  while problem.has_item(item) {
+    problem.prefer(item, rng.below(6))
+    item += 1
+  }
+
+  problem
 }
 
 // Each item costs from 1 to 100.

@@ -56,6 +56,11 @@ test "the quick pass takes linear time on any chain of one pattern" (seed: u64) 
   check_time(chained_sample(seed, 3000), 0)
 }
 
+test "the quick pass takes linear time on any chain with preferences" (seed: u64) {
+  set_time_limit(120s)
+  check_time(chained_sample(seed, 1000).with_preferences(seed), 0)
+}
+
 // The quick pass gives each pair the colours 0 and -1. To do without -1, the search has to mend the
 // pairs one at a time, and each time all the fixed colours share the blame.
 test "many dead ends beside many fixed colours take linear memory" {
@@ -96,11 +101,8 @@ test "a short search takes linear memory on any chain of one pattern" (seed: u64
 }
 
 // The item with no colours keeps solving from being any help.
-test "fitting's quick pass takes linear time and memory on any chain, whatever the limit" (
-  seed: u64,
-) {
-  set_time_limit(120s)
-  sample = chained_sample(seed, 1000).beside(Sample { size: 1, restrictions: [(0, [])] })
+fn check_fitting(seed: u64, chain: Sample) {
+  sample = chain.beside(Sample { size: 1, restrictions: [(0, [])] })
   var priced = randomly_priced(seed, sample)
   priced.essential.retain(item => item < sample.size - 1)
   problem = priced.problem()
@@ -113,4 +115,16 @@ test "fitting's quick pass takes linear time and memory on any chain, whatever t
   for limit in [priced.limit, 1_000_000_000] {
     _ = tasks.isolated(limits, () => problem.fit(0, limit) is :fitted(_))
   }
+}
+
+test "fitting's quick pass takes linear time and memory on any chain, whatever the limit" (
+  seed: u64,
+) {
+  set_time_limit(120s)
+  check_fitting(seed, chained_sample(seed, 1000))
+}
+
+test "fitting's quick pass takes linear time and memory on any chain with preferences" (seed: u64) {
+  set_time_limit(120s)
+  check_fitting(seed, chained_sample(seed, 1000).with_preferences(seed))
 }

@@ -1,4 +1,4 @@
-// The owner's small cases for preferences.
+// The owner's small cases for preferences. The large one is in test/large_preferences.stet.
 
 import colouring { Colouring, Problem }
 import ./fit_samples { fit_in }

@@ -1,0 +1,64 @@
+// Grants wishes in problems so large that quadratic time or memory, or recursion, would show.
+
+import colouring { Problem }
+import random
+
+const size = 200_000
+
+fn main() {
+  var items = List.filled_by(size, item => Int(item))
+  for _ in 0..2 {
+    for shift in 0..2 { check_all_granted("a path", path(items, shift)) }
+    check_all_granted("a star", star(items))
+    random.new(1).shuffle(edit items)
+  }
+}
+
+// These items, and three more that are fixed to 0, 1 and 2.
+fn beside_three_fixed(items: [Int]) -> Problem<Int> {
+  var problem = Problem<Int>(items)
+  for colour in 0..3 {
+    problem.add_item(size + colour)
+    problem.fix(size + colour, colour)
+  }
+
+  problem
+}
+
+// The owner's case 7, in which a wish may have to wait for all those before it, or all those after.
+fn path(items: [Int], shift: Int) -> Problem<Int> {
+  var problem = beside_three_fixed(items)
+  for item in items {
+    if item + 1 < size { problem.add_conflict(item, item + 1) }
+    problem.restrict(item, [item % 3, (item + 1) % 3])
+    problem.prefer(item, (item + shift) % 3)
+  }
+
+  problem
+}
+
+// The hub prefers colour 0, and has to wait for every leaf to give that up.
+fn star(items: [Int]) -> Problem<Int> {
+  var problem = beside_three_fixed(items)
+  for leaf in 1..size {
+    problem.add_conflict(0, leaf)
+    problem.restrict(leaf, [0, 2])
+    problem.prefer(leaf, 2)
+  }
+
+  problem.prefer(0, 0)
+  problem
+}
+
+fn check_all_granted(title: Str, problem: Problem<Int>) {
+  start = Clock.monotonic()
+  :coloured(solved) = problem.solve() else panic("{title} wasn't coloured")
+  :fitted(fitted) = problem.fit(limit: 3) else panic("{title} has no fit")
+  Console.print("Solved and fitted {title} in {(Clock.monotonic() - start).ms()} ms")
+  for item in 0..size {
+    wish = problem.preference_of(item)
+    if solved.colours.get(item) != wish or fitted.colours.get(item) != wish {
+      panic("item {item} of {title} doesn't have its preferred colour")
+    }
+  }
+}
