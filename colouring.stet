@@ -11,6 +11,7 @@ import ./solver/partial { too_many_conflicts }
 import ./solver/rules { Rules, count_colours, distinct }
 import ./solver/search { Search, a_finished_search_is_right, more_steps_are_no_worse, no_limit }
 import ./solver/terms { Cost, Stake, Terms, extends, in_use, keeps, max_cost }
+import ./solver/wishes { can_take, denies_no_wish }
 
 // The items, the pairs of them that conflict, the colours that each may have and prefers, and what
 // it would cost to leave each out. An item is any value that could be a Map's key, and a colour is
@@ -232,6 +233,8 @@ pub fn Problem.solve(self, budget: Budget = 0) -> Outcome<Item> {
       and @needs_at_least(found.lower_bound)
   }
 
+  claim if result is :coloured(found) { @is_heeded_by(found.colours) }
+
   // No colouring has fewer colours than one that's marked minimal.
   claim if result is :coloured(found) and found.is_minimal { @needs_at_least(found.colour_count) }
   claim if result is :coloured(found) and found.colour_count == found.lower_bound {
@@ -254,8 +257,10 @@ pub fn Problem.solve(self, budget: Budget = 0) -> Outcome<Item> {
   if not @rules.accept(best.colours) { panic("the search broke one of the problem's rules") }
   proof bound_holds_by_item(self, search.lower_bound)
   proof if search.is_finished() { bound_holds_by_item(self, best.colour_count) }
+  colours = @by_item(best.colours)
+  proof wishes_are_heeded_by_item(self, colours, best.colours.map(colour => some(colour)))
   :coloured(Colouring {
-    colours: @by_item(best.colours),
+    colours,
     colour_count: best.colour_count,
     lower_bound: search.lower_bound,
     is_minimal: search.is_finished(),
@@ -272,6 +277,7 @@ pub fn Problem.fit(self, budget: Budget = 0, limit: Limit? = none) -> FitOutcome
       and @has_no_room_beside(found.colours, limit)
   }
 
+  claim if result is :fitted(found) { @is_heeded_by(found.colours) }
   claim if result is :fitted(found) and found.is_cheapest { @costs_at_least(found.cost, limit) }
   claim if result is :fitted(found) and found.left_out.is_empty() { found.is_cheapest }
   claim if result is :fitted(found) { found.cost >= found.left_out.size }
@@ -291,6 +297,7 @@ pub fn Problem.fit(self, budget: Budget = 0, limit: Limit? = none) -> FitOutcome
   proof if outcome is :fitted(found) and fitting.best is some(best) {
     a_candidate_is_right_by_item(self, limit, terms, best, found.colours)
     each_loss_costs_something(self, found.colours)
+    wishes_are_heeded_by_item(self, found.colours, best.colours)
   }
 
   outcome
@@ -330,6 +337,17 @@ pub spec fn Problem.is_solved_by(self, colours: Map<Item, Int>) -> Bool {
     and every a: Item, b: Item {
       if @has_conflict(a, b) { colours.get(a) != colours.get(b) }
     }
+}
+
+// Whether each coloured item has its preferred colour, if it's allowed that colour, some item has
+// it, and no item that it conflicts with does.
+pub spec fn Problem.is_heeded_by(self, colours: Map<Item, Int>) -> Bool {
+  every item, colour in colours {
+    if @preference_of(item) is some(wish) and @allows(item, wish) and colours.values().has(wish) {
+      colour == wish
+        or any other, theirs in colours { theirs == wish and @has_conflict(item, other) }
+    }
+  }
 }
 
 // Whether no colouring that solves the problem has fewer different colours than this.
@@ -551,5 +569,23 @@ proof fn impossible_by_item<Item: Key + Copy + Owned>(problem: Problem<Item>) {
 
   prove every colours: Map<Item, Int> { not problem.is_solved_by(colours) } by {
     prove problem.rules.are_met_by(problem.items.keys().map(item => colours[item]))
+  }
+}
+
+proof fn wishes_are_heeded_by_item<Item: Key + Copy + Owned>(
+  problem: Problem<Item>,
+  colours: Map<Item, Int>,
+  numbered: [Int?],
+) {
+  require problem.numbers(colours, numbered), denies_no_wish(problem.rules, numbered)
+
+  claim problem.is_heeded_by(colours)
+
+  prove every item, _ in colours {
+    if problem.items.position(item) is some(number)
+        and problem.preference_of(item) is some(wish)
+        and colours.values().has(wish) {
+      numbered.has(wish) and not can_take(problem.rules, numbered, number, wish)
+    }
   }
 }

@@ -13,6 +13,7 @@ import ./refill { with_wishes_granted }
 import ./rules { distinct }
 import ./search { Found, Search, after }
 import ./terms { Terms, in_use }
+import ./wishes { denies_no_wish }
 
 pub type Fitting {
   pub readonly terms: read Terms,
@@ -24,7 +25,9 @@ pub type Fitting {
   solving: Search?,
 }
   claim identical(@dolls.terms(), @terms) and @terms.cost_at_least(@clique_floor)
-  claim if @best is some(best) { best.is_right_for(@terms) }
+  claim if @best is some(best) {
+    best.is_right_for(@terms) and denies_no_wish(@terms.rules, best.colours)
+  }
   claim if @solving is some(search) {
     identical(search.rules(), @terms.rules) and search.has_missed_nothing()
   }

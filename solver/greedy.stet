@@ -131,7 +131,16 @@ internal fn finish(take draft: Draft) -> Candidate? {
 
 // Adds up the cost of what these colours leave out, or returns none if any of it is essential.
 internal fn Candidate.of(terms: Terms, colours: [Int?]) -> Candidate? {
-  proved require colours.size == terms.stakes.size
+  proved require terms.permit(colours)
+  proved require every item, given in colours { given is not none or terms.shut_out(colours, item) }
+
+  claim if result is some(found) {
+    found.is_right_for(terms) and found.colours == colours and found.cost == terms.cost_of(colours)
+  } else {
+    not terms.has_essentials(colours)
+  }
+
+  claim never panics
 
   var cost = 0
   for item, stake in terms.stakes {

@@ -6,54 +6,269 @@
 
 import ./draft { lowest_unused }
 import ./greedy { Candidate }
-import ./terms { Terms }
-import ./wishes { Offer, Wishes }
+import ./terms { Terms, extends, in_use, keeps }
+import ./wishes { Offer, Wishes, can_take, denies_no_wish, keeps_all }
+import ./rules { Rules }
 
 // Returns a fit that denies no wish, and keeps every item that this one does.
 internal fn with_wishes_granted(terms: Terms, take fit: Candidate) -> Candidate {
-  if terms.rules.preferences.is_empty() { return fit }
-  var wishes = Wishes(terms.rules, terms.neighbours, fit.colours)
-  wishes.grant()
-  var waiting = Waiting(terms, wishes)
-  for item in terms.by_worth {
-    if wishes.holders.size >= terms.limit { break }
-    if wishes.colours[item] is not none { continue }
-    colour = colour_to_open(terms, wishes, item) else continue
-    var offers = waiting.offers_of(colour, wishes)
-    offers.push(Offer { item, colour })
-    wishes.settle(offers)
-  }
+  proved require fit.is_right_for(terms)
 
+  claim result.is_right_for(terms) and result.cost <= (old fit).cost
+  claim denies_no_wish(terms.rules, result.colours)
+  claim never panics
+
+  if terms.rules.preferences.is_empty() { return fit }
+  prove terms.is_fit(fit.colours)
+    and terms.permit(fit.colours)
+    and terms.has_essentials(fit.colours)
+  proof left_out_items_need_new_colours(terms, fit)
+  var wishes = Wishes(terms.rules, terms.neighbours, fit.colours)
+  proof holders_are_in_use(wishes)
+  wishes.grant()
+  proof holders_are_in_use(wishes)
+  fill(terms, edit wishes)
+  proof keeping_more_costs_no_more(terms, wishes.colours, (old fit).colours)
   Candidate.of(terms, wishes.colours) else panic("an essential item lost its colour")
 }
 
-// Returns an unused colour that an item is allowed, if there is one.
+// Opens colours for left-out items, for as long as the limit allows.
+fn fill(terms: Terms, edit wishes: Wishes) {
+  proved require is_settled(terms, wishes)
+
+  claim terms.permit(wishes.colours) and keeps_all(wishes.colours, old wishes.colours)
+  claim every item, given in wishes.colours {
+    given is not none or terms.shut_out(wishes.colours, item)
+  }
+
+  claim denies_no_wish(terms.rules, wishes.colours)
+  claim never panics
+
+  var waiting = Waiting(terms, wishes.colours)
+  proof pigeonhole_in_range(terms.by_worth, item => item, 0, terms.stakes.size)
+  for at, item in terms.by_worth {
+    invariant is_settled(terms, wishes) and keeps_all(wishes.colours, old wishes.colours)
+    invariant waiting.has_all(terms.rules, wishes.colours)
+    invariant wishes.holders.size == terms.limit or every tried in terms.by_worth[..at] {
+      keeps(wishes.colours, tried)
+        or every colour: Int { not can_take(terms.rules, wishes.colours, tried, colour) }
+    }
+
+    if wishes.holders.size == terms.limit { break }
+    if wishes.colours[item] is not none { continue }
+    colour = colour_to_open(terms, wishes, item) else continue
+    open(terms, edit wishes, edit waiting, Offer { item, colour })
+  }
+
+  proof holders_are_in_use(wishes)
+  prove every item, given in wishes.colours {
+    if given is none { terms.shut_out(wishes.colours, item) }
+  } by {
+    no_move_shuts_out(terms, wishes, item)
+  }
+}
+
+// Returns an unused colour that a left-out item is allowed, if there is one.
 fn colour_to_open(terms: Terms, wishes: Wishes, item: Size) -> Int? {
+  proved require is_settled(terms, wishes)
+    and item < wishes.colours.size
+    and wishes.colours[item] is none
+
+  claim if result is some(colour) {
+    can_take(terms.rules, wishes.colours, item, colour)
+  } else {
+    every colour: Int { not can_take(terms.rules, wishes.colours, item, colour) }
+  }
+
+  claim never panics
+
+  proof holders_are_in_use(wishes)
   allowed = terms.rules.choices[item] else return lowest_unused(wishes.holders)
   terms.most_wanted(allowed.keys().filter(colour => not wishes.holders.has(colour)))
 }
 
-// The items that might want a colour when it's opened, with those most worth keeping last.
-type Waiting { for_colour: Map<Int, List<Size>>, for_any: List<Size> }
+// Gives an item a new colour, and then offers that to all the others that might want it.
+fn open(terms: Terms, edit wishes: Wishes, edit waiting: Waiting, first: Offer) {
+  proved require is_settled(terms, wishes) and waiting.has_all(terms.rules, wishes.colours)
+  proved require wishes.holders.size < terms.limit
+    and can_take(terms.rules, wishes.colours, first.item, first.colour)
 
-fn Waiting.new(terms: Terms, wishes: Wishes) -> Waiting {
-  var for_colour = Map<Int, List<Size>>(), for_any = List<Size>()
-  for item, colour in terms.rules.preferences { for_colour.get_or_insert(colour, []).push(item) }
-  for item in reverse terms.by_worth {
-    if wishes.colours[item] is not none { continue }
+  claim is_settled(terms, wishes) and waiting.has_all(terms.rules, wishes.colours)
+  claim wishes.comes_after(old wishes) and keeps(wishes.colours, first.item)
+  claim never panics
+
+  var offers = waiting.offers_of(first.colour, wishes)
+  offers.push(first)
+  wishes.settle(offers)
+  proof pigeonhole(
+    wishes.holders.keys(),
+    colour => colour,
+    (old wishes).holders.keys() + [first.colour],
+  )
+}
+
+// The items that might want a colour when it's opened, with those most worth keeping last.
+type Waiting { for_colour: Map<Int, List<Size>> = Map(), for_any: List<Size> = [] }
+
+fn Waiting.new(terms: Terms, colours: [Int?]) -> Waiting {
+  proved require colours.size == terms.stakes.size
+
+  claim result.has_all(terms.rules, colours)
+  claim never panics
+
+  var waiting = Waiting {}
+  for item, colour in terms.rules.preferences {
+    invariant waiting.is_among(colours.size)
+    invariant every other, wish in terms.rules.preferences {
+      _rest.has(other) or waiting.has(other, wish)
+    }
+
+    waiting.add(item, [colour])
+  }
+
+  proof pigeonhole_in_range(terms.by_worth, item => item, 0, terms.stakes.size)
+  for at, item in reverse terms.by_worth {
+    invariant waiting.is_among(colours.size)
+    invariant every other, wish in terms.rules.preferences { waiting.has(other, wish) }
+    invariant every done in terms.by_worth[at..] {
+      keeps(colours, done) or waiting.has_left_out(terms.rules, done)
+    }
+
+    if colours[item] is not none { continue }
     if terms.rules.choices[item] is some(allowed) {
-      for colour in allowed { for_colour.get_or_insert(colour, []).push(item) }
+      waiting.add(item, allowed.keys())
     } else {
-      for_any.push(item)
+      waiting.for_any.push(item)
     }
   }
 
-  Waiting { for_colour, for_any }
+  waiting
+}
+
+fn Waiting.add(edit self, item: Size, colours: [Int]) {
+  claim @for_any == old @for_any
+  claim every other: Size, colour: Int {
+    @has(other, colour)
+      == ((old self).has(other, colour) or (other == item and colours.has(colour)))
+  }
+
+  claim never panics
+
+  for done, colour in colours {
+    invariant every other: Size, listed: Int {
+      @has(other, listed)
+        == ((old self).has(other, listed) or (other == item and colours[..done].has(listed)))
+    }
+
+    @for_colour.get_or_insert(colour, []).push(item)
+  }
 }
 
 // An unrestricted item only stays left out if a neighbour takes the colour first, so it gets about
 // one offer for each of its neighbours.
 fn Waiting.offers_of(edit self, colour: Int, wishes: Wishes) -> List<Offer> {
+  proved require @has_all(wishes.rules, wishes.colours)
+
+  claim @has_all(wishes.rules, wishes.colours)
+  claim every offer in result { offer.item < wishes.colours.size and offer.colour == colour }
+  claim every item: Size {
+    if can_take(wishes.rules, wishes.colours, item, colour) { result.has(Offer { item, colour }) }
+  }
+
+  claim never panics
+
   @for_any.retain(item => wishes.colours[item] is none)
-  ((@for_colour.get(colour) else []) + @for_any).map(item => Offer { item, colour })
+  items = (@for_colour.get(colour) else []) + @for_any
+  prove every item: Size {
+    if can_take(wishes.rules, wishes.colours, item, colour) { items.has(item) }
+  } by {
+    prove @has(item, colour) or @for_any.has(item)
+  }
+
+  items.map(item => Offer { item, colour })
+}
+
+spec fn Waiting.has(self, item: Size, colour: Int) -> Bool {
+  @for_colour.get(colour) is some(items) and items.has(item)
+}
+
+// Whether an item is waiting for every colour that it's allowed.
+spec fn Waiting.has_left_out(self, rules: Rules, item: Size) -> Bool {
+  require item < rules.choices.size
+
+  allowed = rules.choices[item] else return @for_any.has(item)
+  every colour in allowed { @has(item, colour) }
+}
+
+spec fn Waiting.is_among(self, item_count: Int) -> Bool {
+  (every item in @for_any { item < item_count })
+    and every item: Size, colour: Int { item < item_count or not @has(item, colour) }
+}
+
+// Whether every item is waiting for all the colours that it wants.
+spec fn Waiting.has_all(self, rules: Rules, colours: [Int?]) -> Bool {
+  colours.size == rules.choices.size
+    and @is_among(colours.size)
+    and (every item, colour in rules.preferences { @has(item, colour) })
+    and every item, given in colours { given is not none or @has_left_out(rules, item) }
+}
+
+// Whether the limit is kept, and no item can take a colour that's in use.
+spec fn is_settled(terms: Terms, wishes: Wishes) -> Bool {
+  identical(wishes.rules, terms.rules)
+    and wishes.holders.size <= terms.limit
+    and every item: Size, colour: Int {
+      if can_take(terms.rules, wishes.colours, item, colour) { not wishes.holders.has(colour) }
+    }
+}
+
+proof fn holders_are_in_use(wishes: Wishes) {
+  claim every colour: Int { wishes.holders.has(colour) == wishes.colours.has(colour) }
+  claim wishes.holders.size == in_use(wishes.colours).size
+
+  prove every colour: Int { wishes.holders.has(colour) == wishes.colours.has(colour) }
+
+  pigeonhole(wishes.holders.keys(), colour => colour, in_use(wishes.colours))
+  pigeonhole(in_use(wishes.colours), colour => colour, wishes.holders.keys())
+}
+
+proof fn left_out_items_need_new_colours(terms: Terms, fit: Candidate) {
+  require fit.is_right_for(terms), terms.permit(fit.colours)
+
+  claim every item: Size, colour: Int {
+    if can_take(terms.rules, fit.colours, item, colour) and fit.colours.has(colour) {
+      keeps(fit.colours, item)
+    }
+  } by {
+    if not keeps(fit.colours, item) {
+      more = fit.colours.with_item_at(item, colour)
+      pigeonhole(in_use(more), held => held, in_use(fit.colours))
+      prove terms.shut_out(fit.colours, item)
+      prove terms.permit(more) and extends(more, fit.colours)
+    }
+  }
+}
+
+proof fn no_move_shuts_out(terms: Terms, wishes: Wishes, item: Size) {
+  require is_settled(terms, wishes), item < wishes.colours.size, wishes.colours[item] is none
+  require wishes.holders.size == terms.limit
+    or every colour: Int { not can_take(terms.rules, wishes.colours, item, colour) }
+
+  claim terms.shut_out(wishes.colours, item)
+
+  holders_are_in_use(wishes)
+  prove every more: List<Int?> {
+    if terms.permit(more) and extends(more, wishes.colours) { not keeps(more, item) }
+  } by {
+    if more[item] is some(colour) {
+      prove can_take(terms.rules, wishes.colours, item, colour)
+      pigeonhole(wishes.holders.keys() + [colour], held => held, in_use(more))
+    }
+  }
+}
+
+proof fn keeping_more_costs_no_more(terms: Terms, more: [Int?], fewer: [Int?]) {
+  require keeps_all(more, fewer)
+
+  claim terms.cost_of(more) <= terms.cost_of(fewer)
 }

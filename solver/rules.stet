@@ -58,6 +58,17 @@ pub spec fn Rules.are_met_by(self, colours: [Int]) -> Bool {
     and every pair in @conflicts { colours[pair.0] != colours[pair.1] }
 }
 
+// Whether the items that have a colour honour their restrictions and their conflicts.
+pub spec fn Rules.permit(self, colours: [Int?]) -> Bool {
+  colours.size == @choices.size
+    and (every item, given in colours {
+      if given is some(colour) and @choices[item] is some(allowed) { allowed.has(colour) }
+    })
+    and every pair in @conflicts {
+      colours[pair.0] is none or colours[pair.0] != colours[pair.1]
+    }
+}
+
 pub fn Rules.accept(self, colours: [Int]) -> Bool {
   claim result == @are_met_by(colours)
 

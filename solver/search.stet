@@ -22,7 +22,7 @@ import ./moves {
 import ./palette { Palette }
 import ./partial { Partial, blockers_are_the_neighbours_to_blame, too_many_conflicts }
 import ./rules { Rules, count_colours, distinct, only_restrictions_make_it_impossible }
-import ./wishes { granted }
+import ./wishes { denies_no_wish, granted }
 
 pub type Search {
   partial: Partial,
@@ -39,6 +39,14 @@ pub type Search {
   claim @blame.earlier_failures.size == @partial.palette.choices.size
   claim @partial.palette.rules.needs_at_least(@lower_bound)
   claim if @best is some(best) { @partial.palette.rules.are_met_by(best.colours) }
+  claim if @wishful_rules is some(rules) {
+    identical(rules, @partial.palette.rules)
+  } else {
+    @partial.palette.rules.preferences.is_empty()
+  }
+  claim if @best is some(best) {
+    denies_no_wish(@partial.palette.rules, best.colours.map(colour => some(colour)))
+  }
   claim if @best?.colour_count == @lower_bound { @next_move is none }
   claim if @best is some(best) { best.colour_count <= @limit }
 

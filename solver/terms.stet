@@ -79,14 +79,7 @@ pub fn Terms.most_wanted(self, colours: [Int]) -> Int? {
 
 // Whether the items that have a colour honour their restrictions, their conflicts and the limit.
 pub spec fn Terms.permit(self, colours: [Int?]) -> Bool {
-  colours.size == @stakes.size
-    and (every item, given in colours {
-      if given is some(colour) and @rules.choices[item] is some(allowed) { allowed.has(colour) }
-    })
-    and (every pair in @rules.conflicts {
-      colours[pair.0] is none or colours[pair.0] != colours[pair.1]
-    })
-    and in_use(colours).size <= @limit
+  @rules.permit(colours) and in_use(colours).size <= @limit
 }
 
 pub spec fn Terms.has_essentials(self, colours: [Int?]) -> Bool {
