@@ -92,15 +92,9 @@ internal fn Draft.recolour(edit self, items: [Size], colours: [Int]) {
   claim every item, given in @colours { (given is not none) == items.has(item) }
   claim never panics
 
-  for at, item in items {
-    invariant identical(@terms, old @terms)
-    invariant every other, given in @colours { given is none or items[at..].has(other) }
-
-    @remove(item)
-  }
+  for item in items { @remove(item) }
 
   for at, item in items {
-    invariant identical(@terms, old @terms)
     invariant every other, given in @colours { given is none or items[..at].has(other) }
     invariant every done in 0..at { @colours[items[done]] == colours[done] }
 

@@ -144,8 +144,6 @@ internal fn Candidate.of(terms: Terms, colours: [Int?]) -> Candidate? {
 
   var cost = 0
   for item, stake in terms.stakes {
-    invariant cost == range_list(0, item).sum(done => terms.loss_on(colours, done))
-
     if colours[item] is not none { continue }
     if stake.is_essential { return none }
     cost += stake.cost

@@ -48,6 +48,8 @@ fn fill(terms: Terms, edit wishes: Wishes) {
   proof pigeonhole_in_range(terms.by_worth, item => item, 0, terms.stakes.size)
   for at, item in terms.by_worth {
     invariant is_settled(terms, wishes) and keeps_all(wishes.colours, old wishes.colours)
+
+    // This is why a new colour need only be offered to the items that are waiting for it.
     invariant waiting.has_all(terms.rules, wishes.colours)
     invariant wishes.holders.size == terms.limit or every tried in terms.by_worth[..at] {
       keeps(wishes.colours, tried)
@@ -118,7 +120,6 @@ fn Waiting.new(terms: Terms, colours: [Int?]) -> Waiting {
 
   var waiting = Waiting {}
   for item, colour in terms.rules.preferences {
-    invariant waiting.is_among(colours.size)
     invariant every other, wish in terms.rules.preferences {
       _rest.has(other) or waiting.has(other, wish)
     }
@@ -244,7 +245,6 @@ proof fn left_out_items_need_new_colours(terms: Terms, fit: Candidate) {
       more = fit.colours.with_item_at(item, colour)
       pigeonhole(in_use(more), held => held, in_use(fit.colours))
       prove terms.shut_out(fit.colours, item)
-      prove terms.permit(more) and extends(more, fit.colours)
     }
   }
 }

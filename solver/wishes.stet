@@ -332,7 +332,6 @@ proof fn only_its_neighbours_notice(wishes: Wishes, item: Size, colour: Int) {
         }
     }
   } by {
-    prove wishes.rules.has_these_neighbours(other, wishes.neighbours[other])
     a_move_counts_once(before, wishes.neighbours[other], u32(item), colour, wanted)
   }
 }

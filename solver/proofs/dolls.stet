@@ -144,7 +144,6 @@ proof fn too_dear_is_a_dead_end(dolls: Dolls) {
     }
   } by {
     a_follower_has_spent_as_much(doll, dolls.decisions, colours)
-    prove doll.items[..dolls.undecided()] == dolls.order[..dolls.undecided()]
   }
 }
 
