@@ -52,4 +52,5 @@ For preferences:
 - A preference doesn't change what an item is allowed. One that it isn't allowed is accepted and reads back, but is never granted.
 - Nothing is promised beyond rule 13. A preferred colour that nobody has needn't come into use, no item has to give way to another's wish, and the number of wishes granted needn't be the greatest.
 - Wishes are granted after the items have been coloured, so the orders above say where an item starts, and it may then move to its preferred colour. Of two conflicting items that prefer one colour, either may get it.
-- Granting wishes never adds to a colouring's count or to a fit's cost. If it frees a colour, the count falls. If it makes room for a left-out item, that item is coloured.
+- Granting wishes never adds to a colouring's count or to a fit's cost. It can lower either, by freeing a colour or making room for a left-out item. Where several left-out items could have that room, the dearest needn't get it.
+- "Worse" in rule 4 isn't about wishes, and a bigger budget may grant fewer.

@@ -1,5 +1,5 @@
 # colouring
-A Stet package that gives conflicting items different colours, using as few as it can, as when a compiler assigns registers or a school timetables exams. DSATUR gives a quick answer, and an exact search can improve it within a budget of steps. When the colours run short, [fitting](#fitting) finds the cheapest items to leave out.
+A Stet package that gives conflicting items different colours, using as few as it can, as when a compiler assigns registers or a school timetables exams. DSATUR gives a quick answer, and an exact search can improve it within a budget of steps. When the colours run short, [fitting](#fitting) finds the cheapest items to leave out. An item can also [prefer a colour](#preferences).
 
 Add it with `stet add DIR local/colouring`, where DIR is this folder.
 
@@ -39,9 +39,10 @@ An item is any value that could be a Map's key, and a colour is any Int.
 | `Problem<Item>(items)`, `add_item(item)` | Adds items. Each may have any colour until it's restricted. |
 | `add_conflict(a, b)` | Says that two items need different colours. |
 | `fix(item, colour)`, `restrict(item, colours)` | Limits an item's colours. Its earlier limits still hold. |
+| `prefer(item, colour)` | Says which colour an item would like, in place of any earlier wish. It has none at first. |
 | `set_cost(item, cost)` | Sets what it costs to leave an item out of a fit, from 1 to 1,000,000,000. It's 1 at first. |
 | `mark_essential(item)` | Says that a fit may never leave an item out. |
-| `has_item`, `has_conflict`, `allows`, `cost_of`, `is_essential` | Read the problem back. |
+| `has_item`, `has_conflict`, `allows`, `preference_of`, `cost_of`, `is_essential` | Read the problem back. |
 | `solve(budget = 0)` | Makes the quick pass, and then searches for at most `budget` steps. |
 | `fit(budget = 0, limit = none)` | Colours what it can with at most `limit` different colours, leaving out the least cost that it finds. |
 
@@ -103,6 +104,42 @@ The limit counts different colours, and may be 0. With a limit of 16, every colo
 
 **A step of fitting** gives one item a colour, leaves one out, or turns back from a dead end. Where the search colours many items afresh at once, that takes a step for each. The quick pass is free, and so is filling in the other items when the essential ones are first placed. `fit` takes up to `budget` steps to look for a cheaper fit, and up to as many again of `solve`'s search. So it leaves nothing out whenever `solve(budget)` keeps to the limit.
 
+## Preferences
+Fixing an item can cost a colour, or make the problem impossible. A preference is only a wish. Here three exams would like last year's sittings:
+
+```stet
+import local/colouring { Problem }
+
+fn main() {
+  var problem = Problem<Text>(["maths", "physics", "art", "music", "latin"])
+  problem.fix("maths", 0)
+  problem.add_conflict("maths", "physics")
+  problem.add_conflict("maths", "music")
+  problem.prefer("art", 1)
+  problem.prefer("music", 0)  // Maths is in the way.
+  problem.prefer("latin", 7)  // No exam has this sitting.
+
+  :coloured(found) = problem.solve() else panic("there's no timetable")
+  for exam, sitting in found.colours { Console.print("{exam}: {sitting}") }
+}
+```
+```text
+maths: 0
+physics: 1
+art: 1
+music: 1
+latin: 0
+```
+
+`solve` and `fit` both heed preferences, at any budget. A coloured item has its preferred colour whenever it's allowed that colour, some item in the answer has it, and no item that it conflicts with has it.
+
+Nothing more is promised:
+- A preferred colour that nobody has needn't come into use.
+- No item has to give way to another's wish, so two conflicting items may each keep the colour that the other prefers.
+- The number of wishes granted needn't be the greatest, and a bigger budget may grant fewer. It's spent on fewer colours or a lower cost.
+
+A preference doesn't change what an item is allowed. Preferring a colour that it isn't allowed is accepted, and is never granted. `preference_of(item)` is none if the item has no preference, or is unknown.
+
 ## Speed
 A step gives one item a colour, and the quick pass is free. Exact search can take exponential time, so choose a budget by how long you can wait. These are random problems from bench/main.stet, on one core:
 
@@ -127,9 +164,11 @@ Fitting's quick pass is roughly in proportion to the problem too, however large 
 
 A tangled problem of 40 items can need over ten million steps to be marked cheapest. Each new fit takes a step for every item, so with thousands of items, expect little more than the quick pass's answer.
 
+With preferences, both quick passes are still roughly in proportion to the problem. Giving each of the million items above a preference added up to about 40% to their time. They also keep a copy of the conflicts and restrictions. A search grants wishes afresh in each better answer that it finds, which takes time in proportion to the problem, but no steps.
+
 ## What's proved and tested
 **Proved:**
-- Each call that builds a problem records just what it's given, and a refused one changes nothing. `add_conflict`, `restrict`, `fix`, `set_cost` and `mark_essential` never panic.
+- Each call that builds a problem records just what it's given, and a refused one changes nothing. `add_conflict`, `restrict`, `fix`, `prefer`, `set_cost` and `mark_essential` never panic.
 - A colouring covers every item, honours its restrictions, and gives conflicting items different colours. `colour_count` is the number of different colours in it.
 - If `is_minimal` is true, no colouring has fewer colours. If the answer is `:impossible`, there is no colouring. Both hold whether they come from the lower bound or from a finished search.
 - No colouring has fewer colours than `lower_bound`, and one that has just that many is marked minimal.
@@ -142,6 +181,7 @@ A tangled problem of 40 items can need over ten million steps to be marked cheap
 - A bigger budget never gives a higher cost, and never loses a fit, an `is_cheapest` or an `:impossible`.
 - If `solve` colours everything within the limit, `fit` with the same budget leaves nothing out.
 - `fit` ends, and doesn't panic, unless one item has more than a billion conflicts or the budget or limit is negative.
+- In a colouring or a fit, no coloured item is denied its preferred colour when it's allowed that colour, the answer uses it, and no item that it conflicts with has it. All of the above holds with preferences too.
 
 **Where the proofs stop:**
 - They're for items that are Ints, and Texts too apart from the rule about budgets and all that concerns fitting. The solver only sees items' numbers, so another type changes just the lookups in colouring.stet.
@@ -155,6 +195,7 @@ A tangled problem of 40 items can need over ten million steps to be marked cheap
 - That a big enough budget always reaches `is_cheapest` or `:impossible`. Fits are compared with a model that tries every set of items, on random problems of up to 11 items and 12 named colours.
 - That a fit's colours are below the limit when the restrictions' colours are, that the quick pass prefers to leave cheap items out, and that the same calls give the same fit. That `fit` keeps to its budget is tried on just two small problems.
 - The time and memory of fitting's quick pass, on chains of random patterns. test/large_fit.stet checks its answers on 200,000 items.
+- That with preferences, enough budget still reaches the models' answers, on up to 10 items for solving and 9 for fitting. Also that the quick passes are then repeatable, give no more colours or cost than without them, and take time in proportion to the problem, as fitting's memory does. test/large_preferences.stet checks their answers on 200,000 items.
 - Solving's time and memory. The quick pass's time and a short search's memory are held to limits in proportion to the problem, on long chains of random patterns.
 
 To follow the proof of the search, read solver/moves.stet for the moves that it has to try, solver/dead_ends.stet for why it may skip the rest, and solver/proofs/search.stet for what holds between its steps. For fitting, read solver/terms.stet for what a fit is, solver/greedy.stet for the quick pass, and solver/dolls.stet for the search. `stet doc solver/search.stet --code` prints a file without its proofs.

@@ -19,7 +19,7 @@ block() {
 stet new "$work/exams" tool empty > /dev/null
 cd "$work/exams"
 stet add "$package" local/colouring
-for n in 1 2; do
+for n in 1 2 3; do
   block stet "$n" > src/main.stet
   block text "$n" > "$work/expected"
   stet run src/main.stet | diff "$work/expected" -
