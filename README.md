@@ -102,6 +102,8 @@ cost: 100, cheapest: true
 
 The limit counts different colours, and may be 0. With a limit of 16, every colour is from 0 to 15, unless a restriction names one outside that range. A negative limit or budget panics.
 
+**A known bug:** with preferences, a fit can have a colour past that range, such as 3 with a limit of 3. REVIEWS.md has the case. To be sure of the range, restrict every item to it.
+
 **A step of fitting** gives one item a colour, leaves one out, or turns back from a dead end. Where the search colours many items afresh at once, that takes a step for each. The quick pass is free, and so is filling in the other items when the essential ones are first placed. `fit` takes up to `budget` steps to look for a cheaper fit, and up to as many again of `solve`'s search. So it leaves nothing out whenever `solve(budget)` keeps to the limit.
 
 ## Preferences
@@ -167,24 +169,34 @@ A tangled problem of 40 items can need over ten million steps to be marked cheap
 With preferences, both quick passes are still roughly in proportion to the problem. Giving each of the million items above a preference added up to about 40% to their time. They also keep a copy of the conflicts and restrictions. A search grants wishes afresh in each better answer that it finds, which takes time in proportion to the problem, but no steps.
 
 ## What's proved and tested
-**Proved:**
-- Each call that builds a problem records just what it's given, and a refused one changes nothing. `add_conflict`, `restrict`, `fix`, `prefer`, `set_cost` and `mark_essential` never panic.
+Everything that's proved holds with or without preferences.
+
+**Proved of building a problem:**
+- Each call records just what it's given, and a refused one changes nothing. `add_conflict`, `restrict`, `fix`, `prefer`, `set_cost` and `mark_essential` never panic.
+
+**Proved of solving:**
 - A colouring covers every item, honours its restrictions, and gives conflicting items different colours. `colour_count` is the number of different colours in it.
-- If `is_minimal` is true, no colouring has fewer colours. If the answer is `:impossible`, there is no colouring. Both hold whether they come from the lower bound or from a finished search.
+- If `is_minimal` is true, no colouring has fewer colours. If the answer is `:impossible`, there is no colouring.
 - No colouring has fewer colours than `lower_bound`, and one that has just that many is marked minimal.
 - A problem with no restrictions is always coloured, whatever the budget.
-- `solve` ends, and doesn't panic, unless one item has more than a billion conflicts or the budget is negative. It still checks its colouring and its bound as it runs, but those checks are proved never to fail.
 - A bigger budget never uses more colours, and never loses a colouring, an `is_minimal` or an `:impossible`.
-- In a fit, each item is either coloured or left out, in the order added, and every essential item is coloured. The colours honour every restriction, conflict and the limit, and `colour_count` and `cost` are true.
+
+**Proved of fitting:**
+- Each item is either coloured or left out, and is listed in the order added. Every essential item is coloured.
+- The colours honour every restriction and conflict, and `colour_count` and `cost` are correct.
+- A fit has no more different colours than the limit. That they're numbered from 0 to one below the limit isn't proved, and [can fail with preferences](#fitting).
 - No left-out item could be given a colour, within the rules and the limit, while the others keep theirs.
-- If `is_cheapest` is true, no fit costs less, and a fit that leaves nothing out is marked cheapest. If `fit` says `:impossible`, there is no fit. With no essential items, it always gives a fit.
+- If `is_cheapest` is true, no fit costs less. A fit that leaves nothing out is marked cheapest.
+- If the answer is `:impossible`, there is no fit. With no essential items, `fit` always gives a fit.
 - A bigger budget never gives a higher cost, and never loses a fit, an `is_cheapest` or an `:impossible`.
 - If `solve` colours everything within the limit, `fit` with the same budget leaves nothing out.
-- `fit` ends, and doesn't panic, unless one item has more than a billion conflicts or the budget or limit is negative.
-- In a colouring or a fit, no coloured item is denied its preferred colour when it's allowed that colour, the answer uses it, and no item that it conflicts with has it. All of the above holds with preferences too.
+
+**Proved of both:**
+- A coloured item has its preferred colour whenever it's allowed that colour, the answer uses it, and no item that it conflicts with has it.
+- `solve` and `fit` end, and don't panic, unless one item has more than a billion conflicts or the budget or limit is negative.
 
 **Where the proofs stop:**
-- They're for items that are Ints, and Texts too apart from the rule about budgets and all that concerns fitting. The solver only sees items' numbers, so another type changes just the lookups in colouring.stet.
+- They're for items that are Ints. `stet prove demo/main.stet` also proves `solve` and the calls that add items, conflicts and restrictions for Texts, apart from the rule about bigger budgets. The solver only sees items' numbers, so another type changes just the lookups in colouring.stet.
 - They assume that memory doesn't run out, and that Stet's std and graph packages do what they claim.
 - `Problem(items)` and `add_item` are only proved for when they return. NOTES.md gives the most items that they take.
 
@@ -193,9 +205,11 @@ With preferences, both quick passes are still roughly in proportion to the probl
 - That the quick pass is DSATUR, in the order and with the ties that NOTES.md gives. Each item's colour is compared with a plain version's.
 - That the search keeps to its budget, that the same calls give the same answer, and how good the bound is.
 - That a big enough budget always reaches `is_cheapest` or `:impossible`. Fits are compared with a model that tries every set of items, on random problems of up to 11 items and 12 named colours.
-- That a fit's colours are below the limit when the restrictions' colours are, that the quick pass prefers to leave cheap items out, and that the same calls give the same fit. That `fit` keeps to its budget is tried on just two small problems.
+- That a fit's colours are from 0 to one below the limit when the restrictions' colours are. The tests miss the known bug.
+- That fitting's quick pass prefers to leave cheap items out, and that the same calls give the same fit. That `fit` keeps to its budget is tried on just two small problems.
 - The time and memory of fitting's quick pass, on chains of random patterns. test/large_fit.stet checks its answers on 200,000 items.
-- That with preferences, enough budget still reaches the models' answers, on up to 10 items for solving and 9 for fitting. Also that the quick passes are then repeatable, give no more colours or cost than without them, and take time in proportion to the problem, as fitting's memory does. test/large_preferences.stet checks their answers on 200,000 items.
+- That with preferences, enough budget still reaches the models' answers, on up to 10 items for solving and 9 for fitting.
+- That with preferences, the quick passes are repeatable, and give no more colours or cost than without them. Their time and fitting's memory stay in proportion to the problem, but solving's memory isn't tested with preferences. test/large_preferences.stet checks their answers on 200,000 items.
 - Solving's time and memory. The quick pass's time and a short search's memory are held to limits in proportion to the problem, on long chains of random patterns.
 
 To follow the proof of the search, read solver/moves.stet for the moves that it has to try, solver/dead_ends.stet for why it may skip the rest, and solver/proofs/search.stet for what holds between its steps. For fitting, read solver/terms.stet for what a fit is, solver/greedy.stet for the quick pass, and solver/dolls.stet for the search. `stet doc solver/search.stet --code` prints a file without its proofs.
