@@ -1,5 +1,57 @@
 # Reviews
 
+## 2027-01-06, a second review, of commit 9694fd3
+One new bug was found, which is about time. The first review's bug is still open, and reaches further than that review saw.
+
+### Bug, known already: a fit's colour can be past the limit with no restrictions at all
+```stet
+var problem = Problem<Int>([0, 1, 2, 3, 4, 5, 6, 7])
+for (x, y) in [(0, 1), (0, 3), (1, 4), (1, 5), (2, 5), (2, 6), (2, 7), (3, 5), (4, 6), (4, 7), (6, 7)] {
+  problem.add_conflict(x, y)
+}
+
+for (item, colour) in [(0, 3), (1, 2), (4, 0), (5, 3)] { problem.prefer(item, colour) }
+outcome = problem.fit(budget: 1000, limit: 3)
+```
+**The right answer** has only the colours 0, 1 and 2, as in 1, 0, 1, 0, 1, 2, 0, 2. NOTES.md and README.md make an exception for a restriction outside that range, but a preference isn't a restriction.
+
+**The program gave** **3**, 2, 0, 0, 0, **3**, 2, **3**, marked cheapest, and the same with budgets of 0 and the largest Int. A school that has cut four sittings to three, and prefers last year's, would get exams in the sitting that's gone.
+
+It showed in 6 of 200,000 unrestricted problems of 8 to 14 items, each with a hidden colouring of 3 colours and random preferences from 0 to 3. Without restrictions, it wasn't seen when every preference was below the limit. Restricting every item to the range still avoids it.
+
+### Bug: fixing one item in each of a few separate blocks takes fitting from milliseconds to minutes
+Put copies of README.md's five-item spilling example in one problem, with no conflicts between the copies. Each keeps its costs, its essential `address`, and its `sum` fixed to 0. Call `fit(budget: Int.max_value(), limit: 3)`. A compiler would have this for a function with several loops.
+
+**The right answer** is a cost of 100 for each copy, marked cheapest, within seconds. One copy alone is shown to cost at least 100 in under a millisecond, and the quick pass already has that total.
+
+**The program took:**
+
+| Copies | As in README.md | Without the calls of `fix` |
+|-|-|-|
+| 10 | 0.3 s | under 1 ms |
+| 12 | 3 s | 1 ms |
+| 14 | 29 s | not run |
+| 20 | stopped unfinished after 5 minutes | 3 ms |
+
+Each copy triples the time, so 20 would take hours. A plainer case is separate groups of four items that all conflict, with the first of each fixed to 0, and the same call. Ten groups took 37 s, and twelve were stopped after 5 minutes. Without the fixes, a budget of 0 marks them cheapest.
+
+SPEC.md says that exact search can take exponential time, so the owner may accept this. It's counted because the input is small and ordinary, and README.md's only warning at this size is about tangled problems. Unlike the first review's question 3, no fixed colours compete for the limit. A budget of a million returns in about 0.2 s, with the right cost but no mark of cheapest.
+
+### For the owner to decide
+The spec, the ticket or the notes allow these.
+
+1. **Should preferences that are already a whole colouring be used as one?** A problem of 200 items and 8,952 conflicts was solved in 20 colours with a budget of 100,000, and each item was made to prefer its colour. Then ten conflicts were dropped, and the rest were added in another order, so the old answer was still valid. In eight such tries, the same budget gave from 16 to 26 colours, and three were worse than the old answer. The one with **26 colours** left only 42 items where they had been. A school that gives last year's timetable may get a longer one, with most exams moved.
+2. **Should solving notice when part of a clique is short of colours?** Take 14 items that all conflict. Restrict 13 of them to the colours 0 to 11, and the last to 0 to 23. `solve(0)` says at once that it's impossible. Now add 12 items with no conflicts, fixed to 0, 1 and so on up to 11. A million steps give `:not_found`, and the largest budget was stopped after 2 minutes.
+
+### What else was tried
+All of it went through an importing program that isn't committed, and found nothing wrong.
+- Items that are records, variants, tuples, lists, optionals including none, bytes, and Texts that are empty or differ only in how an accent is written.
+- Changing a problem after copying it, four tasks fitting one problem, and 50,001 items inside an importer's own `stet test`.
+- 300,000 items and colours that are multiples of 2^12, 2^32 or 2^44, to upset hashing. Each quick pass took under 0.6 s.
+- 1,500 problems of 30 to 80 items, solved and fitted with and without preferences, at budgets up to 5,000. Preferences never raised a count or a cost, or lost an answer.
+- 240,000 problems of 3 to 6 items, of which one is very dear. The quick pass left it out where the cheapest fit keeps it in only 6, all with essential items.
+- Fitting 100 separate rings of five, and 100 overlapping intervals, to the end. Each took under a second. At 300, the rings took 7 s, and the intervals were stopped after 10 s.
+
 ## 2027-01-06, of commit 59b2573
 One bug was found.
 
