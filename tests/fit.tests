@@ -1,7 +1,7 @@
-import colouring { FitOutcome, Limit }
+import colouring { FitOutcome }
 import sim
 import tasks
-import ./fit_samples { Priced, fit_in, randomly_priced }
+import ./fit_samples { Priced, at_cost_1, fit_in, randomly_priced }
 import ./samples {
   Sample, banked_sample, clique, cycle, graph_where, mycielski, planted_sample, random_sample,
 }
@@ -37,10 +37,6 @@ fn check_budgets(priced: Priced) {
     expect is_no_worse(outcome, earlier)
     earlier = outcome
   }
-}
-
-fn at_cost_1(sample: Sample, limit: Limit?) -> Priced {
-  Priced { sample, costs: List.filled(sample.size, 1), limit }
 }
 
 test "random problems agree with the model" (seed: u64) {

@@ -29,6 +29,10 @@ pub fn fit_in<Item: Key + Copy + Owned>(outcome: FitOutcome<Item>) -> Fit<Item> 
   found
 }
 
+pub fn at_cost_1(sample: Sample, limit: Limit?) -> Priced {
+  Priced { sample, costs: List.filled(sample.size, 1), limit }
+}
+
 // The range of the costs, how many items are essential, the limit, and whether one item has no
 // colours at all each vary with the seed.
 pub fn randomly_priced(seed: u64, take sample: Sample) -> Priced {

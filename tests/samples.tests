@@ -107,6 +107,26 @@ pub fn clique(size: Int) -> Sample { graph_where(size, (_, _) => true) }
 
 pub fn cycle(size: Int) -> Sample { graph_where(size, (a, b) => b - a == 1 or b - a == size - 1) }
 
+// Three colours are enough for these, but DSATUR uses four.
+pub fn eight_items() -> Sample {
+  Sample {
+    size: 8,
+    conflicts: [
+      (0, 1),
+      (0, 3),
+      (1, 4),
+      (1, 5),
+      (2, 5),
+      (2, 6),
+      (2, 7),
+      (3, 5),
+      (4, 6),
+      (4, 7),
+      (6, 7),
+    ],
+  }
+}
+
 // A problem of up to `max_size` items. Its density, how many items are restricted, and how long
 // their lists are all vary with the seed.
 pub fn random_sample(seed: u64, max_size: Int) -> Sample {
