@@ -277,6 +277,11 @@ pub fn Problem.fit(self, budget: Budget = 0, limit: Limit? = none) -> FitOutcome
       and @has_no_room_beside(found.colours, limit)
   }
 
+  // Whatever is preferred, only a restriction can bring in a colour that's past the limit.
+  claim if result is :fitted(found) and limit is some(most) and @names_only_colours_below(most) {
+    every _, colour in found.colours { 0 <= colour < most }
+  }
+
   claim if result is :fitted(found) { @is_heeded_by(found.colours) }
   claim if result is :fitted(found) and found.is_cheapest { @costs_at_least(found.cost, limit) }
   claim if result is :fitted(found) and found.left_out.is_empty() { found.is_cheapest }
@@ -290,7 +295,7 @@ pub fn Problem.fit(self, budget: Budget = 0, limit: Limit? = none) -> FitOutcome
 
   claim terminates
 
-  terms = Terms(@rules, @stakes, limit else no_limit)
+  terms = Terms(@rules, @stakes, limit)
   fitting = Fitting.within(terms, budget)
   outcome = @outcome_of(fitting)
   proof if fitting.is_impossible() { no_fit_by_item(self, limit, terms) }
@@ -413,6 +418,11 @@ pub spec fn Problem.is_split_into(self, colours: Map<Item, Int>, left_out: [Item
 
 // Whether every item may have any colour, as it may until it's fixed or restricted.
 pub spec fn Problem.has_no_restrictions(self) -> Bool { @rules.restrict_nothing() }
+
+// Whether each item that's restricted is allowed only colours from 0 to one below the limit.
+pub spec fn Problem.names_only_colours_below(self, limit: Int) -> Bool {
+  @rules.name_only_colours_below(limit)
+}
 
 pub fn Problem.has_item(self, item: Item) -> Bool { @items.has(item) }
 

@@ -1,4 +1,4 @@
-// Colours for some of the items, which always honour the rules and the limit.
+// Colours for some of the items, which always honour the rules, the limit and its range.
 
 import ./rules { distinct }
 import ./terms { Terms, extends, in_use, keeps }
@@ -10,7 +10,7 @@ pub type Draft {
   // How many items have each colour that's in use.
   holders: Map<Int, Int> = Map(),
 }
-  claim @terms.permit(@colours)
+  claim @terms.permit(@colours) and @terms.are_in_range(@colours)
   claim every _, count in @holders { count > 0 }
   claim every colour: Int {
     (@holders.get(colour) else 0) == @colours.count(given => given == colour)
@@ -29,6 +29,7 @@ internal fn Draft.of(terms: Terms, colours: [Int]) -> Draft {
   from terms
 
   proved require terms.rules.are_met_by(colours) and distinct(colours).size <= terms.limit
+  proved require every colour in colours { terms.is_in_range(colour) }
 
   claim identical(result.terms, terms) and every given in result.colours { given is not none }
   claim never panics
@@ -85,6 +86,7 @@ internal fn Draft.remove(edit self, item: Size) {
 internal fn Draft.recolour(edit self, items: [Size], colours: [Int]) {
   proved require @terms.rules.are_met_among(items, colours)
     and distinct(colours).size <= @terms.limit
+  proved require every colour in colours { @terms.is_in_range(colour) }
   proved require items.all_distinct(item => item)
   proved require every item, given in @colours { given is none or items.has(item) }
 
@@ -105,7 +107,7 @@ internal fn Draft.recolour(edit self, items: [Size], colours: [Int]) {
 // `palette` shows that the limit is kept, by listing every colour that will be in use.
 fn Draft.put(edit self, item: Size, colour: Int, palette: ProofOnly<List<Int>>) {
   proved require item < @colours.size and @colours[item] is none and @suits(item, colour)
-  proved require palette.size <= @terms.limit and palette.has(colour)
+  proved require palette.size <= @terms.limit and palette.has(colour) and @terms.is_in_range(colour)
   proved require every given in @colours {
     if given is some(held) { palette.has(held) }
   }
@@ -124,7 +126,7 @@ fn Draft.free_colour(self, item: Size) -> Int? {
   proved require item < @colours.size
 
   claim if result is some(colour) {
-    @is_free(item, colour)
+    @is_free(item, colour) and @terms.is_in_range(colour)
   } else {
     every colour: Int { not @is_free(item, colour) }
   }

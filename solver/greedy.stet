@@ -10,6 +10,7 @@ pub spec fn Candidate.is_right_for(self, terms: Terms) -> Bool {
   opaque
 
   terms.is_fit(@colours)
+    and terms.are_in_range(@colours)
     and @cost == terms.cost_of(@colours)
     and every item, given in @colours { given is not none or terms.shut_out(@colours, item) }
 }
@@ -131,7 +132,7 @@ internal fn finish(take draft: Draft) -> Candidate? {
 
 // Adds up the cost of what these colours leave out, or returns none if any of it is essential.
 internal fn Candidate.of(terms: Terms, colours: [Int?]) -> Candidate? {
-  proved require terms.permit(colours)
+  proved require terms.permit(colours) and terms.are_in_range(colours)
   proved require every item, given in colours { given is not none or terms.shut_out(colours, item) }
 
   claim if result is some(found) {

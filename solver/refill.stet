@@ -36,7 +36,8 @@ internal fn with_wishes_granted(terms: Terms, take fit: Candidate) -> Candidate 
 fn fill(terms: Terms, edit wishes: Wishes) {
   proved require is_settled(terms, wishes)
 
-  claim terms.permit(wishes.colours) and keeps_all(wishes.colours, old wishes.colours)
+  claim terms.permit(wishes.colours) and terms.are_in_range(wishes.colours)
+  claim keeps_all(wishes.colours, old wishes.colours)
   claim every item, given in wishes.colours {
     given is not none or terms.shut_out(wishes.colours, item)
   }
@@ -78,6 +79,7 @@ fn colour_to_open(terms: Terms, wishes: Wishes, item: Size) -> Int? {
 
   claim if result is some(colour) {
     can_take(terms.rules, wishes.colours, item, colour)
+      and (terms.is_in_range(colour) or wishes.holders.size == terms.limit)
   } else {
     every colour: Int { not can_take(terms.rules, wishes.colours, item, colour) }
   }
@@ -94,6 +96,7 @@ fn open(terms: Terms, edit wishes: Wishes, edit waiting: Waiting, first: Offer) 
   proved require is_settled(terms, wishes) and waiting.has_all(terms.rules, wishes.colours)
   proved require wishes.holders.size < terms.limit
     and can_take(terms.rules, wishes.colours, first.item, first.colour)
+    and terms.is_in_range(first.colour)
 
   claim is_settled(terms, wishes) and waiting.has_all(terms.rules, wishes.colours)
   claim wishes.comes_after(old wishes) and keeps(wishes.colours, first.item)
@@ -214,10 +217,11 @@ spec fn Waiting.has_all(self, rules: Rules, colours: [Int?]) -> Bool {
     and every item, given in colours { given is not none or @has_left_out(rules, item) }
 }
 
-// Whether the limit is kept, and no item can take a colour that's in use.
+// Whether the limit and its range are kept, and no item can take a colour that's in use.
 spec fn is_settled(terms: Terms, wishes: Wishes) -> Bool {
   identical(wishes.rules, terms.rules)
     and wishes.holders.size <= terms.limit
+    and (every colour, _ in wishes.holders { terms.is_in_range(colour) })
     and every item: Size, colour: Int {
       if can_take(terms.rules, wishes.colours, item, colour) { not wishes.holders.has(colour) }
     }

@@ -48,6 +48,25 @@ pub fn Rules.allows(self, item: Size, colour: Int) -> Bool {
   allowed.has(colour)
 }
 
+// Whether every restriction allows only colours from 0 to one below the limit.
+pub fn Rules.stay_below(self, limit: Int) -> Bool {
+  claim result == @name_only_colours_below(limit)
+
+  for choice in @choices {
+    if choice is some(allowed) and not allowed.all(colour => 0 <= colour < limit) { return false }
+  }
+
+  true
+}
+
+pub spec fn Rules.name_only_colours_below(self, limit: Int) -> Bool {
+  every choice in @choices {
+    if choice is some(allowed) {
+      every colour in allowed { 0 <= colour < limit }
+    }
+  }
+}
+
 // Whether `colours` has an allowed colour for each item, and different ones for items that
 // conflict.
 pub spec fn Rules.are_met_by(self, colours: [Int]) -> Bool {

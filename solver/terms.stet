@@ -2,7 +2,7 @@
 
 import ./cliques
 import ./rules { Rules, distinct }
-import ./search { Limit }
+import ./search { Limit, no_limit }
 
 pub const max_cost = 1_000_000_000
 
@@ -15,6 +15,8 @@ pub type Terms {
   pub readonly rules: read Rules,
   pub readonly stakes: [Stake],
   pub readonly limit: Limit,
+  // Whether every colour has to be from 0 to one below the limit.
+  pub readonly has_range: Bool,
   pub readonly neighbours: List<List<u32>>,
   // Two orders of all the items. One goes from neighbour to neighbour, and the other starts with
   // the highest cost for each conflict. Restricted items come first in both, so that the limit
@@ -26,12 +28,15 @@ pub type Terms {
 }
   claim @stakes.size == @rules.choices.size and @rules.has_neighbours(@neighbours)
   claim @neighbours == @rules.neighbours()
+  claim if @has_range { @rules.name_only_colours_below(@limit) }
   claim cliques.is_order(@by_conflicts, @stakes.size) and cliques.is_order(@by_worth, @stakes.size)
 
-pub fn Terms.new(rules: Rules, stakes: [Stake], limit: Limit) -> Terms {
+pub fn Terms.new(rules: Rules, stakes: [Stake], limit: Limit?) -> Terms {
   require stakes.size == rules.item_count()
 
-  claim identical(result.rules, rules) and result.stakes == stakes and result.limit == limit
+  claim identical(result.rules, rules) and result.stakes == stakes
+  claim result.limit == (limit else no_limit)
+  claim result.has_range == (limit is some(most) and rules.name_only_colours_below(most))
   claim never panics
 
   neighbours = rules.neighbours()
@@ -42,8 +47,16 @@ pub fn Terms.new(rules: Rules, stakes: [Stake], limit: Limit) -> Terms {
     (rules.choices[item] is none, not stakes[item].is_essential, -worth)
   })
 
-  demand = demand_for_colours(rules, stakes)
-  Terms { rules, stakes, limit, neighbours, by_conflicts, by_worth, demand }
+  Terms {
+    limit: limit else no_limit,
+    has_range: limit is some(most) and rules.stay_below(most),
+    demand: demand_for_colours(rules, stakes),
+    rules,
+    stakes,
+    neighbours,
+    by_conflicts,
+    by_worth,
+  }
 }
 
 fn demand_for_colours(rules: Rules, stakes: [Stake]) -> Map<Int, Int> {
@@ -70,6 +83,8 @@ fn demand_for_colours(rules: Rules, stakes: [Stake]) -> Map<Int, Int> {
 
 pub fn Terms.item_count(self) -> Size { @stakes.size }
 
+pub fn Terms.is_in_range(self, colour: Int) -> Bool { not @has_range or 0 <= colour < @limit }
+
 // Returns the one of these colours that the most cost depends on.
 pub fn Terms.most_wanted(self, colours: [Int]) -> Int? {
   claim if result is some(colour) { colours.has(colour) } else { colours.is_empty() }
@@ -80,6 +95,12 @@ pub fn Terms.most_wanted(self, colours: [Int]) -> Int? {
 // Whether the items that have a colour honour their restrictions, their conflicts and the limit.
 pub spec fn Terms.permit(self, colours: [Int?]) -> Bool {
   @rules.permit(colours) and in_use(colours).size <= @limit
+}
+
+pub spec fn Terms.are_in_range(self, colours: [Int?]) -> Bool {
+  every given in colours {
+    if given is some(colour) { @is_in_range(colour) }
+  }
 }
 
 pub spec fn Terms.has_essentials(self, colours: [Int?]) -> Bool {

@@ -70,6 +70,7 @@ proof fn a_candidate_is_right_by_item<Item: Key + Copy + Owned>(
 
   claim problem.is_fitted_by(colours, limit) and problem.cost_left_out(colours) == best.cost
   claim problem.has_no_room_beside(colours, limit)
+  claim every _, colour in colours { terms.is_in_range(colour) }
   claim if terms.cost_at_least(best.cost) { problem.costs_at_least(best.cost, limit) }
 
   numbering_changes_nothing(problem, limit, terms, colours, best.colours)
