@@ -17,6 +17,7 @@ None.
 11. A bigger budget never gives me a higher cost, and never loses a fit, a mark of cheapest or an impossible.
 12. Fitting takes at most twice my budget in steps, and with enough of it reaches a fit marked cheapest, or impossible. If solving with the same budget colours everything within the limit, fitting leaves nothing out.
 13. In any colouring or fit, no coloured item is denied its preferred colour when it's allowed that colour, the answer uses that colour, and none of the items that it conflicts with has it.
+14. With a limit of n, and no restriction that names a colour outside 0 to n - 1, every colour in a fit is from 0 to n - 1, whatever is preferred.
 
 ## Other rules
 - The number of colours is the number of different ones, and not the highest. Two items that are fixed to 3 and 900 use two.
@@ -40,7 +41,6 @@ For fitting:
 - Fixing or restricting an item doesn't make it essential, and an essential mark can't be taken back.
 - An unknown item or a cost out of range is refused, and changes nothing. If both are wrong, the refusal names the unknown item. Read back, an unknown item has no cost and isn't essential.
 - The limit counts different colours, and may be 0. A negative one is the caller's mistake, and panics.
-- With a limit of n, and no restriction that names a colour outside 0 to n - 1, every colour given is from 0 to n - 1.
 - The aim is the least total cost, and not the fewest colours. Of fits that cost the same, the first one found is kept. The orders above are solving's, and a fit needn't follow them.
 - A fit that leaves nothing out is marked cheapest. "Not found" never happens without essential items.
 - An item with no allowed colours is left out. If it's essential, the answer is impossible at any budget.

@@ -100,9 +100,7 @@ cost: 100, cheapest: true
 - `:not_found`: the budget ran out before all the essential items were placed.
 - `:impossible`: the essential items can't all be coloured within the limit, even with everything else left out.
 
-The limit counts different colours, and may be 0. With a limit of 16, every colour is from 0 to 15, unless a restriction names one outside that range. A negative limit or budget panics.
-
-**A known bug:** with preferences, a fit can have a colour past that range, such as 3 with a limit of 3. REVIEWS.md has the case. To be sure of the range, restrict every item to it.
+The limit counts different colours, and may be 0. With a limit of 16, every colour is from 0 to 15, whatever is preferred, unless a restriction names one outside that range. A negative limit or budget panics.
 
 **A step of fitting** gives one item a colour, leaves one out, or turns back from a dead end. Where the search colours many items afresh at once, that takes a step for each. The quick pass is free, and so is filling in the other items when the essential ones are first placed. `fit` takes up to `budget` steps to look for a cheaper fit, and up to as many again of `solve`'s search. So it leaves nothing out whenever `solve(budget)` keeps to the limit.
 
@@ -184,7 +182,7 @@ Everything that's proved holds with or without preferences.
 **Proved of fitting:**
 - Each item is either coloured or left out, and is listed in the order added. Every essential item is coloured.
 - The colours honour every restriction and conflict, and `colour_count` and `cost` are correct.
-- A fit has no more different colours than the limit. That they're numbered from 0 to one below the limit isn't proved, and [can fail with preferences](#fitting).
+- A fit has no more different colours than the limit. They're all from 0 to one below the limit, unless a restriction allows one outside that range.
 - No left-out item could be given a colour, within the rules and the limit, while the others keep theirs.
 - If `is_cheapest` is true, no fit costs less. A fit that leaves nothing out is marked cheapest.
 - If the answer is `:impossible`, there is no fit. With no essential items, `fit` always gives a fit.
@@ -205,7 +203,6 @@ Everything that's proved holds with or without preferences.
 - That the quick pass is DSATUR, in the order and with the ties that NOTES.md gives. Each item's colour is compared with a plain version's.
 - That the search keeps to its budget, that the same calls give the same answer, and how good the bound is.
 - That a big enough budget always reaches `is_cheapest` or `:impossible`. Fits are compared with a model that tries every set of items, on random problems of up to 11 items and 12 named colours.
-- That a fit's colours are from 0 to one below the limit when the restrictions' colours are. The tests miss the known bug.
 - That fitting's quick pass prefers to leave cheap items out, and that the same calls give the same fit. That `fit` keeps to its budget is tried on just two small problems.
 - The time and memory of fitting's quick pass, on chains of random patterns. test/large_fit.stet checks its answers on 200,000 items.
 - That with preferences, enough budget still reaches the models' answers, on up to 10 items for solving and 9 for fitting.

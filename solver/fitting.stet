@@ -149,7 +149,7 @@ fn Fitting.offer_solution(edit self) {
 
   search = @solving else return
   if search.best is some(found) and found.colour_count <= @terms.limit {
-    @offer(greedy.finish(Draft.of(@terms, found.colours)))
+    @offer(greedy.finish(Draft.of(@terms, @terms.renumbered(found.colours))))
   }
 }
 

@@ -100,7 +100,7 @@ fn Kept.judge(edit self, take search: Search) {
   claim never panics
 
   if search.best is some(found) {
-    @draft.recolour(@items, found.colours)
+    @draft.recolour(@items, @draft.terms.renumbered(found.colours))
     @trial = :passed
   } else {
     proof if search.is_finished() { a_finished_search_is_right(search) }

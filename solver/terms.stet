@@ -85,6 +85,63 @@ pub fn Terms.item_count(self) -> Size { @stakes.size }
 
 pub fn Terms.is_in_range(self, colour: Int) -> Bool { not @has_range or 0 <= colour < @limit }
 
+// Gives each colour that's out of range the lowest number that's unused. A search only counts its
+// colours, so it can leave a gap among them, as when a wish frees one.
+internal fn Terms.renumbered(self, colours: [Int]) -> List<Int> {
+  proved require distinct(colours).size <= @limit
+
+  claim result.size == colours.size and distinct(result).size <= @limit
+  claim every colour in result { @is_in_range(colour) }
+  claim every at, colour in colours {
+    (result[at] == colour or not @is_in_range(colour)) and every other in 0..colours.size {
+      (result[other] == result[at]) == (colours[other] == colour)
+    }
+  }
+
+  claim never panics
+
+  if colours.all(colour => @is_in_range(colour)) { return copy colours }
+  used = Set.of(colours)
+  proof pigeonhole(used.keys(), colour => colour, distinct(colours))
+  numbers = @new_numbers(used)
+  moved = colours.map(colour => numbers.get(colour) else colour)
+  proof pigeonhole_in_range(distinct(moved), colour => colour, 0, @limit)
+  moved
+}
+
+// Pairs those of these colours that are out of range with the lowest unused ones.
+fn Terms.new_numbers(self, used: Set<Int>) -> Map<Int, Int> {
+  proved require used.size <= @limit
+
+  claim every colour: Int {
+    result.has(colour) == (used.has(colour) and not @is_in_range(colour))
+  }
+
+  claim every colour, number in result {
+    @is_in_range(number)
+      and not used.has(number)
+      and every other, theirs in result { theirs != number or other == colour }
+  }
+
+  claim never panics
+
+  strays = used.keys().filter(colour => not @is_in_range(colour))
+  spare = List.filled_by(used.size, number => Int(number)).filter(number => not used.has(number))
+  proof pigeonhole(
+    range_list(0, used.size),
+    number => number,
+    spare + used.keys().filter(colour => @is_in_range(colour)),
+  )
+  var numbers = Map<Int, Int>()
+  for at, colour in strays {
+    invariant numbers.keys() == strays[..at] and numbers.values() == spare[..at]
+
+    numbers[colour] = spare[at]
+  }
+
+  numbers
+}
+
 // Returns the one of these colours that the most cost depends on.
 pub fn Terms.most_wanted(self, colours: [Int]) -> Int? {
   claim if result is some(colour) { colours.has(colour) } else { colours.is_empty() }
