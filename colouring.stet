@@ -235,6 +235,15 @@ pub fn Problem.solve(self, budget: Budget = 0) -> Outcome<Item> {
 
   claim if result is :coloured(found) { @is_heeded_by(found.colours) }
 
+  // Preferences that make a whole colouring only give way to one with fewer colours.
+  claim every wished: Map<Item, Int> {
+    if @prefers_colouring(wished) {
+      result is :coloured(found)
+        and found.colour_count <= distinct(wished.values()).size
+        and (found.colour_count < distinct(wished.values()).size or @prefers(found.colours))
+    }
+  }
+
   // No colouring has fewer colours than one that's marked minimal.
   claim if result is :coloured(found) and found.is_minimal { @needs_at_least(found.colour_count) }
   claim if result is :coloured(found) and found.colour_count == found.lower_bound {
@@ -280,6 +289,17 @@ pub fn Problem.fit(self, budget: Budget = 0, limit: Limit? = none) -> FitOutcome
   // Whatever is preferred, only a restriction can bring in a colour that's past the limit.
   claim if result is :fitted(found) and limit is some(most) and @names_only_colours_below(most) {
     every _, colour in found.colours { 0 <= colour < most }
+  }
+
+  // Preferences that make a whole colouring within the limit lose nothing, and are all granted if
+  // they're within its range too.
+  claim every wished: Map<Item, Int> {
+    if @prefers_colouring(wished) and @is_fitted_by(wished, limit) {
+      result is :fitted(found)
+        and found.left_out.is_empty()
+        and (@prefers(found.colours)
+          or (limit is some(most) and any _, colour in wished { colour < 0 or colour >= most }))
+    }
   }
 
   claim if result is :fitted(found) { @is_heeded_by(found.colours) }
@@ -353,6 +373,18 @@ pub spec fn Problem.is_heeded_by(self, colours: Map<Item, Int>) -> Bool {
         or any other, theirs in colours { theirs == wish and @has_conflict(item, other) }
     }
   }
+}
+
+// Whether every item has a preference, and has that colour here.
+pub spec fn Problem.prefers(self, colours: Map<Item, Int>) -> Bool {
+  every item in @items {
+    colours.has(item) and colours.get(item) == @preference_of(item)
+  }
+}
+
+// Whether these are the items' preferred colours, and they solve the problem.
+pub spec fn Problem.prefers_colouring(self, colours: Map<Item, Int>) -> Bool {
+  @prefers(colours) and @is_solved_by(colours)
 }
 
 // Whether no colouring that solves the problem has fewer different colours than this.

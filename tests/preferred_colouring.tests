@@ -2,8 +2,8 @@
 // is in test/large_preferences.stet.
 
 import random
-import ./fit_samples { at_cost_1, fit_in }
-import ./samples { Sample, colouring_in, eight_items, graph_where }
+import ./fit_samples { Priced, at_cost_1, fit_in, randomly_priced }
+import ./samples { Sample, colouring_in, eight_items, graph_where, planted_sample }
 
 const ample = Int.max_value()
 
@@ -47,4 +47,24 @@ test "600 exams keep a working timetable of 36 sittings" {
   problem = exams.preferring(sittings).problem()
   expect colouring_in(problem.solve(each(0, 1000))).colours.values() == sittings
   expect fit_in(problem.fit(limit: 36)).colours.values() == sittings
+}
+
+// A hidden colouring may have gaps and more colours than it needs, and restrictions can keep the
+// quick pass from finding any.
+test "any preferred colouring is kept, unless solving finds one with fewer colours" (seed: u64) {
+  (plain, hidden) = planted_sample(seed, 30)
+  sample = plain.preferring(hidden)
+  count = Set.of(hidden).size
+  for budget in [0, 40, ample] {
+    solved = colouring_in(sample.problem().solve(budget))
+    expect solved.colour_count < count or solved.colours.values() == hidden
+    for limit in [some(count), some(count + 1), none] {
+      priced = Priced { ..randomly_priced(seed, sample), sample, limit }
+      found = fit_in(priced.fit(budget))
+      priced.check(found)
+      expect found.left_out.is_empty()
+      expect found.colours.values() == hidden
+        or hidden.any(colour => limit is some(most) and colour >= most)
+    }
+  }
 }
