@@ -18,6 +18,7 @@ None.
 12. Fitting takes at most twice my budget in steps, and with enough of it reaches a fit marked cheapest, or impossible. If solving with the same budget colours everything within the limit, fitting leaves nothing out.
 13. In any colouring or fit, no coloured item is denied its preferred colour when it's allowed that colour, the answer uses that colour, and none of the items that it conflicts with has it.
 14. With a limit of n, and no restriction that names a colour outside 0 to n - 1, every colour in a fit is from 0 to n - 1, whatever is preferred.
+15. If my preferences are a whole valid colouring, I never get more colours from solving, nor an item left out of a fit whose limit is enough for them. Solving gives exactly that colouring unless it uses fewer colours, and fitting does if they're all from 0 to one below the limit.
 
 ## Other rules
 - The number of colours is the number of different ones, and not the highest. Two items that are fixed to 3 and 900 use two.
@@ -50,7 +51,9 @@ For preferences:
 - An item has no preferred colour until one is set, and setting it again replaces it. It can be any Int, and can't be taken back.
 - An unknown item is refused, and changes nothing. Read back, it has no preference.
 - A preference doesn't change what an item is allowed. One that it isn't allowed is accepted and reads back, but is never granted.
-- Nothing is promised beyond rule 13. A preferred colour that nobody has needn't come into use, no item has to give way to another's wish, and the number of wishes granted needn't be the greatest.
-- Wishes are granted after the items have been coloured, so the orders above say where an item starts, and it may then move to its preferred colour. Of two conflicting items that prefer one colour, either may get it.
+- Nothing is promised beyond rules 13 and 15. A preferred colour that nobody has needn't come into use, no item has to give way to another's wish, and the number of wishes granted needn't be the greatest.
+- With no limit, a fit keeps a preferred colouring whatever its colours are, even negative ones. Where rule 14 forbids some of them, each of those becomes the lowest unused colour, and the others stay.
+- A preferred colouring doesn't narrow solving's search, which may spend steps on colourings that are no better. It only ends the search early if it meets the lower bound.
+- Otherwise, wishes are granted after the items have been coloured, so the orders above say where an item starts, and it may then move to its preferred colour. Of two conflicting items that prefer one colour, either may get it.
 - Granting wishes never adds to a colouring's count or to a fit's cost. It can lower either, by freeing a colour or making room for a left-out item. Where several left-out items could have that room, the dearest needn't get it.
 - "Worse" in rule 4 isn't about wishes, and a bigger budget may grant fewer.

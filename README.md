@@ -133,7 +133,11 @@ latin: 0
 
 `solve` and `fit` both heed preferences, at any budget. A coloured item has its preferred colour whenever it's allowed that colour, some item in the answer has it, and no item that it conflicts with has it.
 
-Nothing more is promised:
+If every item has a preference, and together they make a valid colouring, as last year's timetable might, then at any budget:
+- `solve` gives exactly that colouring, unless it finds one with fewer colours.
+- `fit` leaves nothing out if that colouring has no more colours than the limit. It gives exactly that colouring if they're all from 0 to one below the limit, or there's no limit.
+
+Nothing more is promised, even if just one preference is missing or clashes:
 - A preferred colour that nobody has needn't come into use.
 - No item has to give way to another's wish, so two conflicting items may each keep the colour that the other prefers.
 - The number of wishes granted needn't be the greatest, and a bigger budget may grant fewer. It's spent on fewer colours or a lower cost.
@@ -177,6 +181,7 @@ Everything that's proved holds with or without preferences.
 - If `is_minimal` is true, no colouring has fewer colours. If the answer is `:impossible`, there is no colouring.
 - No colouring has fewer colours than `lower_bound`, and one that has just that many is marked minimal.
 - A problem with no restrictions is always coloured, whatever the budget.
+- If the preferences are a whole valid colouring, the answer is that colouring or has fewer colours.
 - A bigger budget never uses more colours, and never loses a colouring, an `is_minimal` or an `:impossible`.
 
 **Proved of fitting:**
@@ -188,6 +193,7 @@ Everything that's proved holds with or without preferences.
 - If the answer is `:impossible`, there is no fit. With no essential items, `fit` always gives a fit.
 - A bigger budget never gives a higher cost, and never loses a fit, an `is_cheapest` or an `:impossible`.
 - If `solve` colours everything within the limit, `fit` with the same budget leaves nothing out.
+- If the preferences are a whole valid colouring within the limit, nothing is left out. The fit is that colouring, unless one of its colours is outside the limit's range.
 
 **Proved of both:**
 - A coloured item has its preferred colour whenever it's allowed that colour, the answer uses it, and no item that it conflicts with has it.

@@ -225,7 +225,8 @@ pub fn Problem.mark_essential(edit self, item: Item) fails Refusal<Item> {
 }
 
 // Colours the items by DSATUR, and then searches for a better colouring for at most `budget` steps.
-// A step gives one item a colour. With no budget, this is just the quick pass.
+// A step gives one item a colour. With no budget, this is just the quick pass. If the preferences
+// are a colouring themselves, that's the answer unless one with fewer colours is found.
 pub fn Problem.solve(self, budget: Budget = 0) -> Outcome<Item> {
   claim if result is :coloured(found) {
     @is_solved_by(found.colours)
@@ -260,9 +261,10 @@ pub fn Problem.solve(self, budget: Budget = 0) -> Outcome<Item> {
   claim terminates
 
   proof if @rules.are_impossible() { impossible_by_item(self) }
+  proof a_preferred_colouring_by_number(self)
   search = Search.within(@rules, budget) else return :impossible
   proof if search.is_finished() { a_finished_search_is_right(search) }
-  best = search.best else return if search.is_finished() { :impossible } else { :not_found }
+  best = search.answer() else return if search.is_finished() { :impossible } else { :not_found }
   if not @rules.accept(best.colours) { panic("the search broke one of the problem's rules") }
   proof bound_holds_by_item(self, search.lower_bound)
   proof if search.is_finished() { bound_holds_by_item(self, best.colour_count) }
@@ -318,6 +320,7 @@ pub fn Problem.fit(self, budget: Budget = 0, limit: Limit? = none) -> FitOutcome
   terms = Terms(@rules, @stakes, limit)
   fitting = Fitting.within(terms, budget)
   outcome = @outcome_of(fitting)
+  proof a_preferred_colouring_by_number(self)
   proof if fitting.is_impossible() { no_fit_by_item(self, limit, terms) }
   proof if outcome is :fitted(found) and fitting.best is some(best) {
     a_candidate_is_right_by_item(self, limit, terms, best, found.colours)
@@ -611,6 +614,28 @@ proof fn impossible_by_item<Item: Key + Copy + Owned>(problem: Problem<Item>) {
 
   prove every colours: Map<Item, Int> { not problem.is_solved_by(colours) } by {
     prove problem.rules.are_met_by(problem.items.keys().map(item => colours[item]))
+  }
+}
+
+proof fn a_preferred_colouring_by_number<Item: Key + Copy + Owned>(problem: Problem<Item>) {
+  spec numbered = problem.items.keys().map(item => problem.preference_of(item) else 0)
+
+  claim every wished: Map<Item, Int> {
+    if problem.prefers_colouring(wished) {
+      problem.rules.prefer_colouring(numbered)
+        and distinct(numbered).size == distinct(wished.values()).size
+        and every colour in numbered { wished.values().has(colour) }
+    }
+  } by {
+    if problem.prefers_colouring(wished) {
+      prove every number, item in problem.items.keys() { wished.get(item) == numbered[number] }
+      prove problem.numbers(wished, numbered.map(colour => some(colour)))
+      prove problem.rules.are_met_by(numbered)
+      prove every colour in numbered { wished.values().has(colour) }
+      prove every _, colour in wished { numbered.has(colour) }
+      pigeonhole(distinct(numbered), colour => colour, distinct(wished.values()))
+      pigeonhole(distinct(wished.values()), colour => colour, distinct(numbered))
+    }
   }
 }
 

@@ -31,7 +31,7 @@ internal fn Draft.of(terms: Terms, colours: [Int]) -> Draft {
   proved require terms.rules.are_met_by(colours) and distinct(colours).size <= terms.limit
   proved require every colour in colours { terms.is_in_range(colour) }
 
-  claim identical(result.terms, terms) and every given in result.colours { given is not none }
+  claim identical(result.terms, terms) and result.colours == colours.map(colour => some(colour))
   claim never panics
 
   var draft = Draft(terms)

@@ -13,7 +13,7 @@ import ./refill { with_wishes_granted }
 import ./rules { distinct }
 import ./search { Found, Search, after }
 import ./terms { Terms, in_use }
-import ./wishes { denies_no_wish }
+import ./wishes { denies_no_wish, keeps_all }
 
 pub type Fitting {
   pub readonly terms: read Terms,
@@ -41,6 +41,7 @@ pub fn Fitting.within(terms: Terms, budget: Int) -> Fitting {
   claim identical(some(result), Fitting.start(terms).later(budget))
   claim every fewer in 0..=budget { result.is_no_worse_than(Fitting.start(terms).later(fewer)) }
   claim if Search.start(terms.rules) is some(first) { result.matches(after(first, budget)) }
+  claim result.keeps_a_preferred_colouring()
   claim never panics except [too_many_conflicts]
   claim before too_many_conflicts { terms.have_too_many_conflicts() }
 
@@ -52,12 +53,14 @@ pub fn Fitting.within(terms: Terms, budget: Int) -> Fitting {
 // Makes the quick pass.
 pub fn Fitting.start(terms: Terms) -> Fitting {
   claim identical(result.solving, Search.start(terms.rules)) and result.matches(result.solving)
+  claim result.keeps_a_preferred_colouring()
   claim identical(result.terms, terms)
   claim result.best is not none or terms.stakes.any(stake => stake.is_essential)
   claim never panics except [too_many_conflicts]
   claim before too_many_conflicts { terms.have_too_many_conflicts() }
 
   var fitting = Fitting { terms, dolls: Dolls(terms), solving: Search.start(terms.rules) }
+  if fitting.solving is some(search) { fitting.offer(as_fit(terms, search.preferred)) }
   fitting.offer_solution()
   if fitting.is_cheapest() { return fitting }
   fitting.clique_floor = crowds.least_cost(terms)
@@ -144,13 +147,29 @@ fn Fitting.step(edit self) {
 // Offers solving's colouring, if it has found one that's within the limit.
 fn Fitting.offer_solution(edit self) {
   claim @matches(@solving)
+  claim if old @best is some(best) { best.cost > 0 or identical(@best, old @best) }
   claim identical(self, Fitting { ..old self, best: @best }) and @costs_no_more_than(old self)
   claim never panics
 
-  search = @solving else return
-  if search.best is some(found) and found.colour_count <= @terms.limit {
-    @offer(greedy.finish(Draft.of(@terms, @terms.renumbered(found.colours))))
+  if @solving is some(search) { @offer(as_fit(@terms, search.best)) }
+}
+
+// Returns the fit that a colouring makes, if there is one and it's within the limit.
+fn as_fit(terms: Terms, colouring: Found?) -> Candidate? {
+  proved require if colouring is some(found) { terms.rules.are_met_by(found.colours) }
+
+  claim if result is some(fit) { fit.is_right_for(terms) }
+  claim if colouring is some(found) and found.colour_count <= terms.limit {
+    result is some(fit) and fit.stands_for(terms, found.colours)
+  } else {
+    result is none
   }
+
+  claim never panics
+
+  found = try colouring
+  if found.colour_count > terms.limit { return none }
+  greedy.finish(Draft.of(terms, terms.renumbered(found.colours)))
 }
 
 fn Fitting.offer(edit self, take candidate: Candidate?) {
@@ -158,6 +177,11 @@ fn Fitting.offer(edit self, take candidate: Candidate?) {
 
   claim identical(self, Fitting { ..old self, best: @best }) and @costs_no_more_than(old self)
   claim if old candidate is some(found) { @best is some(best) and best.cost <= found.cost }
+  claim if old @best is some(best) {
+    best.cost > 0 or identical(@best, old @best)
+  } else if old candidate is some(found) {
+    @best is some(best) and keeps_all(@terms.rules, best.colours, found.colours)
+  }
 
   fit = take candidate else return
   if @best is some(best) and best.cost <= fit.cost { return }
@@ -179,6 +203,15 @@ pub spec fn Fitting.is_no_worse_than(self, earlier: Fitting?) -> Bool {
 pub spec fn Fitting.matches(self, solving: Search?) -> Bool {
   if solving is some(search) and search.best is some(found) and found.colour_count <= @terms.limit {
     @best is some(best) and best.cost <= 0
+  }
+}
+
+// Whether a colouring that the preferences make is the answer, if it's within the limit.
+pub spec fn Fitting.keeps_a_preferred_colouring(self) -> Bool {
+  every colours: List<Int> {
+    if @terms.rules.prefer_colouring(colours) and distinct(colours).size <= @terms.limit {
+      @best is some(best) and best.stands_for(@terms, colours)
+    }
   }
 }
 

@@ -15,6 +15,15 @@ pub spec fn Candidate.is_right_for(self, terms: Terms) -> Bool {
     and every item, given in @colours { given is not none or terms.shut_out(@colours, item) }
 }
 
+// Whether it leaves nothing out, and has just these colours if they're all in range.
+pub spec fn Candidate.stands_for(self, terms: Terms, colours: [Int]) -> Bool {
+  @cost == 0
+    and @colours.size == colours.size
+    and if every colour in colours { terms.is_in_range(colour) } {
+      every item, colour in colours { @colours[item] == colour }
+    }
+}
+
 // Colours what it can of the items that a draft leaves out, while the others keep their colours.
 // Returns none if an essential item is still left out.
 //
@@ -104,7 +113,7 @@ fn colour_to_free(draft: Draft, item: Size, pinned: Draft) -> Int? {
 // is enough, because placing an item never makes room for another.
 internal fn finish(take draft: Draft) -> Candidate? {
   claim if result is some(found) {
-    found.is_right_for((old draft).terms)
+    found.is_right_for((old draft).terms) and extends(found.colours, old draft.colours)
   } else {
     not (old draft).terms.has_essentials((old draft).colours)
   }

@@ -16,6 +16,7 @@ internal fn with_wishes_granted(terms: Terms, take fit: Candidate) -> Candidate 
 
   claim result.is_right_for(terms) and result.cost <= (old fit).cost
   claim denies_no_wish(terms.rules, result.colours)
+  claim keeps_all(terms.rules, result.colours, (old fit).colours)
   claim never panics
 
   if terms.rules.preferences.is_empty() { return fit }
@@ -37,7 +38,7 @@ fn fill(terms: Terms, edit wishes: Wishes) {
   proved require is_settled(terms, wishes)
 
   claim terms.permit(wishes.colours) and terms.are_in_range(wishes.colours)
-  claim keeps_all(wishes.colours, old wishes.colours)
+  claim keeps_all(terms.rules, wishes.colours, old wishes.colours)
   claim every item, given in wishes.colours {
     given is not none or terms.shut_out(wishes.colours, item)
   }
@@ -48,7 +49,8 @@ fn fill(terms: Terms, edit wishes: Wishes) {
   var waiting = Waiting(terms, wishes.colours)
   proof pigeonhole_in_range(terms.by_worth, item => item, 0, terms.stakes.size)
   for at, item in terms.by_worth {
-    invariant is_settled(terms, wishes) and keeps_all(wishes.colours, old wishes.colours)
+    invariant is_settled(terms, wishes)
+      and keeps_all(terms.rules, wishes.colours, old wishes.colours)
 
     // This is why a new colour need only be offered to the items that are waiting for it.
     invariant waiting.has_all(terms.rules, wishes.colours)
@@ -272,7 +274,7 @@ proof fn no_move_shuts_out(terms: Terms, wishes: Wishes, item: Size) {
 }
 
 proof fn keeping_more_costs_no_more(terms: Terms, more: [Int?], fewer: [Int?]) {
-  require keeps_all(more, fewer)
+  require keeps_all(terms.rules, more, fewer)
 
   claim terms.cost_of(more) <= terms.cost_of(fewer)
 }

@@ -99,6 +99,30 @@ pub fn Rules.accept(self, colours: [Int]) -> Bool {
   @conflicts.all(((low, high)) => colours[low] != colours[high])
 }
 
+// Returns the items' preferred colours, if they all have one and those meet the rules.
+pub fn Rules.preferred_colouring(self) -> List<Int>? {
+  claim if result is some(colours) { @prefer_colouring(colours) }
+  claim every colours: List<Int> {
+    if @prefer_colouring(colours) { result == colours }
+  }
+
+  claim never panics
+
+  var colours = List<Int>()
+  for item in 0..@item_count() {
+    invariant colours.size == item
+      and every at, colour in colours { @preferences.get(at) == colour }
+
+    colours.push(try @preferences.get(item))
+  }
+
+  if @accept(colours) { colours } else { none }
+}
+
+pub spec fn Rules.prefer_colouring(self, colours: [Int]) -> Bool {
+  @are_met_by(colours) and every item, colour in colours { @preferences.get(item) == colour }
+}
+
 // Lists the items that each item conflicts with.
 pub fn Rules.neighbours(self) -> List<List<u32>> {
   claim @has_neighbours(result)

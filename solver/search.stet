@@ -8,6 +8,9 @@
 // The budget decides only when to stop, and never which move comes next. That's why a bigger one
 // can't give a worse answer. It's also why wishes are granted in each colouring as it's found, and
 // not just in the last: that can free a colour, and might free more in an earlier one.
+//
+// If the preferences are a colouring themselves, that's the answer until the search beats it. It
+// doesn't narrow the search, since wishes may bring a colouring with more colours below it.
 
 part proofs/search
 
@@ -22,7 +25,7 @@ import ./moves {
 import ./palette { Palette }
 import ./partial { Partial, blockers_are_the_neighbours_to_blame, too_many_conflicts }
 import ./rules { Rules, count_colours, distinct, only_restrictions_make_it_impossible }
-import ./wishes { denies_no_wish, granted }
+import ./wishes { a_preferred_colouring_denies_no_wish, denies_no_wish, granted }
 
 pub type Search {
   partial: Partial,
@@ -32,6 +35,8 @@ pub type Search {
   // It looks only for colourings with at most this many colours.
   pub readonly limit: Limit,
   pub readonly lower_bound: Size,
+  // The colouring that the preferences make by themselves, if they do.
+  pub readonly preferred: Found?,
   pub readonly best: Found? = none,
   // This is none once nothing better can exist.
   next_move: Move? = none,
@@ -39,6 +44,7 @@ pub type Search {
   claim @blame.earlier_failures.size == @partial.palette.choices.size
   claim @partial.palette.rules.needs_at_least(@lower_bound)
   claim if @best is some(best) { @partial.palette.rules.are_met_by(best.colours) }
+  claim is_preferred_by(@partial.palette.rules, @preferred)
   claim if @wishful_rules is some(rules) {
     identical(rules, @partial.palette.rules)
   } else {
@@ -56,6 +62,10 @@ pub const no_limit = Int.max_value()
 
 pub type Found { pub readonly colours: List<Int>, pub readonly colour_count: Size }
   claim @colour_count == distinct(@colours).size
+
+fn Found.new(take colours: List<Int>) -> Found {
+  Found { colour_count: count_colours(colours), colours }
+}
 
 // Makes the quick pass, and then searches for at most `budget` steps. It returns none if the lower
 // bound shows that there's no colouring to search for.
@@ -108,6 +118,13 @@ pub fn Search.start(rules: Rules, limit: Limit = no_limit) -> Search? {
     partial: Partial(neighbours, palette),
     blame: Blame(rules.item_count()),
     wishful_rules: if rules.preferences.is_empty() { none } else { rules },
+    preferred: rules.preferred_colouring().map(colours => Found(colours)),
+  }
+
+  if search.preferred is some(preferred) and preferred.colour_count == lower_bound {
+    proof a_preferred_colouring_denies_no_wish(rules, preferred.colours)
+    search.best = preferred
+    return search
   }
 
   while search.descent() is some(move) {
@@ -118,6 +135,18 @@ pub fn Search.start(rules: Rules, limit: Limit = no_limit) -> Search? {
 
   search.turn_back()
   search
+}
+
+// The best colouring so far. The preferred one wins a tie.
+pub fn Search.answer(self) -> read Found? {
+  claim if result is some(found) {
+    @rules().are_met_by(found.colours)
+      and denies_no_wish(@rules(), found.colours.map(colour => some(colour)))
+  }
+
+  preferred = @preferred else return @best
+  proof a_preferred_colouring_denies_no_wish(@rules(), preferred.colours)
+  if @best is some(best) and best.colour_count < preferred.colour_count { best } else { preferred }
 }
 
 // Whether nothing better than `best` exists.
@@ -350,6 +379,16 @@ fn Search.blame_obstacles(edit self, item: Size) {
   proof blaming_the_obstacles(old self, self, item)
 }
 
+// Whether this is the colouring that the preferences make, or none if they don't make one.
+pub spec fn is_preferred_by(rules: Rules, preferred: Found?) -> Bool {
+  opaque
+
+  (if preferred is some(found) { rules.prefer_colouring(found.colours) })
+    and every colours: List<Int> {
+      if rules.prefer_colouring(colours) { preferred is some(found) and found.colours == colours }
+    }
+}
+
 pub spec fn Search.rules(self) -> Rules { @partial.palette.rules }
 
 // Whether all that the search has passed over is hopeless.
@@ -375,6 +414,7 @@ pub spec fn Search.has_the_problem_of(self, earlier: Search) -> Bool {
   identical(@rules(), earlier.rules())
     and @limit == earlier.limit
     and @lower_bound == earlier.lower_bound
+    and identical(@preferred, earlier.preferred)
 }
 
 // Whether a search has a colouring that's as good as the earlier one's, and is unchanged if that

@@ -15,6 +15,7 @@ spec fn Search.has_the_goal_of(self, earlier: Search) -> Bool {
     and identical(@best, earlier.best)
     and @limit == earlier.limit
     and @lower_bound == earlier.lower_bound
+    and identical(@preferred, earlier.preferred)
 }
 
 // The depths of the moves that are blamed now.
