@@ -1,4 +1,5 @@
 import random
+import ./fit_samples { Priced, at_cost_1 }
 import ./samples { Sample, clique, colouring_in, cycle, graph_where, mycielski, queens }
 
 fn lower_bound(sample: Sample) -> Int { colouring_in(sample.problem().solve()).lower_bound }
@@ -48,4 +49,39 @@ test "a clique with more items than colours is impossible with no search" {
   }
 
   expect sample.problem().solve() is :impossible
+}
+
+fn numbers(count: Int) -> List<Int> { List.filled_by(count, at => Int(at)) }
+
+// Fourteen items that all conflict, of which the last few may have 24 colours and the others 12.
+// Twelve more have no conflicts, and are fixed to those 12.
+fn crowded_clique(roomy_count: Int) -> Sample {
+  var sample = Sample { ..clique(14), size: 26 }
+  for item in 0..14 {
+    sample.restrictions.push((item, numbers(if item < 14 - roomy_count { 12 } else { 24 })))
+  }
+
+  for colour in 0..12 { sample.restrictions.push((14 + colour, [colour])) }
+  sample
+}
+
+fn Sample.reversed(self) -> Sample {
+  last = @size - 1
+  Sample {
+    size: @size,
+    conflicts: @conflicts.map(((a, b)) => (last - a, last - b)),
+    restrictions: @restrictions.map(((item, list)) => (last - item, list)),
+  }
+}
+
+test "unrelated fixed items don't hide that part of a clique is short of colours" {
+  sample = each(crowded_clique(1), crowded_clique(1).reversed())
+  budget = each(0, Int.max_value())
+  expect sample.problem().solve(budget) is :impossible
+  expect Priced { ..at_cost_1(sample, none), essential: numbers(26) }.fit(budget) is :impossible
+}
+
+test "a clique with just enough colours isn't called impossible" {
+  found = colouring_in(crowded_clique(2).problem().solve(each(0, Int.max_value())))
+  expect found.colour_count == 14 and found.is_minimal
 }
