@@ -85,3 +85,25 @@ test "a clique with just enough colours isn't called impossible" {
   found = colouring_in(crowded_clique(2).problem().solve(each(0, Int.max_value())))
   expect found.colour_count == 14 and found.is_minimal
 }
+
+// Some of the clique's items share one colour too few, and the others have longer lists. Items with
+// no conflicts tell the colours apart, so that the search can't treat them as interchangeable.
+test "a shortage among a clique's shortest lists is impossible with no search" (seed: u64) {
+  var rng = random.new(seed), colours = numbers(40).map(at => 3 * at - 20)
+  rng.shuffle(edit colours)
+  (scarce, roomy_count) = (colours[..rng.between(2, 15)], rng.between(0, 5))
+  var lists = List.filled_by(
+    scarce.size + 1,
+    _ => rng.sample(scarce, rng.between(scarce.size - 1, scarce.size)),
+  )
+  for _ in 0..roomy_count { lists.push(copy colours[..rng.between(scarce.size + 1, 40)]) }
+  rng.shuffle(edit lists)
+  var sample = clique(lists.size)
+  for item, list in lists { sample.restrictions.push((item, list)) }
+  for colour in rng.sample(colours, rng.between(20, 40)) {
+    fixed = Sample { size: 1, restrictions: [(0, [colour])] }
+    sample = if rng.chance(0.5) { sample.beside(fixed) } else { fixed.beside(sample) }
+  }
+
+  expect sample.problem().solve() is :impossible
+}
