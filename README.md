@@ -53,6 +53,8 @@ Naming an unknown item, making an item conflict with itself, or giving a cost ou
 - `:not_found`: the budget ran out first, and a colouring may exist. This only happens when items are restricted.
 - `:impossible`: there is no colouring.
 
+One kind of shortage is spotted with no search. `solve` takes a clique of restricted items, which all conflict with each other, and goes through it from the shortest list of colours to the longest. If the items so far ever outnumber their colours, the problem is impossible. It tries just one clique for each set of items that shared colours link, the largest that it finds. So a shortage in another clique, or one that doesn't show in that order, is left to the search, and can take exponential time.
+
 ## Fitting
 Here a loop has more live values than the machine has registers, so some have to be spilled:
 
@@ -207,7 +209,7 @@ Everything that's proved holds with or without preferences.
 **Only tested:**
 - That a big enough budget always reaches `is_minimal` or `:impossible`. The answers are compared with two exact models, on every problem of three items and three colours, and on random ones of up to 18 items and 24 named colours. Some smaller ones are set beside 62 fixed items. The search is also tried on graphs with published answers, and on problems with a hidden colouring.
 - That the quick pass is DSATUR, in the order and with the ties that NOTES.md gives. Each item's colour is compared with a plain version's.
-- That the search keeps to its budget, that the same calls give the same answer, and how good the bound is.
+- That the search keeps to its budget, that the same calls give the same answer, how good the bound is, and which shortages are spotted with no search.
 - That a big enough budget always reaches `is_cheapest` or `:impossible`. Fits are compared with a model that tries every set of items, on random problems of up to 11 items and 12 named colours.
 - That fitting's quick pass prefers to leave cheap items out, and that the same calls give the same fit. That `fit` keeps to its budget is tried on just two small problems.
 - The time and memory of fitting's quick pass, on chains of random patterns. test/large_fit.stet checks its answers on 200,000 items.

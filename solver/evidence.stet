@@ -45,20 +45,27 @@ internal fn disjoint_cliques_bound(rules: Rules, cliques: [List<Size>]) -> Size 
   items.size
 }
 
-// Whether these items are a clique with fewer colours between them than there are items.
+// Whether these items are a clique in which those with the shortest lists have fewer colours
+// between them than there are of them. The whole clique may have plenty, thanks to one long list.
 internal fn is_short_of_colours(rules: Rules, clique: [Size]) -> Bool {
   proved require every item in clique { item < rules.choices.size }
 
   claim if result { rules.are_impossible() }
   claim never panics
 
-  allowed = colours_allowed(rules, clique) else return false
-  if allowed.size >= clique.size or not is_clique(rules, clique) { return false }
-  prove every colours: List<Int> { not rules.are_met_by(colours) } by {
-    if rules.are_met_by(colours) { pigeonhole(clique, item => colours[item], allowed.keys()) }
+  items = clique.sorted_by(item => rules.choices[item]?.size else Int.max_value())
+  var allowed = Set<Int>()
+  for at, item in items {
+    invariant are_confined(rules, items[..at], allowed)
+
+    allowed.add_all(rules.choices[item] else return false)
+    if allowed.size <= at {
+      proof too_few_colours_are_impossible(rules, items[..at + 1], allowed)
+      return is_clique(rules, items[..at + 1])
+    }
   }
 
-  true
+  false
 }
 
 fn is_clique(rules: Rules, items: [Size]) -> Bool {
@@ -140,5 +147,20 @@ proof fn each_needs_a_colour(rules: Rules, items: [Size]) {
     if rules.are_met_by(colours) { distinct(colours).size >= items.size }
   } by {
     pigeonhole(items, item => colours[item], distinct(colours))
+  }
+}
+
+proof fn too_few_colours_are_impossible(rules: Rules, items: [Size], allowed: Set<Int>) {
+  require are_confined(rules, items, allowed), allowed.size < items.size
+
+  claim if must_all_differ(rules, items) { rules.are_impossible() }
+
+  prove every colours: List<Int> {
+    not (must_all_differ(rules, items) and rules.are_met_by(colours))
+  } by {
+    if must_all_differ(rules, items) and rules.are_met_by(colours) {
+      prove every item in items { rules.allows(item, colours[item]) }
+      pigeonhole(items, item => colours[item], allowed.keys())
+    }
   }
 }
