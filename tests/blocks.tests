@@ -1,6 +1,7 @@
 // Checks that blocks with no conflicts between them don't multiply each other's search in fitting.
 
-import colouring { FitOutcome }
+import colouring { FitOutcome, Limit }
+import random
 import tasks
 import ./fit_samples { Priced, at_cost_1, fit_in }
 import ./samples { Sample, clique, cycle, graph_where }
@@ -56,4 +57,60 @@ test "a hundred cliques or rings, each with a fixed item, lose one item each" {
   found = fit_in(priced.fit_to_the_end())
   priced.check(found)
   expect found.cost == 100 and found.is_cheapest
+}
+
+// The same problem, with its items added in a random order.
+fn Priced.shuffled(self, edit rng: random.Rng) -> Priced {
+  var places = List.filled_by(@sample.size, item => Int(item)), costs = copy @costs
+  rng.shuffle(edit places)
+  for item, place in places { costs[place] = @costs[item] }
+  sample = Sample {
+    size: @sample.size,
+    conflicts: @sample.conflicts.map(((a, b)) => (places[a], places[b])),
+    restrictions: @sample.restrictions.map(((item, list)) => (places[item], list)),
+  }
+
+  Priced { sample, costs, essential: @essential.map(item => places[item]), limit: @limit }
+}
+
+// Up to seven items, whose restrictions name only colours from 0 up to `colour_count`.
+fn random_block(edit rng: random.Rng, colour_count: Int, limit: Limit?) -> Priced {
+  density = 0.4 + 0.5 * rng.float()
+  var block = at_cost_1(graph_where(rng.between(1, 7), (_, _) => rng.chance(density)), limit)
+  colours = List.filled_by(colour_count, at => Int(at))
+  (restricted_share, essential_share) = (rng.float(), [0.0, 0.3, 1.0][rng.below(3)])
+  for item in 0..block.sample.size {
+    block.costs[item] = rng.between(1, 20)
+    if rng.chance(essential_share) { block.essential.push(item) }
+    if rng.chance(restricted_share) {
+      block.sample.restrictions.push((item, rng.sample(colours, rng.between(1, colour_count))))
+    }
+  }
+
+  block
+}
+
+test "any small blocks promptly reach the sum of their least costs" (seed: u64) {
+  set_time_limit(120s)
+  var rng = random.new(seed), blocks = List<Priced>(), total = 0, hopeless: Priced? = none
+  colour_count = rng.between(1, 4)
+  limit = if rng.chance(0.2) { none } else { Limit.of(colour_count) }
+  while blocks.size < 30 {
+    block = random_block(edit rng, colour_count, limit)
+    if block.least_cost() is some(cost) {
+      blocks.push(block)
+      total += cost
+    } else {
+      hopeless = block
+    }
+  }
+
+  var priced = side_by_side(blocks).shuffled(edit rng)
+  if rng.chance(0.3) { priced.sample = priced.sample.with_preferences(seed) }
+  found = fit_in(priced.fit_to_the_end())
+  priced.check(found)
+  expect found.cost == total and found.is_cheapest
+  if hopeless is some(block) {
+    expect priced.beside(block).shuffled(edit rng).fit_to_the_end() is :impossible
+  }
 }
