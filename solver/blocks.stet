@@ -70,6 +70,20 @@ fn link_items(rules: Rules) -> List<Size> {
   linked.labels(rules.item_count())
 }
 
+// The cost of the block's items that these colours, for the whole problem, leave out.
+internal fn Block.cost_in(self, colours: [Int?]) -> Int {
+  proved require every item in @items { item < colours.size }
+
+  claim never panics
+
+  var cost = 0
+  for at, item in @items {
+    if colours[item] is none { cost += @stakes[at].cost }
+  }
+
+  cost
+}
+
 // Returns the terms for fitting each block by itself.
 pub fn terms_of(blocks: [Block]) -> List<Terms> {
   claim result.size == blocks.size and every at, block in blocks { block.has_terms(result[at]) }

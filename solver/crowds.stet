@@ -9,7 +9,7 @@ import ./terms { Stake, Terms, a_part_costs_no_more, in_use, keeps, max_cost }
 
 // A clique's items tend to be together in `by_conflicts`, so this cuts that order into cliques.
 pub fn least_cost(terms: Terms) -> Int {
-  claim terms.cost_at_least(result)
+  claim terms.cost_at_least(result) and result <= terms.stakes.size * max_cost
   claim never panics
 
   order = terms.by_conflicts

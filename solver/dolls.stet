@@ -67,7 +67,7 @@ pub fn Dolls.terms(self) -> read Terms { @kept.draft.terms }
 
 // No fit costs less than this.
 pub fn Dolls.floor(self) -> Int {
-  claim result >= 0 and @terms().cost_at_least(result)
+  claim 0 <= result <= @terms().stakes.size * max_cost and @terms().cost_at_least(result)
 
   proof a_part_costs_no_more(@terms(), @order[..@floors.size - 1], @floors[@floors.size - 1])
   @floors[@floors.size - 1]

@@ -24,23 +24,22 @@ pub fn Draft.new(terms: Terms) -> Draft {
   Draft { terms, colours: List<Int?>.filled(terms.item_count(), none) }
 }
 
-// Starts with a colouring of all the items.
-internal fn Draft.of(terms: Terms, colours: [Int]) -> Draft {
+// Starts with these colours.
+internal fn Draft.of(terms: Terms, colours: [Int?]) -> Draft {
   from terms
 
-  proved require terms.rules.are_met_by(colours) and distinct(colours).size <= terms.limit
-  proved require every colour in colours { terms.is_in_range(colour) }
+  proved require terms.permit(colours) and terms.are_in_range(colours)
 
-  claim identical(result.terms, terms) and result.colours == colours.map(colour => some(colour))
+  claim identical(result.terms, terms) and result.colours == colours
   claim never panics
 
   var draft = Draft(terms)
-  for item, colour in colours {
+  for item, wanted in colours {
     invariant every other, given in draft.colours {
-      given == if other < item { some(colours[other]) } else { none }
+      given == if other < item { colours[other] } else { none }
     }
 
-    draft.put(item, colour, proof_only(distinct(colours)))
+    if wanted is some(colour) { draft.put(item, colour, proof_only(in_use(colours))) }
   }
 
   draft

@@ -169,7 +169,10 @@ fn as_fit(terms: Terms, colouring: Found?) -> Candidate? {
 
   found = try colouring
   if found.colour_count > terms.limit { return none }
-  greedy.finish(Draft.of(terms, terms.renumbered(found.colours)))
+  numbers = terms.renumbered(found.colours)
+  colours = numbers.map(colour => some(colour))
+  proof pigeonhole(in_use(colours), colour => colour, distinct(numbers))
+  greedy.finish(Draft.of(terms, colours))
 }
 
 fn Fitting.offer(edit self, take candidate: Candidate?) {

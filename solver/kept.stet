@@ -145,7 +145,7 @@ proof fn a_part_can_be_too_many(terms: Terms, items: [Size], part: Rules) {
   }
 }
 
-proof fn a_part_has_no_more_conflicts(terms: Terms, items: [Size], part: Rules) {
+pub proof fn a_part_has_no_more_conflicts(terms: Terms, items: [Size], part: Rules) {
   require part.are_part_of(terms.rules, items), items.all_distinct(item => item)
 
   claim every lists: List<List<u32>> {

@@ -229,7 +229,7 @@ pub spec fn extends(more: [Int?], fewer: [Int?]) -> Bool {
 pub spec fn in_use(colours: [Int?]) -> [Int] {
   opaque
 
-  claim result.all_distinct(colour => colour)
+  claim result.size <= colours.size and result.all_distinct(colour => colour)
   claim every colour in result {
     any given in colours { given is some(held) and held == colour }
   }

@@ -1,0 +1,195 @@
+// Finds the least cost a block at a time, so that the blocks' searches add up and don't multiply.
+//
+// Each block has its own Dolls, and they take a step each in turn, so a hard one holds up no other.
+// Putting their fits together takes time in proportion to the whole problem, so that's only done at
+// the end of a *round*, which has up to a step for each item.
+
+part proofs/block_search
+
+import ./blocks { Block, are_blocks_of }
+import ./crowds
+import ./dolls { Dolls }
+import ./draft { Draft }
+import ./greedy { Candidate }
+import ./kept { a_part_has_no_more_conflicts }
+import ./partial { too_many_conflicts }
+import ./terms { Terms, a_part_costs_no_more, in_use, keeps, max_cost }
+
+pub type BlockSearch {
+  pub readonly terms: read Terms,
+  blocks: [Block],
+  // There's one of these for each block.
+  parts: List<Part>,
+  // Each block's cheapest colours so far.
+  colours: List<Int?>,
+  // The parts that are waiting for a step in this round.
+  turns: Deque<Size>,
+  steps_left: Size = 0,
+  // What the rounds so far have shown. No fit costs less than the floor.
+  pub readonly floor: Int = 0,
+  pub readonly is_impossible: Bool = false,
+}
+  claim are_blocks_of(@terms, @blocks) and are_parts_for(@blocks, @parts)
+  claim @terms.rules.permit(@colours) and @terms.are_in_range(@colours)
+  claim every at in @turns { at < @parts.size }
+  claim @terms.cost_at_least(@floor) and (@terms.are_impossible() or not @is_impossible)
+
+// The search of one block. Its cost is none until the block's essential items have been placed.
+type Part { dolls: Dolls, clique_floor: Int, cost: Int? }
+
+// Starts from the quick pass's fit. If that found none, each block gets a quick pass of its own.
+internal fn BlockSearch.new(
+  terms: Terms,
+  blocks: [Block],
+  block_terms: [Terms],
+  quick: Candidate?,
+) -> BlockSearch {
+  from terms, blocks, block_terms
+
+  proved require are_blocks_of(terms, blocks) and block_terms.size == blocks.size
+  proved require every at, block in blocks { block.has_terms(block_terms[at]) }
+  proved require if quick is some(fit) { fit.is_right_for(terms) }
+
+  claim identical(result.terms, terms) and result.floor == 0 and not result.is_impossible
+  claim never panics except [too_many_conflicts]
+  claim before too_many_conflicts { terms.have_too_many_conflicts() }
+
+  var colours = if quick is some(fit) {
+    copy fit.colours
+  } else {
+    List<Int?>.filled(terms.item_count(), none)
+  }
+
+  var parts = List<Part>()
+  for at, block in blocks {
+    invariant are_parts_for(blocks[..at], parts)
+    invariant terms.rules.permit(colours) and terms.are_in_range(colours)
+
+    own = block_terms[at]
+    var part = Part { dolls: Dolls(own), clique_floor: crowds.least_cost(own), cost: none }
+    proof a_block_has_no_more_conflicts(terms, block, own)
+    if quick is not none {
+      part.cost = block.cost_in(colours)
+    } else if part.dolls.start() is some(found) {
+      part.cost = found.cost
+      put_block(proof_only(terms), block, proof_only(own), found, edit colours)
+    }
+
+    parts.push(part)
+  }
+
+  BlockSearch { turns: turns_for(parts), terms, blocks, parts, colours }
+}
+
+// Takes one step, and returns a fit if that ends a round and all the essential items are placed.
+internal fn BlockSearch.step(edit self) -> Candidate? {
+  claim identical(@terms, old @terms)
+  claim if result is some(found) { found.is_right_for(@terms) }
+  claim never panics except [too_many_conflicts]
+  claim before too_many_conflicts { (old @terms).have_too_many_conflicts() }
+
+  if @turns.pop_front() is some(at) { @step_block(at) }
+  if @steps_left > 0 and not @turns.is_empty() {
+    @steps_left -= 1
+    return none
+  }
+
+  @steps_left = @terms.item_count()
+  @turns = turns_for(@parts)
+  @add_up_floors()
+  proof blocks_keep_the_limit(@terms, @colours)
+  greedy.finish(Draft.of(@terms, @colours))
+}
+
+fn BlockSearch.step_block(edit self, at: Size) {
+  proved require at < @parts.size
+
+  claim identical(@terms, old @terms)
+  claim never panics except [too_many_conflicts]
+  claim before too_many_conflicts { (old @terms).have_too_many_conflicts() }
+
+  spec own = @parts[at].dolls.terms()
+  proof a_block_has_no_more_conflicts(@terms, @blocks[at], own)
+  edit part = @parts[at]
+  if part.dolls.step() is some(found) and not (part.cost is some(cost) and cost <= found.cost) {
+    put_block(proof_only(@terms), @blocks[at], proof_only(own), found, edit @colours)
+
+    // A block's first fit ends its turns, until the others have one too.
+    if replace(edit part.cost, found.cost) is none { return }
+  }
+
+  if not part.is_finished() { @turns.push_back(at) }
+}
+
+fn BlockSearch.add_up_floors(edit self) {
+  claim identical(self, BlockSearch { ..old self, floor: @floor, is_impossible: @is_impossible })
+  claim never panics
+
+  var total = 0, is_impossible = false
+  spec var counted = List<Size>()
+  for at, part in @parts {
+    invariant counted.all_distinct(item => item) and every item in counted {
+      item < @terms.stakes.size
+        and every later in at..@blocks.size { not @blocks[later].items.has(item) }
+    }
+
+    invariant 0 <= total <= counted.size * max_cost and @terms.lose_at_least(counted, total)
+    invariant @terms.are_impossible() or not is_impossible
+
+    proof a_fit_has_one_for_each_block(@terms, @blocks[at], part.dolls.terms(), part.floor())
+    spec counted = counted + @blocks[at].items
+    proof pigeonhole_in_range(counted, item => item, 0, @terms.stakes.size)
+    total += part.floor()
+    if part.dolls.is_impossible() { is_impossible = true }
+  }
+
+  proof a_part_costs_no_more(@terms, counted, total)
+  (@floor, @is_impossible) = (total, is_impossible)
+}
+
+// There's no whole fit until every block has one, so those that don't come first.
+fn turns_for(parts: [Part]) -> Deque<Size> {
+  claim every at in result { at < parts.size }
+  claim never panics
+
+  all_have_fits = parts.all(part => part.cost is not none)
+  var turns = Deque<Size>()
+  for at, part in parts {
+    if (all_have_fits or part.cost is none) and not part.is_finished() { turns.push_back(at) }
+  }
+
+  turns
+}
+
+fn Part.floor(self) -> Int { max(@clique_floor, @dolls.floor()) }
+
+fn Part.is_finished(self) -> Bool {
+  @dolls.is_impossible() or (@cost is some(cost) and cost <= @floor())
+}
+
+// Replaces a block's colours with those of a fit for that block alone.
+fn put_block(
+  whole: ProofOnly<Terms>,
+  block: Block,
+  own: ProofOnly<Terms>,
+  fit: Candidate,
+  edit colours: List<Int?>,
+) {
+  proved require block.is_block_of(whole) and block.has_terms(own) and fit.is_right_for(own)
+  proved require whole.rules.permit(colours) and whole.are_in_range(colours)
+
+  claim whole.rules.permit(colours) and whole.are_in_range(colours)
+  claim never panics
+
+  for at, item in block.items {
+    invariant colours.size == old colours.size
+    invariant every done in 0..at { colours[block.items[done]] == fit.colours[done] }
+    invariant every other, given in colours {
+      block.items.has(other) or given == (old colours)[other]
+    }
+
+    colours[item] = fit.colours[at]
+  }
+
+  proof a_block_disturbs_no_other(whole, block, own, fit.colours, old colours, colours)
+}
