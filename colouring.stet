@@ -5,7 +5,7 @@ pub module
 
 part solver/proofs/fit_by_item
 
-import ./solver/fitting { Fitting }
+import ./solver/fitting { Verdict }
 import ./solver/greedy { Candidate }
 import ./solver/partial { too_many_conflicts }
 import ./solver/rules { Rules, count_colours, distinct }
@@ -318,11 +318,11 @@ pub fn Problem.fit(self, budget: Budget = 0, limit: Limit? = none) -> FitOutcome
   claim terminates
 
   terms = Terms(@rules, @stakes, limit)
-  fitting = Fitting.within(terms, budget)
-  outcome = @outcome_of(fitting)
+  verdict = fitting.within(terms, budget)
+  outcome = @outcome_of(verdict)
   proof a_preferred_colouring_by_number(self)
-  proof if fitting.is_impossible() { no_fit_by_item(self, limit, terms) }
-  proof if outcome is :fitted(found) and fitting.best is some(best) {
+  proof if verdict.is_impossible { no_fit_by_item(self, limit, terms) }
+  proof if outcome is :fitted(found) and verdict.best is some(best) {
     a_candidate_is_right_by_item(self, limit, terms, best, found.colours)
     each_loss_costs_something(self, found.colours)
     wishes_are_heeded_by_item(self, found.colours, best.colours)
@@ -331,30 +331,30 @@ pub fn Problem.fit(self, budget: Budget = 0, limit: Limit? = none) -> FitOutcome
   outcome
 }
 
-fn Problem.outcome_of(self, fitting: Fitting) -> FitOutcome<Item> {
-  require fitting.terms.stakes.size == @items.size
+fn Problem.outcome_of(self, verdict: Verdict) -> FitOutcome<Item> {
+  require if verdict.best is some(best) { best.colours.size == @items.size }
 
   claim match result {
-    :fitted(found) => fitting.best is some(best)
+    :fitted(found) => verdict.best is some(best)
       and @numbers(found.colours, best.colours)
       and found.cost == best.cost
-      and found.is_cheapest == fitting.is_cheapest()
+      and found.is_cheapest == verdict.is_cheapest
       and found.colour_count == distinct(found.colours.values()).size
       and @is_split_into(found.colours, found.left_out)
-    :not_found => fitting.best is none and not fitting.is_impossible()
-    :impossible => fitting.best is none and fitting.is_impossible()
+    :not_found => verdict.best is none and not verdict.is_impossible
+    :impossible => verdict.best is none and verdict.is_impossible
   }
 
   claim never panics
 
-  best = fitting.best else return if fitting.is_impossible() { :impossible } else { :not_found }
+  best = verdict.best else return if verdict.is_impossible { :impossible } else { :not_found }
   (colours, left_out) = @split(best.colours)
   :fitted(Fit {
     colour_count: count_colours(colours.values()),
     colours,
     left_out,
     cost: best.cost,
-    is_cheapest: fitting.is_cheapest(),
+    is_cheapest: verdict.is_cheapest,
   })
 }
 
@@ -579,6 +579,8 @@ pub proof fn a_bigger_budget_fits_no_worse<Item: Key + Copy + Owned>(
       and problem.fit(bigger, limit) returns later {
     later.is_no_worse_than(earlier)
   }
+
+  fitting.more_steps_fit_no_worse(Terms(problem.rules, problem.stakes, limit), smaller, bigger)
 }
 
 pub proof fn what_solving_colours_is_all_kept<Item: Key + Copy + Owned>(

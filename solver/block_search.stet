@@ -32,7 +32,8 @@ pub type BlockSearch {
   claim are_blocks_of(@terms, @blocks) and are_parts_for(@blocks, @parts)
   claim @terms.rules.permit(@colours) and @terms.are_in_range(@colours)
   claim every at in @turns { at < @parts.size }
-  claim @terms.cost_at_least(@floor) and (@terms.are_impossible() or not @is_impossible)
+  claim @floor >= 0 and @terms.cost_at_least(@floor)
+  claim if @is_impossible { @terms.are_impossible() }
 
 // The search of one block. Its cost is none until the block's essential items have been placed.
 type Part { dolls: Dolls, clique_floor: Int, cost: Int? }

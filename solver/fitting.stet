@@ -1,9 +1,12 @@
-// Looks for the cheapest fit, by two searches side by side. One is for the least cost. The other is
-// the one that solving would make, so that nothing is left out whenever that keeps to the limit.
+// Looks for the cheapest fit, by two searches side by side. One is for the least cost, a block at a
+// time if the problem splits into them. The other is the one that solving would make, so that
+// nothing is left out whenever that keeps to the limit.
 //
 // The budget decides only when to stop, and never what comes next. That's why a bigger one can't
 // give a worse answer.
 
+import ./block_search { BlockSearch }
+import ./blocks { Block, are_blocks_of, split, terms_of }
 import ./crowds
 import ./dolls { Dolls }
 import ./draft { Draft }
@@ -15,16 +18,22 @@ import ./search { Found, Search, after }
 import ./terms { Terms, in_use }
 import ./wishes { denies_no_wish, keeps_all }
 
-pub type Fitting {
-  pub readonly terms: read Terms,
-  pub readonly best: Candidate? = none,
+// What a fitting had found and shown when it stopped.
+pub data Verdict { best: Candidate?, is_cheapest: Bool, is_impossible: Bool }
+
+type Fitting {
+  terms: read Terms,
+  best: Candidate? = none,
   dolls: Dolls,
+  // If there's one of these, it searches in place of the dolls.
+  by_block: BlockSearch? = none,
   // What the problem's cliques alone show that a fit has to cost.
   clique_floor: Int = 0,
   // This is none if solving's lower bound shows that there's no colouring.
   solving: Search?,
 }
   claim identical(@dolls.terms(), @terms) and @terms.cost_at_least(@clique_floor)
+  claim if @by_block is some(search) { identical(search.terms, @terms) }
   claim if @best is some(best) {
     best.is_right_for(@terms) and denies_no_wish(@terms.rules, best.colours)
   }
@@ -33,27 +42,40 @@ pub type Fitting {
   }
 
 // Makes the quick pass, and then takes at most `budget` steps of each search.
-pub fn Fitting.within(terms: Terms, budget: Int) -> Fitting {
+pub fn within(terms: Terms, budget: Int) -> Verdict {
   require budget >= 0
 
-  claim identical(result.terms, terms)
-  claim result.best is not none or terms.stakes.any(stake => stake.is_essential)
-  claim identical(some(result), Fitting.start(terms).later(budget))
-  claim every fewer in 0..=budget { result.is_no_worse_than(Fitting.start(terms).later(fewer)) }
-  claim if Search.start(terms.rules) is some(first) { result.matches(after(first, budget)) }
-  claim result.keeps_a_preferred_colouring()
+  claim if result.best is some(best) {
+    best.is_right_for(terms)
+      and denies_no_wish(terms.rules, best.colours)
+      and if result.is_cheapest { terms.cost_at_least(best.cost) } else { best.cost > 0 }
+  } else {
+    terms.stakes.any(stake => stake.is_essential)
+  }
+
+  claim if result.is_impossible { terms.are_impossible() }
+  claim keeps_a_preferred_colouring(terms, result.best)
+  claim if Search.start(terms.rules) is some(first) {
+    matches(terms, result.best, after(first, budget))
+  }
+
   claim never panics except [too_many_conflicts]
   claim before too_many_conflicts { terms.have_too_many_conflicts() }
 
-  var fitting = Fitting.start(terms)
+  quick = Fitting.start(terms)
+
+  // Splitting the problem would slow the quick pass, and is no use without steps.
+  blocks = if budget == 0 or quick.is_finished() { [] } else { quick.open_blocks() }
+  block_terms = terms_of(blocks)
+  var fitting = quick.with_blocks(blocks, block_terms)
   fitting.run(budget)
-  fitting
+  fitting.verdict()
 }
 
 // Makes the quick pass.
-pub fn Fitting.start(terms: Terms) -> Fitting {
+fn Fitting.start(terms: Terms) -> Fitting {
   claim identical(result.solving, Search.start(terms.rules)) and result.matches(result.solving)
-  claim result.keeps_a_preferred_colouring()
+  claim keeps_a_preferred_colouring(terms, result.best)
   claim identical(result.terms, terms)
   claim result.best is not none or terms.stakes.any(stake => stake.is_essential)
   claim never panics except [too_many_conflicts]
@@ -75,8 +97,36 @@ pub fn Fitting.start(terms: Terms) -> Fitting {
   fitting
 }
 
+// Returns the blocks to search one by one, or no blocks if the problem can't be split.
+fn Fitting.open_blocks(self) -> List<Block> {
+  claim result.is_empty() or are_blocks_of(@terms, result)
+  claim never panics
+
+  best = @best else return split(@terms, List<Int?>.filled(@terms.item_count(), none))
+  split(@terms, best.colours)
+}
+
+// Has the search go by these blocks, if there are any. It only borrows them and their terms.
+fn Fitting.with_blocks(take self, blocks: [Block], block_terms: [Terms]) -> Fitting {
+  proved require blocks.is_empty() or are_blocks_of(@terms, blocks)
+  proved require block_terms.size == blocks.size
+    and every at, block in blocks { block.has_terms(block_terms[at]) }
+
+  claim identical(result, Fitting { ..old self, by_block: result.by_block })
+  claim if blocks.is_empty() { identical(result, old self) }
+  claim never panics except [too_many_conflicts]
+  claim before too_many_conflicts { (old @terms).have_too_many_conflicts() }
+
+  if not blocks.is_empty() { @by_block = BlockSearch(@terms, blocks, block_terms, @best) }
+  self
+}
+
+fn Fitting.verdict(take self) -> Verdict {
+  Verdict { is_cheapest: @is_cheapest(), is_impossible: @is_impossible(), best: take @best }
+}
+
 // Whether no fit costs less than `best`.
-pub fn Fitting.is_cheapest(self) -> Bool {
+fn Fitting.is_cheapest(self) -> Bool {
   claim if @best is some(best) {
     if result { @terms.cost_at_least(best.cost) } else { best.cost > 0 }
   }
@@ -85,10 +135,12 @@ pub fn Fitting.is_cheapest(self) -> Bool {
 }
 
 // Whether it has shown that there's no fit.
-pub fn Fitting.is_impossible(self) -> Bool { @dolls.is_impossible() }
+fn Fitting.is_impossible(self) -> Bool {
+  @dolls.is_impossible() or (@by_block is some(search) and search.is_impossible)
+}
 
 // No fit costs less than this.
-fn Fitting.floor(self) -> Int { max(@clique_floor, @dolls.floor()) }
+fn Fitting.floor(self) -> Int { max(@clique_floor, @by_block?.floor else @dolls.floor()) }
 
 fn Fitting.is_finished(self) -> Bool { @is_cheapest() or @is_impossible() }
 
@@ -136,7 +188,7 @@ fn Fitting.step(edit self) {
   claim never panics except [too_many_conflicts]
   claim before too_many_conflicts { (old @terms).have_too_many_conflicts() }
 
-  @offer(@dolls.step())
+  @offer(if edit @by_block is some(search) { search.step() } else { @dolls.step() })
 
   // Solving can't help once something has to be left out.
   if @floor() > 0 { return }
@@ -191,35 +243,37 @@ fn Fitting.offer(edit self, take candidate: Candidate?) {
   @best = with_wishes_granted(@terms, fit)
 }
 
-pub spec fn Fitting.costs_no_more_than(self, earlier: Fitting) -> Bool {
+spec fn Fitting.costs_no_more_than(self, earlier: Fitting) -> Bool {
   before = earlier.best else return true
   @best is some(best) and best.cost <= before.cost
 }
 
 // Whether it keeps all that an earlier one had found or shown.
-pub spec fn Fitting.is_no_worse_than(self, earlier: Fitting?) -> Bool {
+spec fn Fitting.is_no_worse_than(self, earlier: Fitting?) -> Bool {
   before = earlier else return false
   if before.is_finished() { identical(self, before) } else { @costs_no_more_than(before) }
 }
 
+spec fn Fitting.matches(self, solving: Search?) -> Bool { matches(@terms, @best, solving) }
+
 // Whether nothing is left out, if this search has a colouring within the limit.
-pub spec fn Fitting.matches(self, solving: Search?) -> Bool {
-  if solving is some(search) and search.best is some(found) and found.colour_count <= @terms.limit {
-    @best is some(best) and best.cost <= 0
+pub spec fn matches(terms: Terms, fit: Candidate?, solving: Search?) -> Bool {
+  if solving is some(search) and search.best is some(found) and found.colour_count <= terms.limit {
+    fit is some(best) and best.cost <= 0
   }
 }
 
-// Whether a colouring that the preferences make is the answer, if it's within the limit.
-pub spec fn Fitting.keeps_a_preferred_colouring(self) -> Bool {
+// Whether the fit is the colouring that the preferences make, if they make one within the limit.
+pub spec fn keeps_a_preferred_colouring(terms: Terms, fit: Candidate?) -> Bool {
   every colours: List<Int> {
-    if @terms.rules.prefer_colouring(colours) and distinct(colours).size <= @terms.limit {
-      @best is some(best) and best.stands_for(@terms, colours)
+    if terms.rules.prefer_colouring(colours) and distinct(colours).size <= terms.limit {
+      fit is some(best) and best.stands_for(terms, colours)
     }
   }
 }
 
 // The fitting after some steps, or none if one of them would panic.
-pub spec fn Fitting.later(self, steps: Int) -> Fitting? {
+spec fn Fitting.later(self, steps: Int) -> Fitting? {
   if steps <= 0 { return self }
   before = try @later(steps - 1)
   if before.is_finished() { before } else { stepped(before) }
@@ -230,6 +284,22 @@ fn stepped(fitting: Fitting) -> Fitting? {
   var next = copy fitting
   next.step()
   next
+}
+
+pub proof fn more_steps_fit_no_worse(terms: Terms, fewer: Int, more: Int) {
+  require 0 <= fewer <= more
+
+  claim if within(terms, fewer) returns earlier and within(terms, more) returns later {
+    if earlier.best is some(before) {
+      later.best is some(best)
+        and best.cost <= before.cost
+        and (later.is_cheapest or not earlier.is_cheapest)
+    } else {
+      not earlier.is_impossible or (later.is_impossible and later.best is none)
+    }
+  } by {
+    cases fewer == 0
+  }
 }
 
 proof fn a_finished_fitting_stays(first: Fitting, fewer: Int, more: Int) {
