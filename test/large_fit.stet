@@ -10,6 +10,7 @@ fn main() {
   check_band(items)
   random.new(1).shuffle(edit items)
   check_band(items)
+  check_loops(items)
 
   // Every leaf is fixed to its own colour, and the dear hub has to push one out.
   var star = Problem<Int>(items)
@@ -43,6 +44,25 @@ fn check_band(items: [Int]) {
     if fitted(band, budget, 16).left_out.any(item => item % 10 != 0) {
       panic("the band lost a dear item")
     }
+  }
+}
+
+// Each five items are a copy of README.md's spilling example, which loses a cost of 100.
+fn check_loops(items: [Int]) {
+  var loops = Problem<Int>(items)
+  for sum in 0..size by 5 {
+    for at, cost in [200, 300, 100, 60, 1] {
+      loops.set_cost(sum + at, cost)
+      for earlier in 0..min(at, 3) { loops.add_conflict(sum + earlier, sum + at) }
+    }
+
+    loops.fix(sum, sum % 3)
+    loops.mark_essential(sum + 4)
+  }
+
+  found = fitted(loops, Int.max_value(), 3)
+  if found.cost != size / 5 * 100 or not found.is_cheapest {
+    panic("the loops didn't get their cheapest fit")
   }
 }
 
