@@ -25,7 +25,6 @@ None.
 - There's no palette for the whole problem. An item with no restriction may take any colour, even one that's in nobody's list.
 - If an item is restricted twice, only the colours that both restrictions allow are left. Fixing an item to two different colours leaves it none.
 - An item's conflict with itself is refused as a mistake, and not reported as an impossible problem.
-- The search's memory has no limit, and at worst it grows with the items times the steps. That happens if one item has thousands of fixed neighbours, and thousands of separate choices each leave it with no colour: 40,000 items took 525 MB and 9 s, with a budget of 80,000.
 - An unrestricted item shares a colour that's already in use if it can, and tries them in the order that they came into use. New colours for such items are the lowest from 0 up that nothing else in the colouring has.
 - Restricted items are coloured first, starting with the one that has the fewest colours left. The others follow in DSATUR's order. A tie goes to the item with the most uncoloured neighbours, and then to the one that was added first.
 - A restricted item tries its colours that are in use before its unused ones. Of either kind, the one that most items allow is tried first, and then the lowest.
@@ -45,6 +44,7 @@ For fitting:
 - The aim is the least total cost, and not the fewest colours. Of fits that cost the same, the first one found is kept. The orders above are solving's, and a fit needn't follow them.
 - A fit that leaves nothing out is marked cheapest. "Not found" never happens without essential items.
 - An item with no allowed colours is left out. If it's essential, the answer is impossible at any budget.
+- Separate blocks share the budget, and take a step each in turn. Those whose essential items aren't placed yet go first. What a block finds can take up to a step for each item of the whole problem to reach the answer.
 - A budget of 0 is a quick pass that prefers to leave cheap items out. Its time and memory don't grow with the limit.
 
 For preferences:

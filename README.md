@@ -104,7 +104,9 @@ cost: 100, cheapest: true
 
 The limit counts different colours, and may be 0. With a limit of 16, every colour is from 0 to 15, whatever is preferred, unless a restriction names one outside that range. A negative limit or budget panics.
 
-**A step of fitting** gives one item a colour, leaves one out, or turns back from a dead end. Where the search colours many items afresh at once, that takes a step for each. The quick pass is free, and so is filling in the other items when the essential ones are first placed. `fit` takes up to `budget` steps to look for a cheaper fit, and up to as many again of `solve`'s search. So it leaves nothing out whenever `solve(budget)` keeps to the limit.
+**A step of fitting** gives one item a colour, leaves one out, or turns back from a dead end. Where the search colours many items afresh at once, that takes a step for each. The quick pass is free, and so is filling in the other items when the essential ones are first placed. So is splitting the problem into blocks, and putting their fits together. `fit` takes up to `budget` steps to look for a cheaper fit, and up to as many again of `solve`'s search. So it leaves nothing out whenever `solve(budget)` keeps to the limit.
+
+**Separate blocks** are sets of items with no conflicts between one set and another, such as a function's loops. They're searched one by one, so their times add up and don't multiply. That needs every restriction to allow only colours from 0 to one below the limit, or else no limit, or one with a colour for every item. Otherwise the blocks compete for the limit, and are searched together.
 
 ## Preferences
 Fixing an item can cost a colour, or make the problem impossible. A preference is only a wish. Here three exams would like last year's sittings:
@@ -157,9 +159,9 @@ A step gives one item a colour, and the quick pass is free. Exact search can tak
 | 60 items, half of all pairs conflicting | no limit | 1 s, and minimal |
 | 250 items, half of all pairs conflicting | 1,000,000 | 3 s |
 
-The quick pass takes time and memory roughly in proportion to the problem. The search remembers why its moves failed, so at worst each step takes time and memory in proportion to the number of items. That much is rare: NOTES.md has an example.
+The quick pass takes time and memory roughly in proportion to the problem. The search has [limits](#limits).
 
-Fitting's quick pass is roughly in proportion to the problem too, however large the limit, and takes about twice as long as solving's. The warning about memory applies to its search as well. These have costs from 1 to 100, and were timed on a somewhat slower machine:
+Fitting's quick pass is roughly in proportion to the problem too, however large the limit, and takes about twice as long as solving's. These have costs from 1 to 100, and were timed on a somewhat slower machine:
 
 | Problem | Limit | Budget | Time |
 |-|-|-|-|
@@ -168,9 +170,22 @@ Fitting's quick pass is roughly in proportion to the problem too, however large 
 | 30 items, half of all pairs conflicting | 4 | no limit | 0.04 s, and cheapest |
 | 250 items, half of all pairs conflicting | 16 | 1,000,000 | 5 s |
 
-A tangled problem of 40 items can need over ten million steps to be marked cheapest. Each new fit takes a step for every item, so with thousands of items, expect little more than the quick pass's answer.
+A tangled problem of 40 items can need over ten million steps to be marked cheapest. Each new fit takes a step for every item of its block, so with a block of thousands, expect little more than the quick pass's answer. Small blocks are quick: 40,000 copies of the spilling example are marked cheapest in 2 s. With any budget above 0, splitting a problem into blocks can take up to about as long again as the quick pass.
 
 With preferences, both quick passes are still roughly in proportion to the problem. Giving each of the million items above a preference added up to about 40% to their time. They also keep a copy of the conflicts and restrictions. A search grants wishes afresh in each better answer that it finds, which takes time in proportion to the problem, but no steps.
+
+## Limits
+A budget counts steps, and not memory or time. These hold for `solve`, and for `fit`, which uses its search:
+- **The search's memory has no limit.** It remembers why its moves failed, so at worst it grows with the items times the steps. That's rare, but these 40,008 items took **5 GB** and 22 s in `solve(160_000)`, and doubling the size quadruples both:
+  - a hub, restricted to the colours from -2 to 20,000
+  - 20,000 neighbours of the hub, fixed to 1, 2, and so on up to 20,000
+  - 20,000 more neighbours of the hub, restricted to 0 and 1
+  - two more, which conflict with each other too, and are restricted to -1 and -2
+  - a lone item fixed to 0, three unrestricted items that conflict with all of the second 20,000, and another lone item fixed to 0
+- **A step may take time in proportion to the items.** On one problem of 25,000 items, in which a hub is allowed a colour of each of the others, 25,000 steps took 7 s.
+
+And for `fit` alone:
+- **Choosing among more fixed colours than the limit may take exponential time.** With 20 items that are each fixed to their own colour, and a limit of 10, marking the fit cheapest took 1 s. With 30 and a limit of 15, it hadn't finished after 30 s.
 
 ## What's proved and tested
 Everything that's proved holds with or without preferences.
@@ -211,10 +226,11 @@ Everything that's proved holds with or without preferences.
 - That the quick pass is DSATUR, in the order and with the ties that NOTES.md gives. Each item's colour is compared with a plain version's.
 - That the search keeps to its budget, that the same calls give the same answer, how good the bound is, and which shortages are spotted with no search.
 - That a big enough budget always reaches `is_cheapest` or `:impossible`. Fits are compared with a model that tries every set of items, on random problems of up to 11 items and 12 named colours.
+- That separate blocks reach their least cost promptly. Random problems of 30 small blocks are compared with the sum of the model's answers, under a time limit.
 - That fitting's quick pass prefers to leave cheap items out, and that the same calls give the same fit. That `fit` keeps to its budget is tried on just two small problems.
 - The time and memory of fitting's quick pass, on chains of random patterns. test/large_fit.stet checks its answers on 200,000 items.
 - That with preferences, enough budget still reaches the models' answers, on up to 10 items for solving and 9 for fitting.
 - That with preferences, the quick passes are repeatable, and give no more colours or cost than without them. Their time and fitting's memory stay in proportion to the problem, but solving's memory isn't tested with preferences. test/large_preferences.stet checks their answers on 200,000 items.
 - Solving's time and memory. The quick pass's time and a short search's memory are held to limits in proportion to the problem, on long chains of random patterns.
 
-To follow the proof of the search, read solver/moves.stet for the moves that it has to try, solver/dead_ends.stet for why it may skip the rest, and solver/proofs/search.stet for what holds between its steps. For fitting, read solver/terms.stet for what a fit is, solver/greedy.stet for the quick pass, and solver/dolls.stet for the search. `stet doc solver/search.stet --code` prints a file without its proofs.
+To follow the proof of the search, read solver/moves.stet for the moves that it has to try, solver/dead_ends.stet for why it may skip the rest, and solver/proofs/search.stet for what holds between its steps. For fitting, read solver/terms.stet for what a fit is, solver/greedy.stet for the quick pass, solver/dolls.stet for the search, and solver/block_search.stet for how blocks add up. `stet doc solver/search.stet --code` prints a file without its proofs.

@@ -1,4 +1,5 @@
 # Reviews
+The bugs below are fixed, and the owner has settled the questions. README.md says what holds today.
 
 ## 2027-01-06, a second review, of commit 9694fd3
 One new bug was found, which is about time. The first review's bug is still open, and reaches further than that review saw.
