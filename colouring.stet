@@ -8,7 +8,7 @@ part solver/proofs/fit_by_item
 import ./solver/fitting { Verdict }
 import ./solver/greedy { Candidate }
 import ./solver/partial { too_many_conflicts }
-import ./solver/rules { Rules, count_colours, distinct }
+import ./solver/rules { Rules, count_colours, distinct, keeps_or_beats_preferences }
 import ./solver/search { Search, a_finished_search_is_right, more_steps_are_no_worse, no_limit }
 import ./solver/terms { Cost, Stake, Terms, extends, in_use, keeps, max_cost }
 import ./solver/wishes { can_take, denies_no_wish }
@@ -237,12 +237,10 @@ pub fn Problem.solve(self, budget: Budget = 0) -> Outcome<Item> {
   claim if result is :coloured(found) { @is_heeded_by(found.colours) }
 
   // Preferences that make a whole colouring only give way to one with fewer colours.
-  claim every wished: Map<Item, Int> {
-    if @prefers_colouring(wished) {
-      result is :coloured(found)
-        and found.colour_count <= distinct(wished.values()).size
-        and (found.colour_count < distinct(wished.values()).size or @prefers(found.colours))
-    }
+  claim if result is :coloured(found) {
+    @keeps_or_beats_preferences(found.colours)
+  } else {
+    every wished: Map<Item, Int> { not @prefers_colouring(wished) }
   }
 
   // No colouring has fewer colours than one that's marked minimal.
@@ -261,7 +259,10 @@ pub fn Problem.solve(self, budget: Budget = 0) -> Outcome<Item> {
   claim terminates
 
   proof if @rules.are_impossible() { impossible_by_item(self) }
-  proof a_preferred_colouring_by_number(self)
+  proof if every colours: List<Int> { not @rules.prefer_colouring(colours) } {
+    a_preferred_colouring_by_number(self)
+  }
+
   search = Search.within(@rules, budget) else return :impossible
   proof if search.is_finished() { a_finished_search_is_right(search) }
   best = search.answer() else return if search.is_finished() { :impossible } else { :not_found }
@@ -269,6 +270,8 @@ pub fn Problem.solve(self, budget: Budget = 0) -> Outcome<Item> {
   proof bound_holds_by_item(self, search.lower_bound)
   proof if search.is_finished() { bound_holds_by_item(self, best.colour_count) }
   colours = @by_item(best.colours)
+  proof solved_by_item(self, colours, best.colours)
+  proof preferences_are_kept_by_item(self, colours, best.colours)
   proof wishes_are_heeded_by_item(self, colours, best.colours.map(colour => some(colour)))
   :coloured(Colouring {
     colours,
@@ -388,6 +391,19 @@ pub spec fn Problem.prefers(self, colours: Map<Item, Int>) -> Bool {
 // Whether these are the items' preferred colours, and they solve the problem.
 pub spec fn Problem.prefers_colouring(self, colours: Map<Item, Int>) -> Bool {
   @prefers(colours) and @is_solved_by(colours)
+}
+
+// Whether these are the preferred colours or are fewer than those, if those solve the problem.
+pub spec fn Problem.keeps_or_beats_preferences(self, colours: Map<Item, Int>) -> Bool {
+  opaque
+
+  count = distinct(colours.values()).size
+  every wished: Map<Item, Int> {
+    if @prefers_colouring(wished) {
+      count <= distinct(wished.values()).size
+        and (count < distinct(wished.values()).size or @prefers(colours))
+    }
+  }
 }
 
 // Whether no colouring that solves the problem has fewer different colours than this.
@@ -617,6 +633,30 @@ proof fn impossible_by_item<Item: Key + Copy + Owned>(problem: Problem<Item>) {
   prove every colours: Map<Item, Int> { not problem.is_solved_by(colours) } by {
     prove problem.rules.are_met_by(problem.items.keys().map(item => colours[item]))
   }
+}
+
+proof fn solved_by_item<Item: Key + Copy + Owned>(
+  problem: Problem<Item>,
+  colours: Map<Item, Int>,
+  numbered: [Int],
+) {
+  require colours.keys() == problem.items.keys(), colours.values() == numbered
+  require problem.rules.are_met_by(numbered)
+
+  claim problem.is_solved_by(colours)
+}
+
+proof fn preferences_are_kept_by_item<Item: Key + Copy + Owned>(
+  problem: Problem<Item>,
+  colours: Map<Item, Int>,
+  numbered: [Int],
+) {
+  require colours.keys() == problem.items.keys(), colours.values() == numbered
+  require keeps_or_beats_preferences(problem.rules, numbered)
+
+  claim problem.keeps_or_beats_preferences(colours)
+
+  a_preferred_colouring_by_number(problem)
 }
 
 proof fn a_preferred_colouring_by_number<Item: Key + Copy + Owned>(problem: Problem<Item>) {

@@ -26,8 +26,13 @@ internal fn with_wishes_granted(terms: Terms, take fit: Candidate) -> Candidate 
   proof left_out_items_need_new_colours(terms, fit)
   var wishes = Wishes(terms.rules, terms.neighbours, fit.colours)
   proof holders_are_in_use(wishes)
+  prove every colour, _ in wishes.holders { terms.is_in_range(colour) }
   wishes.grant()
   proof holders_are_in_use(wishes)
+
+  // Granting brings no colour into use, so the limit and its range still hold.
+  proof pigeonhole(wishes.holders.keys(), colour => colour, in_use((old fit).colours))
+  prove every colour, _ in wishes.holders { terms.is_in_range(colour) }
   fill(terms, edit wishes)
   proof keeping_more_costs_no_more(terms, wishes.colours, (old fit).colours)
   Candidate.of(terms, wishes.colours) else panic("an essential item lost its colour")

@@ -123,6 +123,15 @@ pub spec fn Rules.prefer_colouring(self, colours: [Int]) -> Bool {
   @are_met_by(colours) and every item, colour in colours { @preferences.get(item) == colour }
 }
 
+// Whether these are the preferred colours or are fewer than those, if those meet the rules.
+pub spec fn keeps_or_beats_preferences(rules: Rules, colours: [Int]) -> Bool {
+  every wished: List<Int> {
+    if rules.prefer_colouring(wished) {
+      colours == wished or distinct(colours).size < distinct(wished).size
+    }
+  }
+}
+
 // Lists the items that each item conflicts with.
 pub fn Rules.neighbours(self) -> List<List<u32>> {
   claim @has_neighbours(result)

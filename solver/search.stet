@@ -24,7 +24,9 @@ import ./moves {
 }
 import ./palette { Palette }
 import ./partial { Partial, blockers_are_the_neighbours_to_blame, too_many_conflicts }
-import ./rules { Rules, count_colours, distinct, only_restrictions_make_it_impossible }
+import ./rules {
+  Rules, count_colours, distinct, keeps_or_beats_preferences, only_restrictions_make_it_impossible,
+}
 import ./wishes { a_preferred_colouring_denies_no_wish, denies_no_wish, granted }
 
 pub type Search {
@@ -54,6 +56,7 @@ pub type Search {
     denies_no_wish(@partial.palette.rules, best.colours.map(colour => some(colour)))
   }
   claim if @best?.colour_count == @lower_bound { @next_move is none }
+  claim if @preferred?.colour_count == @lower_bound { @best?.colour_count == @lower_bound }
   claim if @best is some(best) { best.colour_count <= @limit }
 
 pub type Limit = Int where it >= 0
@@ -112,21 +115,20 @@ pub fn Search.start(rules: Rules, limit: Limit = no_limit) -> Search? {
   palette = Palette(rules)
   lower_bound = try bounds.lower_bound(rules, neighbours, palette)
   if lower_bound > limit { return none }
+  preferred = rules.preferred_colouring().map(colours => Found(colours))
+  is_preferred_minimal = preferred?.colour_count == lower_bound
+  proof if preferred is some(found) { a_preferred_colouring_denies_no_wish(rules, found.colours) }
   var search = Search {
     limit,
     lower_bound,
     partial: Partial(neighbours, palette),
     blame: Blame(rules.item_count()),
     wishful_rules: if rules.preferences.is_empty() { none } else { rules },
-    preferred: rules.preferred_colouring().map(colours => Found(colours)),
+    best: if is_preferred_minimal { preferred } else { none },
+    preferred,
   }
 
-  if search.preferred is some(preferred) and preferred.colour_count == lower_bound {
-    proof a_preferred_colouring_denies_no_wish(rules, preferred.colours)
-    search.best = preferred
-    return search
-  }
-
+  if is_preferred_minimal { return search }
   while search.descent() is some(move) {
     decreases rules.item_count() - search.partial.moves.size
 
@@ -142,6 +144,10 @@ pub fn Search.answer(self) -> read Found? {
   claim if result is some(found) {
     @rules().are_met_by(found.colours)
       and denies_no_wish(@rules(), found.colours.map(colour => some(colour)))
+      and keeps_or_beats_preferences(@rules(), found.colours)
+      and (found.colour_count != @lower_bound or @is_finished())
+  } else {
+    every colours: List<Int> { not @rules().prefer_colouring(colours) }
   }
 
   preferred = @preferred else return @best
