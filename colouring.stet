@@ -268,6 +268,8 @@ pub fn Problem.solve(self, budget: Budget = 0) -> Outcome<Item> {
   best = search.answer() else return if search.is_finished() { :impossible } else { :not_found }
   if not @rules.accept(best.colours) { panic("the search broke one of the problem's rules") }
   proof bound_holds_by_item(self, search.lower_bound)
+
+  // The answer has no more colours than the search's best, so it's minimal whenever that is.
   proof if search.is_finished() { bound_holds_by_item(self, best.colour_count) }
   colours = @by_item(best.colours)
   proof solved_by_item(self, colours, best.colours)

@@ -64,7 +64,6 @@ internal fn BlockSearch.new(
   var parts = List<Part>()
   for at, block in blocks {
     invariant are_parts_for(blocks[..at], parts)
-    invariant terms.rules.permit(colours) and terms.are_in_range(colours)
 
     own = block_terms[at]
     var part = Part { dolls: Dolls(own), clique_floor: crowds.least_cost(own), cost: none }
@@ -182,15 +181,7 @@ fn put_block(
   claim whole.rules.permit(colours) and whole.are_in_range(colours)
   claim never panics
 
-  for at, item in block.items {
-    invariant colours.size == old colours.size
-    invariant every done in 0..at { colours[block.items[done]] == fit.colours[done] }
-    invariant every other, given in colours {
-      block.items.has(other) or given == (old colours)[other]
-    }
-
-    colours[item] = fit.colours[at]
-  }
+  for at, item in block.items { colours[item] = fit.colours[at] }
 
   proof a_block_disturbs_no_other(whole, block, own, fit.colours, old colours, colours)
 }

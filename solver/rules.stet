@@ -109,12 +109,7 @@ pub fn Rules.preferred_colouring(self) -> List<Int>? {
   claim never panics
 
   var colours = List<Int>()
-  for item in 0..@item_count() {
-    invariant colours.size == item
-      and every at, colour in colours { @preferences.get(at) == colour }
-
-    colours.push(try @preferences.get(item))
-  }
+  for item in 0..@item_count() { colours.push(try @preferences.get(item)) }
 
   if @accept(colours) { colours } else { none }
 }

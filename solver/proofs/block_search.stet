@@ -24,7 +24,6 @@ proof fn a_fit_has_one_for_each_block(whole: Terms, block: Block, own: Terms, fl
   } by {
     if whole.is_fit(colours) {
       theirs = block.items.map(item => colours[item])
-      prove own.rules.permit(theirs)
       pigeonhole(in_use(theirs), colour => colour, in_use(colours))
       prove own.is_fit(theirs)
       prove own.cost_of(theirs) == whole.loss_among(colours, block.items)
