@@ -1,4 +1,5 @@
 import tasks
+import /test/numbers { numbers }
 import ./draft { Draft }
 import ./rules { Rules }
 import ./terms { Stake }
@@ -59,7 +60,7 @@ test "a long chain of wishes and openings takes linear time, even beside a hub" 
   }
 
   rules.restrict(hub, List.filled_by(length - 2, at => length + at))
-  colours = refilled(rules, List.filled_by(length, item => Int(item)))
+  colours = refilled(rules, numbers(length))
   expect rules.preferences.all((item, colour) => colours[item] == colour)
   expect colours.find(none) == hub
 }

@@ -1,6 +1,7 @@
 // Gives the quick pass problems so large that quadratic time or memory, or recursion, would show.
 
 import colouring { Problem }
+import ./numbers { numbers }
 
 const size = 300_001
 
@@ -11,7 +12,7 @@ fn main() {
   for item in 0..size { fixed.fix(item, item) }
   expect_minimal("a ring with every item fixed to its own colour", fixed, size)
 
-  var star = numbered(size + 1)
+  var star = Problem<Int>(numbers(size + 1))
   for item in 0..size {
     star.fix(item, item)
     star.add_conflict(item, size)
@@ -20,7 +21,7 @@ fn main() {
   expect_minimal("an item that conflicts with every fixed colour", star, size + 1)
 
   // Each list shares a colour with the next, so one long chain links all the colours into a family.
-  var chain = numbered(size)
+  var chain = Problem<Int>(numbers(size))
   for item in 0..size {
     chain.restrict(item, [size - item - 1, size - item])
     chain.add_item(size + item)
@@ -47,10 +48,8 @@ fn expect_minimal(title: Str, problem: Problem<Int>, colour_count: Int, budget: 
   }
 }
 
-fn numbered(count: Int) -> Problem<Int> { Problem<Int>(List.filled_by(count, item => Int(item))) }
-
 fn ring() -> Problem<Int> {
-  var problem = numbered(size)
+  var problem = Problem<Int>(numbers(size))
   for item in 0..size { problem.add_conflict(item, (item + 1) % size) }
   problem
 }

@@ -2,11 +2,12 @@
 
 import colouring { Fit, Limit, Problem }
 import random
+import ./numbers { numbers }
 
 const size = 200_000
 
 fn main() {
-  var items = List.filled_by(size, item => Int(item))
+  var items = numbers(size)
   check_band(items)
   random.new(1).shuffle(edit items)
   check_band(items)

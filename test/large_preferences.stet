@@ -2,11 +2,12 @@
 
 import colouring { Problem }
 import random
+import ./numbers { numbers }
 
 const size = 200_000
 
 fn main() {
-  var items = List.filled_by(size, item => Int(item))
+  var items = numbers(size)
   for _ in 0..2 {
     for shift in 0..2 { check_all_granted("a path", path(items, shift)) }
     check_all_granted("a star", star(items))

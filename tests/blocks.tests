@@ -3,8 +3,9 @@
 import colouring { FitOutcome, Limit }
 import random
 import tasks
+import /test/numbers { numbers }
 import ./fit_samples { Priced, at_cost_1, fit_in }
-import ./samples { Sample, clique, cycle, graph_where }
+import ./samples { Sample, clique, cycle, graph_where, largest_budget }
 
 // Both problems as one, with no conflicts between them. It has the first one's limit.
 fn Priced.beside(self, other: Priced) -> Priced {
@@ -25,7 +26,7 @@ fn side_by_side(blocks: [Priced]) -> Priced {
 // Fits with the largest budget, and fails the test unless that ends promptly.
 fn Priced.fit_to_the_end(self) -> FitOutcome<Int> {
   problem = @problem()
-  tasks.isolated(tasks.Limits { cpu: :total(500ms) }, () => problem.fit(Int.max_value(), @limit))
+  tasks.isolated(tasks.Limits { cpu: :total(500ms) }, () => problem.fit(largest_budget, @limit))
 }
 
 // README.md's example, whose items are sum, index, count, scale and address.
@@ -61,7 +62,7 @@ test "a hundred cliques or rings, each with a fixed item, lose one item each" {
 
 // The same problem, with its items added in a random order.
 fn Priced.shuffled(self, edit rng: random.Rng) -> Priced {
-  var places = List.filled_by(@sample.size, item => Int(item)), costs = copy @costs
+  var places = numbers(@sample.size), costs = copy @costs
   rng.shuffle(edit places)
   for item, place in places { costs[place] = @costs[item] }
   sample = Sample {
@@ -77,7 +78,7 @@ fn Priced.shuffled(self, edit rng: random.Rng) -> Priced {
 fn random_block(edit rng: random.Rng, colour_count: Int, limit: Limit?) -> Priced {
   density = 0.4 + 0.5 * rng.float()
   var block = at_cost_1(graph_where(rng.between(1, 7), (_, _) => rng.chance(density)), limit)
-  colours = List.filled_by(colour_count, at => Int(at))
+  colours = numbers(colour_count)
   (restricted_share, essential_share) = (rng.float(), [0.0, 0.3, 1.0][rng.below(3)])
   for item in 0..block.sample.size {
     block.costs[item] = rng.between(1, 20)

@@ -1,6 +1,9 @@
 import random
+import /test/numbers { numbers }
 import ./fit_samples { Priced, at_cost_1 }
-import ./samples { Sample, clique, colouring_in, cycle, graph_where, mycielski, queens }
+import ./samples {
+  Sample, clique, colouring_in, cycle, graph_where, largest_budget, mycielski, queens,
+}
 
 fn lower_bound(sample: Sample) -> Int { colouring_in(sample.problem().solve()).lower_bound }
 
@@ -45,13 +48,11 @@ test "overlapping intervals are coloured minimally by the quick pass" (seed: u64
 test "a clique with more items than colours is impossible with no search" {
   var sample = clique(17).with_palette(16)
   for colour in 0..16 {
-    sample.restrictions.push((colour, List.filled_by(16, at => Int(at)).filter(c => c != colour)))
+    sample.restrictions.push((colour, numbers(16).filter(c => c != colour)))
   }
 
   expect sample.problem().solve() is :impossible
 }
-
-fn numbers(count: Int) -> List<Int> { List.filled_by(count, at => Int(at)) }
 
 // Fourteen items that all conflict, of which the last few may have 24 colours and the others 12.
 // Twelve more have no conflicts, and are fixed to those 12.
@@ -76,13 +77,13 @@ fn Sample.reversed(self) -> Sample {
 
 test "unrelated fixed items don't hide that part of a clique is short of colours" {
   sample = each(crowded_clique(1), crowded_clique(1).reversed())
-  budget = each(0, Int.max_value())
+  budget = each(0, largest_budget)
   expect sample.problem().solve(budget) is :impossible
   expect Priced { ..at_cost_1(sample, none), essential: numbers(26) }.fit(budget) is :impossible
 }
 
 test "a clique with just enough colours isn't called impossible" {
-  found = colouring_in(crowded_clique(2).problem().solve(each(0, Int.max_value())))
+  found = colouring_in(crowded_clique(2).problem().solve(each(0, largest_budget)))
   expect found.colour_count == 14 and found.is_minimal
 }
 

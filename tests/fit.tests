@@ -1,12 +1,12 @@
 import colouring { FitOutcome }
 import sim
 import tasks
+import /test/numbers { numbers }
 import ./fit_samples { Priced, at_cost_1, fit_in, randomly_priced }
 import ./samples {
-  Sample, banked_sample, clique, cycle, graph_where, mycielski, planted_sample, random_sample,
+  Sample, banked_sample, clique, cycle, graph_where, largest_budget, mycielski, planted_sample,
+  random_sample,
 }
-
-const ample = Int.max_value()
 
 fn is_no_worse(later: FitOutcome<Int>, earlier: FitOutcome<Int>) -> Bool {
   match earlier {
@@ -23,14 +23,14 @@ fn check_budgets(priced: Priced) {
   problem = priced.problem()
   least = priced.least_cost()
   var earlier = FitOutcome<Int>.not_found
-  for budget in [0, 1, 5, 20, 100, ample] {
+  for budget in [0, 1, 5, 20, 100, largest_budget] {
     outcome = problem.fit(budget, priced.limit)
     match outcome {
-      :not_found => expect budget != ample and not priced.essential.is_empty()
+      :not_found => expect budget != largest_budget and not priced.essential.is_empty()
       :impossible => expect least is none
       :fitted(found) => {
         priced.check(found)
-        expect if found.is_cheapest { found.cost == least } else { budget != ample }
+        expect if found.is_cheapest { found.cost == least } else { budget != largest_budget }
       }
     }
 
@@ -80,7 +80,7 @@ test "nothing is left out if solving with the same budget keeps to the limit" (s
 }
 
 test "a fit that leaves nothing out doesn't wait for the fewest colours" {
-  expect fit_in(at_cost_1(mycielski(8), each(none, some(8))).fit(ample)).is_cheapest
+  expect fit_in(at_cost_1(mycielski(8), each(none, some(8))).fit(largest_budget)).is_cheapest
 }
 
 test "the quick pass leaves out the cheapest items of a clique" {
@@ -120,7 +120,7 @@ test "an essential item with no colours, or with a limit of 0, is impossible at 
 
 test "essential items far over the limit are impossible, without finding their fewest colours" {
   priced = at_cost_1(mycielski(8), 3)
-  essential = List.filled_by(priced.sample.size, item => Int(item))
+  essential = numbers(priced.sample.size)
   expect Priced { ..priced, essential }.fit(1000) is :impossible
 }
 

@@ -3,8 +3,9 @@
 
 import colouring { Fit, FitOutcome, Limit, Problem }
 import random
+import /test/numbers { numbers }
 import ./class_model { fewest_for_each_set }
-import ./samples { Sample }
+import ./samples { Sample, largest_budget }
 
 pub data Priced {
   sample: Sample,
@@ -20,7 +21,7 @@ pub fn Priced.problem(self) -> Problem<Int> {
   problem
 }
 
-pub fn Priced.fit(self, budget: Int = Int.max_value()) -> FitOutcome<Int> {
+pub fn Priced.fit(self, budget: Int = largest_budget) -> FitOutcome<Int> {
   @problem().fit(budget, @limit)
 }
 
@@ -37,7 +38,7 @@ pub fn at_cost_1(sample: Sample, limit: Limit?) -> Priced {
 // colours at all each vary with the seed.
 pub fn randomly_priced(seed: u64, take sample: Sample) -> Priced {
   var rng = random.new(~seed)
-  items = List.filled_by(sample.size, item => Int(item))
+  items = numbers(sample.size)
   dearest = [1, 3, 20, 1_000_000_000][rng.below(4)]
   essential_share = [0.0, 0.0, 0.2, 0.7][rng.below(4)]
   if rng.chance(0.1) and rng.choice(items) is some(item) { sample.restrictions.push((item, [])) }
@@ -55,8 +56,7 @@ pub fn Priced.least_cost(self) -> Int? {
   for kept, fewest in fewest_for_each_set(@sample) {
     count = fewest else continue
     if @limit is some(limit) and count > limit { continue }
-    left_out =
-      List.filled_by(@sample.size, item => Int(item)).filter(item => ((kept >> item) & 1) == 0)
+    left_out = numbers(@sample.size).filter(item => ((kept >> item) & 1) == 0)
     if not left_out.any(item => @essential.has(item)) {
       totals.push(left_out.sum(item => @costs[item]))
     }
@@ -67,7 +67,7 @@ pub fn Priced.least_cost(self) -> Int? {
 
 // Checks all that must hold of a fit at any budget, apart from its mark of cheapest.
 pub fn Priced.check(self, found: Fit<Int>) {
-  items = List.filled_by(@sample.size, item => Int(item))
+  items = numbers(@sample.size)
   expect found.colours.keys() == items.filter(item => not found.left_out.has(item))
   expect found.left_out == items.filter(item => not found.colours.has(item))
   expect @essential.all(item => found.colours.has(item)) and @permits(found.colours)

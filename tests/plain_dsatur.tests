@@ -1,13 +1,14 @@
 // The quick pass as NOTES.md describes it, which works everything out afresh for each item. It
 // calls nothing of the package's.
 
+import /test/numbers { numbers }
 import ./samples { Sample }
 
 // Returns each item's colour, or none if it comes to an item that has no colour left.
 pub fn plain_dsatur(sample: Sample) -> List<Int>? {
   neighbours = List.filled_by(sample.size, item => sample.neighbours_of(item))
   choices = List.filled_by(sample.size, item => sample.choices_of(item))
-  var waiting = List.filled_by(sample.size, item => Int(item)), colours = Map<Int, Int>()
+  var waiting = numbers(sample.size), colours = Map<Int, Int>()
   while waiting.find_min_by(item => turn(item, neighbours[item], choices[item], colours))
       is some(at) {
     item = waiting.remove(at)

@@ -2,8 +2,7 @@
 
 import colouring { Colouring, Problem }
 import ./fit_samples { fit_in }
-
-const ample = 10_000
+import ./samples { modest_budget }
 
 // These items come after a, which is fixed to 0, and b, which is fixed to 1.
 fn beside_a_and_b(items: [Text]) -> Problem<Text> {
@@ -14,13 +13,13 @@ fn beside_a_and_b(items: [Text]) -> Problem<Text> {
   problem
 }
 
-fn solved(problem: Problem<Text>, budget: Int = ample) -> Colouring<Text> {
+fn solved(problem: Problem<Text>, budget: Int = modest_budget) -> Colouring<Text> {
   :coloured(found) = problem.solve(budget) else panic("there's no colouring")
   found
 }
 
 test "a free item has its preferred colour, if that's in use" {
-  budget = each(0, ample)
+  budget = each(0, modest_budget)
   var problem = beside_a_and_b(["c"])
   problem.prefer("c", 1)
   found = solved(problem, budget)
@@ -57,7 +56,7 @@ test "one granted wish clears the way for another" {
   problem.restrict("x", [0, 1])
   problem.prefer("x", 1)
   problem.prefer("y", 2)
-  found = solved(problem, each(0, ample))
+  found = solved(problem, each(0, modest_budget))
   expect found.colours["x"] == 1 and found.colours["y"] == 2
 }
 
@@ -78,7 +77,7 @@ test "fitting grants the wishes of the items that it keeps" {
   problem.prefer("p", 0)
   for colour in [1, 0] {
     problem.prefer("c", colour)
-    found = fit_in(problem.fit(ample, limit: 2))
+    found = fit_in(problem.fit(modest_budget, limit: 2))
     expect found.left_out == ["p"] and found.cost == 7 and found.is_cheapest
     expect found.colours["c"] == colour and fit_in(problem.fit(limit: 2)).colours["c"] == colour
   }

@@ -3,16 +3,14 @@
 
 import random
 import ./fit_samples { Priced, at_cost_1, fit_in, randomly_priced }
-import ./samples { Sample, colouring_in, eight_items, graph_where, planted_sample }
-
-const ample = Int.max_value()
+import ./samples { Sample, colouring_in, eight_items, graph_where, largest_budget, planted_sample }
 
 fn Sample.preferring(self, colours: [Int]) -> Sample {
   Sample { ..self, preferences: List.filled_by(@size, item => (Int(item), colours[item])) }
 }
 
 test "preferences that DSATUR doesn't match are the answer" {
-  budget = each(0, 1000, ample)
+  budget = each(0, 1000, largest_budget)
   colours = [2, 1, 2, 1, 2, 3, 1, 3]
   sample = eight_items().preferring(colours)
   solved = colouring_in(sample.problem().solve(budget))
@@ -25,7 +23,7 @@ test "preferences that DSATUR doesn't match are the answer" {
 }
 
 test "fewer colours come before the preferred ones in solving, but not in fitting" {
-  budget = each(0, 1000, ample)
+  budget = each(0, 1000, largest_budget)
   colours = [0, 1, 2, 3, 4, 5, 6, 7]
   sample = eight_items().preferring(colours)
   solved = colouring_in(sample.problem().solve(budget))
@@ -55,7 +53,7 @@ test "any preferred colouring is kept, unless solving finds one with fewer colou
   (plain, hidden) = planted_sample(seed, 30)
   sample = plain.preferring(hidden)
   count = Set.of(hidden).size
-  for budget in [0, 40, ample] {
+  for budget in [0, 40, largest_budget] {
     solved = colouring_in(sample.problem().solve(budget))
     expect solved.colour_count < count or solved.colours.values() == hidden
     for limit in [some(count), some(count + 1), none] {

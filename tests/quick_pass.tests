@@ -1,4 +1,5 @@
 import random
+import /test/numbers { numbers }
 import ./plain_dsatur { plain_dsatur }
 import ./samples {
   Sample, banked_sample, mycielski, queens, clique, colouring_in, cycle, graph_where, random_sample,
@@ -16,7 +17,7 @@ test "no items need no colours" {
 test "unrestricted items are coloured from 0 up, and a tie goes to the earlier item" {
   expect quick_colours(Sample { size: 3 }) == [0, 0, 0]
   expect quick_colours(cycle(5)) == [0, 1, 0, 1, 2]
-  expect quick_colours(clique(130)) == List.filled_by(130, item => Int(item))
+  expect quick_colours(clique(130)) == numbers(130)
 }
 
 test "a bipartite graph gets two colours" (seed: u64) {

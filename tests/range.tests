@@ -1,11 +1,11 @@
 // Checks that a fit's colours are from 0 to one below the limit, whatever is preferred.
 
 import ./fit_samples { at_cost_1, fit_in }
-import ./samples { Sample, eight_items }
+import ./samples { Sample, eight_items, largest_budget }
 
 fn check_all_kept_in_three_colours(sample: Sample) {
   priced = at_cost_1(sample, 3)
-  found = fit_in(priced.fit(each(0, 1000, Int.max_value())))
+  found = fit_in(priced.fit(each(0, 1000, largest_budget)))
   expect found.left_out.is_empty() and found.is_cheapest
   expect found.colours.all((_, colour) => 0 <= colour < 3)
   priced.check(found)

@@ -2,6 +2,12 @@
 
 import colouring { Colouring, Outcome, Problem }
 import random
+import /test/numbers { numbers }
+
+pub const largest_budget = Int.max_value()
+
+// This is plenty for a problem of a few items, so a search that needs more has gone wrong.
+pub const modest_budget = 10_000
 
 // The items are 0 up to `size`, and each restriction is an item and a list of colours.
 pub data Sample {
@@ -13,7 +19,7 @@ pub data Sample {
 }
 
 pub fn Sample.problem(self) -> Problem<Int> {
-  var problem = Problem<Int>(List.filled_by(@size, item => Int(item)))
+  var problem = Problem<Int>(numbers(@size))
   for (a, b) in @conflicts { problem.add_conflict(a, b) }
   for (item, colours) in @restrictions { problem.restrict(item, colours) }
   for (item, colour) in @preferences { problem.prefer(item, colour) }
@@ -53,9 +59,7 @@ pub fn Sample.choices_of(self, item: Int) -> List<Int>? {
 // The same problem, with every item restricted to the colours from 0 up to `count`.
 pub fn Sample.with_palette(self, count: Int) -> Sample {
   var sample = copy self
-  for item in 0..@size {
-    sample.restrictions.push((item, List.filled_by(count, at => Int(at))))
-  }
+  for item in 0..@size { sample.restrictions.push((item, numbers(count))) }
 
   sample
 }

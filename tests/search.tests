@@ -2,11 +2,9 @@ import colouring { Outcome }
 import ./class_model { fewest_classes }
 import ./model { fewest_colours }
 import ./samples {
-  Sample, banked_sample, clique, colouring_in, cycle, mycielski, planted_sample, queens,
-  random_sample,
+  Sample, banked_sample, clique, colouring_in, cycle, largest_budget, mycielski, planted_sample,
+  queens, random_sample,
 }
-
-const no_limit = Int.max_value()
 
 // The number of colours, if it's marked minimal.
 fn proven_count(sample: Sample, budget: Int) -> Int? {
@@ -30,10 +28,10 @@ fn check_against_model(sample: Sample) { check_budgets(sample, fewest_colours(sa
 fn check_budgets(sample: Sample, fewest: Int?) {
   problem = sample.problem()
   var earlier = Outcome<Int>.not_found
-  for budget in [0, 1, 2, 5, 20, no_limit] {
+  for budget in [0, 1, 2, 5, 20, largest_budget] {
     outcome = problem.solve(budget)
     match outcome {
-      :not_found => expect budget != no_limit and not sample.restrictions.is_empty()
+      :not_found => expect budget != largest_budget and not sample.restrictions.is_empty()
       :impossible => expect fewest is none
       :coloured(found) => {
         expect sample.is_solved_by(found.colours.values())
@@ -41,7 +39,11 @@ fn check_budgets(sample: Sample, fewest: Int?) {
         expect not sample.denies_a_wish(found.colours)
         expect fewest is some(count) and found.lower_bound <= count
         expect found.is_minimal or found.colour_count > found.lower_bound
-        expect if found.is_minimal { found.colour_count == fewest } else { budget != no_limit }
+        expect if found.is_minimal {
+          found.colour_count == fewest
+        } else {
+          budget != largest_budget
+        }
       }
     }
 
@@ -106,7 +108,7 @@ test "problems of over 70 items and 60 colours get the exact answer" (seed: u64)
 test "a problem too large for the model is never denied its hidden colouring" (seed: u64) {
   for offset in 0..20 {
     (sample, hidden) = planted_sample(seed +% u64(offset), 30)
-    expect proven_count(sample, no_limit) is some(count) and count <= Set.of(hidden).size
+    expect proven_count(sample, largest_budget) is some(count) and count <= Set.of(hidden).size
   }
 }
 
@@ -126,7 +128,7 @@ test "an item that fails in an unrelated group still tries a later one that matt
   }
 
   expect colouring_in(sample.problem().solve()).colour_count == other_count + 5
-  expect proven_count(sample, no_limit) == other_count + 4
+  expect proven_count(sample, largest_budget) == other_count + 4
 }
 
 test "every problem of three items and three colours agrees with the model" {
@@ -150,11 +152,11 @@ test "every problem of three items and three colours agrees with the model" {
 test "well-known graphs get their published numbers of colours" {
   expect proven_count(Sample { size: 0 }, 0) == 0
   expect proven_count(cycle(101), 0) == 3
-  expect proven_count(mycielski(4), no_limit) == 4
-  expect proven_count(mycielski(5), no_limit) == 5
-  expect proven_count(queens(5), no_limit) == 5
-  expect proven_count(queens(6), no_limit) == 7
-  expect proven_count(queens(7), no_limit) == 7
+  expect proven_count(mycielski(4), largest_budget) == 4
+  expect proven_count(mycielski(5), largest_budget) == 5
+  expect proven_count(queens(5), largest_budget) == 5
+  expect proven_count(queens(6), largest_budget) == 7
+  expect proven_count(queens(7), largest_budget) == 7
 }
 
 test "a colouring isn't marked minimal just because it happens to be" {
