@@ -7,16 +7,6 @@ import /test/numbers { numbers }
 import ./fit_samples { Priced, at_cost_1, fit_in }
 import ./samples { Sample, clique, cycle, graph_where, largest_budget }
 
-// Both problems as one, with no conflicts between them. It has the first one's limit.
-fn Priced.beside(self, other: Priced) -> Priced {
-  Priced {
-    sample: @sample.beside(other.sample),
-    costs: @costs + other.costs,
-    essential: @essential + other.essential.map(item => @sample.size + item),
-    limit: @limit,
-  }
-}
-
 fn side_by_side(blocks: [Priced]) -> Priced {
   var all = copy blocks[0]
   for block in blocks[1..] { all = all.beside(block) }
@@ -58,20 +48,6 @@ test "a hundred cliques or rings, each with a fixed item, lose one item each" {
   found = fit_in(priced.fit_to_the_end())
   priced.check(found)
   expect found.cost == 100 and found.is_cheapest
-}
-
-// The same problem, with its items added in a random order.
-fn Priced.shuffled(self, edit rng: random.Rng) -> Priced {
-  var places = numbers(@sample.size), costs = copy @costs
-  rng.shuffle(edit places)
-  for item, place in places { costs[place] = @costs[item] }
-  sample = Sample {
-    size: @sample.size,
-    conflicts: @sample.conflicts.map(((a, b)) => (places[a], places[b])),
-    restrictions: @sample.restrictions.map(((item, list)) => (places[item], list)),
-  }
-
-  Priced { sample, costs, essential: @essential.map(item => places[item]), limit: @limit }
 }
 
 // Up to seven items, whose restrictions name only colours from 0 up to `colour_count`.

@@ -66,17 +66,8 @@ fn crowded_clique(roomy_count: Int) -> Sample {
   sample
 }
 
-fn Sample.reversed(self) -> Sample {
-  last = @size - 1
-  Sample {
-    size: @size,
-    conflicts: @conflicts.map(((a, b)) => (last - a, last - b)),
-    restrictions: @restrictions.map(((item, list)) => (last - item, list)),
-  }
-}
-
 test "unrelated fixed items don't hide that part of a clique is short of colours" {
-  sample = each(crowded_clique(1), crowded_clique(1).reversed())
+  sample = each(crowded_clique(1), crowded_clique(1).renumbered(numbers(26).reversed()))
   budget = each(0, largest_budget)
   expect sample.problem().solve(budget) is :impossible
   expect Priced { ..at_cost_1(sample, none), essential: numbers(26) }.fit(budget) is :impossible

@@ -5,7 +5,7 @@ import /test/numbers { numbers }
 import ./fit_samples { Priced, at_cost_1, fit_in, randomly_priced }
 import ./samples {
   Sample, banked_sample, clique, cycle, graph_where, largest_budget, mycielski, planted_sample,
-  random_sample,
+  random_sample, trap,
 }
 
 fn is_no_worse(later: FitOutcome<Int>, earlier: FitOutcome<Int>) -> Bool {
@@ -99,17 +99,12 @@ test "a fit isn't marked cheapest just because it happens to be" {
   expect found.cost == 1 and not found.is_cheapest
 }
 
-// Item 0 tries colour 1 first, which leaves items 1 and 2 only colour 2 between them. Item 3 has no
-// colours, so solving is no help.
+// The item with no colours keeps solving from being any help.
 test "essential items that the quick pass misses are not found, and take a step each" {
-  restrictions: List<(Int, List<Int>)> = [(0, [1, 3]), (1, [1, 2]), (2, [1, 2]), (3, [])]
-  trap = Priced {
-    ..at_cost_1(Sample { ..clique(3), size: 4, restrictions }, none),
-    essential: [0, 1, 2],
-  }
-
-  expect trap.fit(each(0, 2)) is :not_found
-  expect fit_in(trap.fit(3)).colours.values() == [3, 1, 2]
+  sample = trap().beside(Sample { size: 1, restrictions: [(0, [])] })
+  priced = Priced { ..at_cost_1(sample, none), essential: [0, 1, 2] }
+  expect priced.fit(each(0, 2)) is :not_found
+  expect fit_in(priced.fit(3)).colours.values() == [3, 1, 2]
 }
 
 test "an essential item with no colours, or with a limit of 0, is impossible at once" {

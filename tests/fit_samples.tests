@@ -25,6 +25,25 @@ pub fn Priced.fit(self, budget: Int = largest_budget) -> FitOutcome<Int> {
   @problem().fit(budget, @limit)
 }
 
+// Both problems as one, with no conflicts between them. It has the first one's limit.
+pub fn Priced.beside(self, other: Priced) -> Priced {
+  Priced {
+    sample: @sample.beside(other.sample),
+    costs: @costs + other.costs,
+    essential: @essential + other.essential.map(item => @sample.size + item),
+    limit: @limit,
+  }
+}
+
+// The same problem, with its items added in a random order.
+pub fn Priced.shuffled(self, edit rng: random.Rng) -> Priced {
+  var places = numbers(@sample.size), costs = copy @costs
+  rng.shuffle(edit places)
+  for item, place in places { costs[place] = @costs[item] }
+  essential = @essential.map(item => places[item])
+  Priced { sample: @sample.renumbered(places), costs, essential, limit: @limit }
+}
+
 pub fn fit_in<Item: Key + Copy + Owned>(outcome: FitOutcome<Item>) -> Fit<Item> {
   :fitted(found) = outcome else panic("there's no fit")
   found

@@ -1,8 +1,8 @@
 // The owner's small cases for preferences. The large one is in test/large_preferences.stet.
 
-import colouring { Colouring, Problem }
+import colouring { Problem }
 import ./fit_samples { fit_in }
-import ./samples { modest_budget }
+import ./samples { colouring_in, modest_budget }
 
 // These items come after a, which is fixed to 0, and b, which is fixed to 1.
 fn beside_a_and_b(items: [Text]) -> Problem<Text> {
@@ -13,29 +13,24 @@ fn beside_a_and_b(items: [Text]) -> Problem<Text> {
   problem
 }
 
-fn solved(problem: Problem<Text>, budget: Int = modest_budget) -> Colouring<Text> {
-  :coloured(found) = problem.solve(budget) else panic("there's no colouring")
-  found
-}
-
 test "a free item has its preferred colour, if that's in use" {
   budget = each(0, modest_budget)
   var problem = beside_a_and_b(["c"])
   problem.prefer("c", 1)
-  found = solved(problem, budget)
+  found = colouring_in(problem.solve(budget))
   expect found.colours["c"] == 1 and found.colour_count == 2 and found.is_minimal
   problem.prefer("c", 0)
-  expect solved(problem, budget).colours["c"] == 0
+  expect colouring_in(problem.solve(budget)).colours["c"] == 0
   expect problem.preference_of("c") == 0 and problem.preference_of("a") is none
   problem.prefer("c", 7)
-  expect solved(problem, budget).colours["c"] is 0 | 1
+  expect colouring_in(problem.solve(budget)).colours["c"] is 0 | 1
 }
 
 test "a preference gives way to a conflict" {
   var problem = beside_a_and_b(["c"])
   problem.prefer("c", 1)
   problem.add_conflict("c", "b")
-  expect solved(problem).colours["c"] == 0
+  expect colouring_in(problem.solve(modest_budget)).colours["c"] == 0
 }
 
 test "a preference gives way to a restriction, whichever came first" {
@@ -44,7 +39,7 @@ test "a preference gives way to a restriction, whichever came first" {
   if prefers_first { problem.prefer("c", 1) }
   problem.restrict("c", [0, 5])
   if not prefers_first { problem.prefer("c", 1) }
-  expect solved(problem).colours["c"] == 0
+  expect colouring_in(problem.solve(modest_budget)).colours["c"] == 0
   expect not problem.allows("c", 1) and problem.preference_of("c") == 1
 }
 
@@ -56,7 +51,7 @@ test "one granted wish clears the way for another" {
   problem.restrict("x", [0, 1])
   problem.prefer("x", 1)
   problem.prefer("y", 2)
-  found = solved(problem, each(0, modest_budget))
+  found = colouring_in(problem.solve(each(0, modest_budget)))
   expect found.colours["x"] == 1 and found.colours["y"] == 2
 }
 
@@ -65,9 +60,9 @@ test "of two conflicting items that prefer one colour, the same one has it each 
   problem.fix("c", 2)
   problem.add_conflict("x", "y")
   for item in ["x", "y"] { problem.prefer(item, 2) }
-  found = solved(problem)
+  found = colouring_in(problem.solve(modest_budget))
   expect ["x", "y"].count(item => found.colours[item] == 2) == 1 and found.colour_count == 3
-  expect solved(problem).colours == found.colours
+  expect colouring_in(problem.solve(modest_budget)).colours == found.colours
 }
 
 test "fitting grants the wishes of the items that it keeps" {
@@ -85,7 +80,8 @@ test "fitting grants the wishes of the items that it keeps" {
 
 test "a refused preference doesn't change the answer" {
   var problem = beside_a_and_b(["c"])
-  before = solved(problem)
+  before = colouring_in(problem.solve(modest_budget))
   expect problem.prefer("d", 1) fails :unknown_item("d")
-  expect problem.preference_of("d") is none and solved(problem).colours == before.colours
+  expect problem.preference_of("d") is none
+  expect colouring_in(problem.solve(modest_budget)).colours == before.colours
 }

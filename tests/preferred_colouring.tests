@@ -5,10 +5,6 @@ import random
 import ./fit_samples { Priced, at_cost_1, fit_in, randomly_priced }
 import ./samples { Sample, colouring_in, eight_items, graph_where, largest_budget, planted_sample }
 
-fn Sample.preferring(self, colours: [Int]) -> Sample {
-  Sample { ..self, preferences: List.filled_by(@size, item => (Int(item), colours[item])) }
-}
-
 test "preferences that DSATUR doesn't match are the answer" {
   budget = each(0, 1000, largest_budget)
   colours = [2, 1, 2, 1, 2, 3, 1, 3]

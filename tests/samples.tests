@@ -80,6 +80,27 @@ pub fn Sample.with_preferences(self, seed: u64) -> Sample {
   sample
 }
 
+// The same problem, in which each item prefers its colour here.
+pub fn Sample.preferring(self, colours: [Int]) -> Sample {
+  Sample { ..self, preferences: numbers(@size).map(item => (item, colours[item])) }
+}
+
+// The same problem, with each item moved to its place here.
+pub fn Sample.renumbered(self, places: [Int]) -> Sample {
+  Sample {
+    size: @size,
+    conflicts: @conflicts.map(((a, b)) => (places[a], places[b])),
+    restrictions: @restrictions.map(((item, list)) => (places[item], list)),
+    preferences: @preferences.map(((item, colour)) => (places[item], colour)),
+  }
+}
+
+test "renumbering moves an item's conflicts, restrictions and preference with it" {
+  sample = Sample { size: 3, conflicts: [(0, 1)], restrictions: [(0, [7])], preferences: [(1, 8)] }
+  expect sample.renumbered([2, 0, 1])
+    == Sample { size: 3, conflicts: [(2, 0)], restrictions: [(2, [7])], preferences: [(0, 8)] }
+}
+
 // Both problems as one, with no conflicts between them.
 pub fn Sample.beside(self, other: Sample) -> Sample {
   Sample {
@@ -90,7 +111,7 @@ pub fn Sample.beside(self, other: Sample) -> Sample {
   }
 }
 
-pub fn colouring_in(outcome: Outcome<Int>) -> Colouring<Int> {
+pub fn colouring_in<Item: Key + Copy + Owned>(outcome: Outcome<Item>) -> Colouring<Item> {
   :coloured(found) = outcome else panic("there's no colouring")
   found
 }
@@ -129,6 +150,11 @@ pub fn eight_items() -> Sample {
       (6, 7),
     ],
   }
+}
+
+// Item 0 tries colour 1 first, which leaves items 1 and 2 only colour 2 between them.
+pub fn trap() -> Sample {
+  Sample { ..clique(3), restrictions: [(0, [1, 3]), (1, [1, 2]), (2, [1, 2])] }
 }
 
 // A problem of up to `max_size` items. Its density, how many items are restricted, and how long

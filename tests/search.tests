@@ -3,7 +3,7 @@ import ./class_model { fewest_classes }
 import ./model { fewest_colours }
 import ./samples {
   Sample, banked_sample, clique, colouring_in, cycle, largest_budget, mycielski, planted_sample,
-  queens, random_sample,
+  queens, random_sample, trap,
 }
 
 // The number of colours, if it's marked minimal.
@@ -168,11 +168,6 @@ test "restrictions can need more colours than the conflicts do" {
   expect proven_count(Sample { size: 3, restrictions: [(0, [1]), (1, [2]), (2, [3, 4])] }, 9) == 3
   path = Sample { size: 4, conflicts: [(0, 1), (1, 2), (2, 3)], restrictions: [(0, [5]), (3, [5])] }
   expect proven_count(path, 9) == 3
-}
-
-// Item 0 tries colour 1 first, which leaves items 1 and 2 only colour 2 between them.
-fn trap() -> Sample {
-  Sample { ..clique(3), restrictions: [(0, [1, 3]), (1, [1, 2]), (2, [1, 2])] }
 }
 
 test "a colouring that the quick pass misses is not found, and takes a step for each item" {
