@@ -27,7 +27,7 @@ fn beside_three_fixed(items: [Int]) -> Problem<Int> {
   problem
 }
 
-// The owner's case 7, in which a wish may have to wait for all those before it, or all those after.
+// A wish may have to wait for all those before it, or all those after.
 fn path(items: [Int], shift: Int) -> Problem<Int> {
   var problem = beside_three_fixed(items)
   for item in items {
