@@ -4,7 +4,7 @@ import colouring { FitOutcome, Limit }
 import random
 import tasks
 import /test/numbers { numbers }
-import ./fit_samples { Priced, at_cost_1, fit_in }
+import ./fit_samples { Priced, at_cost_1, fit_in, proven_cost }
 import ./samples { Sample, clique, cycle, graph_where, largest_budget }
 
 fn side_by_side(blocks: [Priced]) -> Priced {
@@ -30,6 +30,13 @@ fn spilling(sum_colour: Int) -> Priced {
     essential: [4],
     limit: 3,
   }
+}
+
+test "separate blocks don't multiply each other's search" {
+  var sample = Sample { size: 0 }
+  for _ in 0..30 { sample = sample.beside(cycle(5)) }
+  costs = List.filled_by(sample.size, item => 10 + item * 3 % 5)
+  expect proven_cost(Priced { sample, costs, limit: 2 }, 100_000) == 300
 }
 
 test "copies of the spilling example each lose just their count" {

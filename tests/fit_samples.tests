@@ -49,6 +49,12 @@ pub fn fit_in<Item: Key + Copy + Owned>(outcome: FitOutcome<Item>) -> Fit<Item> 
   found
 }
 
+// The cost, if it's marked cheapest.
+pub fn proven_cost(priced: Priced, budget: Int) -> Int? {
+  found = fit_in(priced.fit(budget))
+  if found.is_cheapest { found.cost } else { none }
+}
+
 pub fn at_cost_1(sample: Sample, limit: Limit?) -> Priced {
   Priced { sample, costs: List.filled(sample.size, 1), limit }
 }

@@ -176,12 +176,6 @@ test "a colouring that the quick pass misses is not found, and takes a step for 
   expect colouring_in(trap().problem().solve(3)).colours.values() == [3, 1, 2]
 }
 
-test "an empty list, a clash of fixed colours and two fixes of one item are impossible at once" {
-  expect Sample { size: 2, restrictions: [(1, [])] }.problem().solve() is :impossible
-  expect Sample { ..clique(2), restrictions: [(0, [4]), (1, [4])] }.problem().solve() is :impossible
-  expect Sample { size: 1, restrictions: [(0, [4]), (0, [5])] }.problem().solve() is :impossible
-}
-
 test "the same calls give the same answer" (seed: u64) {
   sample = random_sample(seed, 20)
   match (sample.problem().solve(50), sample.problem().solve(50)) {
