@@ -1,10 +1,9 @@
+import /tests/samples { Sample }
+import ./sample_rules { rules_of }
+
 // Items 0, 2 and 4 are a path, 1 and 3 conflict, and 5 is alone. Item 2 is fixed to this colour.
 fn three_blocks(fixed_to: Int) -> Rules {
-  var rules = Rules.new()
-  for _ in 0..6 { rules.add_item() }
-  for (a, b) in [(2, 4), (1, 3), (0, 4)] { rules.add_conflict(a, b) }
-  rules.restrict(2, [fixed_to])
-  rules
+  rules_of(Sample { size: 6, conflicts: [(2, 4), (1, 3), (0, 4)], restrictions: [(2, [fixed_to])] })
 }
 
 const none_kept = List<Int?>.filled(6, none)

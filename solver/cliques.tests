@@ -1,15 +1,8 @@
-import ./rules { Rules }
+import /tests/samples { graph_where }
+import ./sample_rules { rules_of }
 
-fn neighbours_where(size: Size, do_conflict: fn(Size, Size) -> Bool) -> List<List<u32>> {
-  var rules = Rules.new()
-  for high in 0..size {
-    rules.add_item()
-    for low in 0..high {
-      if do_conflict(low, high) { rules.add_conflict(low, high) }
-    }
-  }
-
-  rules.neighbours()
+fn neighbours_where(size: Size, do_conflict: fn(Int, Int) -> Bool) -> List<List<u32>> {
+  rules_of(graph_where(size, do_conflict)).neighbours()
 }
 
 data Interval { first: u8, length: u8 }

@@ -1,15 +1,13 @@
+import /tests/samples { Sample }
 import ./rules { Rules }
+import ./sample_rules { rules_of }
 import ./terms { Stake }
 
 const stakes = [Stake {}, Stake {}, Stake { cost: 5 }]
 
 // Item 1 conflicts with items 0 and 2.
-fn path() -> Rules {
-  var rules = Rules.new()
-  for _ in 0..3 { rules.add_item() }
-  rules.add_conflict(0, 1)
-  rules.add_conflict(1, 2)
-  rules
+fn path(take restrictions: List<(Int, List<Int>)> = []) -> Rules {
+  rules_of(Sample { size: 3, conflicts: [(0, 1), (1, 2)], restrictions })
 }
 
 test "an item shares a colour if it can, and else takes the lowest that the limit allows" {
@@ -22,8 +20,7 @@ test "an item shares a colour if it can, and else takes the lowest that the limi
 }
 
 test "a colour stops counting against the limit when its last item is left out" {
-  var rules = path()
-  rules.restrict(1, [900])
+  rules = path([(1, [900])])
   terms = Terms(rules, stakes, 1)
   var draft = Draft(terms)
   expect draft.place(0) and draft.place(2)
@@ -34,10 +31,7 @@ test "a colour stops counting against the limit when its last item is left out" 
 }
 
 test "a restricted item opens the colour that the most cost depends on" {
-  var rules = path()
-  rules.restrict(0, [7, 8, 9])
-  rules.restrict(1, [7, 9])
-  rules.restrict(2, [8])
+  rules = path([(0, [7, 8, 9]), (1, [7, 9]), (2, [8])])
   terms = Terms(rules, stakes, 1)
   var draft = Draft(terms)
   expect draft.place(0) and draft.place(2) and draft.colours == [8, none, 8]

@@ -1,12 +1,14 @@
+import /tests/samples { Sample }
+import ./sample_rules { rules_of }
+
 // Items 0, 1 and 2 all conflict and may be 5 or 6, item 3 is fixed to 7, and item 4 is
 // unrestricted.
 fn sample() -> Rules {
-  var rules = Rules.new()
-  for _ in 0..5 { rules.add_item() }
-  for (a, b) in [(0, 1), (1, 2), (0, 2), (0, 4)] { rules.add_conflict(a, b) }
-  for item in 0..3 { rules.restrict(item, [5, 6]) }
-  rules.restrict(3, [7])
-  rules
+  rules_of(Sample {
+    size: 5,
+    conflicts: [(0, 1), (1, 2), (0, 2), (0, 4)],
+    restrictions: [(0, [5, 6]), (1, [5, 6]), (2, [5, 6]), (3, [7])],
+  })
 }
 
 test "only items that all conflict are a clique" {

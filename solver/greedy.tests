@@ -1,17 +1,10 @@
-import ./rules { Rules }
+import /tests/samples { Sample }
+import ./sample_rules { rules_of }
 import ./terms { Stake, Terms }
 
-// Item 0 conflicts with each of the three others.
-fn star() -> Rules {
-  var rules = Rules.new()
-  for _ in 0..4 { rules.add_item() }
-  for leaf in 1..4 { rules.add_conflict(0, leaf) }
-  rules
-}
-
-// What it costs to fit the star in one colour, once the pinned items have it.
+// What it costs to fit a hub and its three leaves in one colour, once the pinned items have it.
 fn cost_of_star(hub: Stake, leaf: Stake, pinned: [Size] = []) -> Int? {
-  rules = star()
+  rules = rules_of(Sample { size: 4, conflicts: [(0, 1), (0, 2), (0, 3)] })
   stakes = [hub, leaf, leaf, leaf]
   terms = Terms(rules, stakes, 1)
   var start = Draft(terms)

@@ -1,12 +1,6 @@
-import ./rules { Rules }
+import /tests/samples { cycle, trap }
+import ./sample_rules { rules_of }
 import ./terms { Stake }
-
-fn ring(size: Size) -> Rules {
-  var rules = Rules.new()
-  for _ in 0..size { rules.add_item() }
-  for item in 0..size { rules.add_conflict(item, (item + 1) % size) }
-  rules
-}
 
 fn Kept.passes(edit self) -> Bool {
   while @trial is :waiting | :searching(_) { @advance() }
@@ -14,7 +8,7 @@ fn Kept.passes(edit self) -> Bool {
 }
 
 test "earlier items change their colours to make room, until no colouring could" {
-  rules = ring(5)
+  rules = rules_of(cycle(5))
   stakes = List.filled_by(5, item => Stake { is_essential: item == 0 })
   terms = Terms(rules, stakes, 2)
   var kept = Kept(terms)
@@ -31,13 +25,8 @@ test "earlier items change their colours to make room, until no colouring could"
   expect kept.passes() and kept.draft.colours == [1, 0, none, 0, none]
 }
 
-// Item 0 tries colour 1 first, which leaves the others only colour 2 between them.
 test "a trial goes on searching when its quick pass misses a colouring" {
-  var rules = ring(3)
-  for item in 0..3 {
-    rules.restrict(item, [1, if item == 0 { 3 } else { 2 }])
-  }
-
+  rules = rules_of(trap())
   stakes = List.filled(3, Stake { is_essential: true })
   terms = Terms(rules, stakes, 3)
   var kept = Kept(terms)

@@ -1,14 +1,10 @@
 import tasks
 import /test/numbers { numbers }
+import /tests/samples { Sample }
 import ./draft { Draft }
 import ./rules { Rules }
+import ./sample_rules { rules_of }
 import ./terms { Stake }
-
-fn numbered(size: Int) -> Rules {
-  var rules = Rules.new()
-  for _ in 0..size { rules.add_item() }
-  rules
-}
 
 // Starts from a fit in which the first items have these colours, which use up the limit, and the
 // others are left out. It fails the test if granting takes longer than the problem's size allows.
@@ -28,19 +24,23 @@ fn refilled(rules: Rules, colours: [Int]) -> List<Int?> {
 }
 
 test "a left-out item opens a colour in place of one that a wish has freed, and others share it" {
-  var rules = numbered(5)
-  rules.prefer(1, 0)
-  for item in [2, 3] { rules.restrict(item, [8]) }
-  rules.restrict(4, [6, 7])
+  rules = rules_of(Sample {
+    size: 5,
+    restrictions: [(2, [8]), (3, [8]), (4, [6, 7])],
+    preferences: [(1, 0)],
+  })
+
   expect refilled(rules, [0, 1]) == [0, 0, 8, 8, none]
 }
 
 test "an unrestricted item takes a freed colour, and then its preferred one when that's opened" {
-  var rules = numbered(5)
-  for item in [1, 2] { rules.prefer(item, 0) }
-  for item in 0..3 { rules.add_conflict(item, 3) }
-  rules.prefer(3, 8)
-  rules.restrict(4, [8])
+  rules = rules_of(Sample {
+    size: 5,
+    conflicts: [(0, 3), (1, 3), (2, 3)],
+    restrictions: [(4, [8])],
+    preferences: [(1, 0), (2, 0), (3, 8)],
+  })
+
   expect refilled(rules, [0, 1, 2]) == [0, 0, 0, 8, 8]
 }
 
@@ -50,8 +50,7 @@ test "an unrestricted item takes a freed colour, and then its preferred one when
 test "a long chain of wishes and openings takes linear time, even beside a hub" {
   (length, is_backwards) = (20_000, each(false, true))
   hub = 2 * length - 2
-  var rules = numbered(hub + 1)
-  rules.prefer(1, 0)
+  var rules = rules_of(Sample { size: hub + 1, preferences: [(1, 0)] })
   for at in 0..length - 2 {
     fixed = length + at
     rules.prefer(if is_backwards { length - 1 - at } else { 2 + at }, fixed)

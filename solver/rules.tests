@@ -1,10 +1,9 @@
+import /tests/samples { Sample }
+import ./sample_rules { rules_of }
+
 // Items 0 and 1 conflict, and item 2 may be 5 or 7.
 fn sample() -> Rules {
-  var rules = Rules.new()
-  for _ in 0..3 { rules.add_item() }
-  rules.add_conflict(1, 0)
-  rules.restrict(2, [5, 7])
-  rules
+  rules_of(Sample { size: 3, conflicts: [(1, 0)], restrictions: [(2, [5, 7])] })
 }
 
 test "a colouring that keeps every rule is accepted" {

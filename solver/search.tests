@@ -1,10 +1,8 @@
+import /tests/samples { cycle }
+import ./sample_rules { rules_of }
+
 // A ring of five needs three colours, though its cliques only show that it needs two.
-fn ring() -> Rules {
-  var rules = Rules.new()
-  for _ in 0..5 { rules.add_item() }
-  for item in 0..5 { rules.add_conflict(item, (item + 1) % 5) }
-  rules
-}
+fn ring() -> Rules { rules_of(cycle(5)) }
 
 test "a limit below the lower bound leaves nothing to search for" {
   expect Search.start(ring(), each(0, 1)) is none

@@ -1,7 +1,8 @@
+import /tests/samples { Sample }
+import ./sample_rules { rules_of }
+
 fn renumbered(colours: [Int], limit: Limit?, fixed_to: Int = 0) -> List<Int> {
-  var rules = Rules.new()
-  rules.add_item()
-  rules.restrict(0, [fixed_to])
+  rules = rules_of(Sample { size: 1, restrictions: [(0, [fixed_to])] })
   stakes = [Stake {}]
   Terms(rules, stakes, limit).renumbered(colours)
 }

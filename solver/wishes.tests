@@ -1,11 +1,9 @@
+import /tests/samples { Sample }
+import ./sample_rules { rules_of }
+
 // Item 1 conflicts with items 0 and 2, and item 3 with nothing.
-fn path(preferences: [(Size, Int)]) -> Rules {
-  var rules = Rules.new()
-  for _ in 0..4 { rules.add_item() }
-  rules.add_conflict(0, 1)
-  rules.add_conflict(1, 2)
-  for (item, colour) in preferences { rules.prefer(item, colour) }
-  rules
+fn path(preferences: [(Int, Int)]) -> Rules {
+  rules_of(Sample { size: 4, conflicts: [(0, 1), (1, 2)], preferences })
 }
 
 fn after_granting(rules: Rules, take colours: List<Int?>) -> List<Int?> {
