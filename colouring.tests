@@ -82,3 +82,23 @@ test "a preference for an unknown item is refused" {
   problem.add_item("latin")
   expect problem.preference_of("latin") is none
 }
+
+// The quick pass's colours, if they're marked minimal.
+fn minimal_colours(problem: Problem<(Text, Int)>) -> List<Int>? {
+  if problem.solve() is :coloured(found) and found.is_minimal {
+    found.colours.values()
+  } else {
+    none
+  }
+}
+
+test "items can be tuples, and changing a copy of a problem leaves the original alone" {
+  var problem = Problem<(Text, Int)>([("maths", 1), ("maths", 2), ("art", 1), ("maths", 1)])
+  problem.add_conflict(("maths", 2), ("maths", 1))
+  problem.add_conflict(("maths", 2), ("art", 1))
+  expect minimal_colours(problem) == [1, 0, 1]
+  var stricter = copy problem
+  stricter.add_conflict(("maths", 1), ("art", 1))
+  expect minimal_colours(stricter) == [0, 1, 2]
+  expect minimal_colours(problem) == [1, 0, 1]
+}

@@ -57,6 +57,18 @@ test "a hundred cliques or rings, each with a fixed item, lose one item each" {
   expect found.cost == 100 and found.is_cheapest
 }
 
+test "blocks whose fixed colours compete for the limit are weighed against each other" {
+  restrictions: List<(Int, List<Int>)> = [(0, [0]), (1, [1]), (2, [1]), (3, [5])]
+  sample = Sample { size: 4, conflicts: [(0, 1), (2, 3)], restrictions }
+  priced = Priced { sample, costs: [4, 1, 1, 3], limit: 2 }
+  free = fit_in(priced.fit_to_the_end())
+  expect free.left_out == [1, 2] and free.cost == 2 and free.is_cheapest
+  pinned = fit_in(Priced { ..priced, essential: [1] }.fit_to_the_end())
+  expect pinned.left_out == [3] and pinned.cost == 3 and pinned.is_cheapest
+  expect Priced { ..priced, essential: [0, 1, 3] }.fit_to_the_end() is :impossible
+  expect fit_in(Priced { ..priced, limit: 3 }.fit_to_the_end()).left_out.is_empty()
+}
+
 // Up to seven items, whose restrictions name only colours from 0 up to `colour_count`.
 fn random_block(edit rng: random.Rng, colour_count: Int, limit: Limit?) -> Priced {
   density = 0.4 + 0.5 * rng.float()

@@ -5,8 +5,8 @@ import colouring { Problem }
 import random
 import ./fit_samples { Priced, at_cost_1, fit_in, randomly_priced }
 import ./samples {
-  Sample, banked_sample, colouring_in, eight_items, graph_where, largest_budget, modest_budget,
-  planted_sample,
+  Sample, banked_sample, clique, colouring_in, eight_items, graph_where, largest_budget,
+  modest_budget, planted_sample, trap,
 }
 
 // These items come after a, which is fixed to 0, and b, which is fixed to 1.
@@ -202,6 +202,48 @@ test "fewer colours come before the preferred ones in solving, but not in fittin
 
   expect not sample.denies_a_wish(solved.colours)
   expect fit_in(sample.problem().fit(budget, 8)).colours.values() == colours
+}
+
+test "preferred colours are kept with no limit, and a limit moves those outside its range" {
+  budget = each(0, 1000, largest_budget)
+  var problem = clique(3).preferring([-1, 9, 1]).problem()
+  solved = colouring_in(problem.solve(budget))
+  expect solved.colours.values() == [-1, 9, 1] and solved.is_minimal
+  unlimited = fit_in(problem.fit(budget))
+  expect unlimited.colours.values() == [-1, 9, 1] and unlimited.is_cheapest
+  expect fit_in(problem.fit(budget, 3)).colours.values() == [0, 2, 1]
+
+  // A restriction outside the range lifts it.
+  problem.fix(1, 9)
+  expect fit_in(problem.fit(budget, 3)).colours.values() == [-1, 9, 1]
+}
+
+test "a limit of 0 leaves out every item of a preferred colouring" {
+  found = fit_in(clique(3).preferring([-1, 9, 1]).problem().fit(each(0, 1000, largest_budget), 0))
+  expect found.left_out == [0, 1, 2] and found.cost == 3
+  expect found.colour_count == 0 and found.is_cheapest
+}
+
+test "a preferred colouring is the answer where the quick pass finds none" {
+  budget = each(0, 1000, largest_budget)
+  sample = trap().preferring([3, 2, 1])
+  solved = colouring_in(sample.problem().solve(budget))
+  expect solved.colours.values() == [3, 2, 1] and solved.is_minimal
+  priced = Priced { ..at_cost_1(sample, none), essential: [0, 1, 2] }
+  expect fit_in(priced.fit(budget)).colours.values() == [3, 2, 1]
+  expect Sample { ..trap(), preferences: [(0, 3), (1, 2)] }.problem().solve(0) is :not_found
+}
+
+test "preferences that break a restriction aren't taken as a colouring" {
+  budget = each(0, 1000, largest_budget)
+  sample = Sample {
+    ..eight_items().preferring([2, 1, 2, 1, 2, 3, 1, 3]),
+    restrictions: [(5, [0, 1, 2])],
+  }
+
+  found = colouring_in(sample.problem().solve(budget))
+  expect sample.is_solved_by(found.colours.values()) and not sample.denies_a_wish(found.colours)
+  expect budget == 0 or (found.colour_count == 3 and found.is_minimal)
 }
 
 test "600 exams keep a working timetable of 36 sittings" {
