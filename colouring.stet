@@ -10,7 +10,7 @@ import ./solver/greedy { Candidate }
 import ./solver/partial { too_many_conflicts }
 import ./solver/rules { Rules, count_colours, distinct, keeps_or_beats_preferences }
 import ./solver/search { Search, a_finished_search_is_right, more_steps_are_no_worse, no_limit }
-import ./solver/terms { Cost, Stake, Terms, extends, in_use, keeps, max_cost }
+import ./solver/terms { Cost, Stake, Terms, extends, has_colour, in_use, max_cost }
 import ./solver/wishes { can_take, denies_no_wish }
 
 // The items, the pairs of them that conflict, the colours that each may have and prefers, and what
@@ -474,7 +474,7 @@ pub spec fn Problem.has_no_restrictions(self) -> Bool { @rules.restrict_nothing(
 
 // Whether each item that's restricted is allowed only colours from 0 to one below the limit.
 pub spec fn Problem.names_only_colours_below(self, limit: Int) -> Bool {
-  @rules.name_only_colours_below(limit)
+  @rules.name_only_colours_in_range(limit)
 }
 
 pub fn Problem.has_item(self, item: Item) -> Bool { @items.has(item) }

@@ -11,9 +11,9 @@ import ./crowds
 import ./dolls { Dolls }
 import ./draft { Draft }
 import ./greedy { Candidate }
-import ./kept { a_part_has_no_more_conflicts }
+import ./kept { a_subproblem_has_no_more_conflicts }
 import ./partial { too_many_conflicts }
-import ./terms { Terms, a_part_costs_no_more, in_use, keeps, max_cost }
+import ./terms { Terms, has_colour, in_use, max_cost, some_items_cost_no_more_than_all }
 
 pub type BlockSearch {
   pub readonly terms: read Terms,
@@ -143,7 +143,7 @@ fn BlockSearch.add_up_floors(edit self) {
     if part.dolls.is_impossible() { is_impossible = true }
   }
 
-  proof a_part_costs_no_more(@terms, counted, total)
+  proof some_items_cost_no_more_than_all(@terms, counted, total)
   (@floor, @is_impossible) = (total, is_impossible)
 }
 

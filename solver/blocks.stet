@@ -92,11 +92,11 @@ pub fn terms_of(blocks: [Block]) -> List<Terms> {
   blocks.map(block => Terms(block.rules, block.stakes, block.limit))
 }
 
-pub spec fn Block.has_terms(self, part: Terms) -> Bool {
-  identical(part.rules, @rules)
-    and part.stakes == @stakes
-    and part.limit == @limit
-    and part.has_range == @rules.name_only_colours_below(@limit)
+pub spec fn Block.has_terms(self, own: Terms) -> Bool {
+  identical(own.rules, @rules)
+    and own.stakes == @stakes
+    and own.limit == @limit
+    and own.has_range == @rules.name_only_colours_in_range(@limit)
 }
 
 // Whether these are different blocks of a problem whose blocks can be fitted one by one.
@@ -109,7 +109,7 @@ pub spec fn are_blocks_of(whole: Terms, blocks: [Block]) -> Bool {
 }
 
 pub spec fn Block.is_block_of(self, whole: Terms) -> Bool {
-  @rules.are_part_of(whole.rules, @items)
+  @rules.are_a_subproblem_of(whole.rules, @items)
     and @limit == whole.limit
     and @items.all_distinct(item => item)
     and (every at, item in @items {

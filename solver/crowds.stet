@@ -5,7 +5,7 @@
 // items.
 
 import ./evidence { all_conflict, colours_allowed }
-import ./terms { Stake, Terms, a_part_costs_no_more, in_use, keeps, max_cost }
+import ./terms { Stake, Terms, has_colour, in_use, max_cost, some_items_cost_no_more_than_all }
 
 // A clique's items tend to be together in `by_conflicts`, so this cuts that order into cliques.
 pub fn least_cost(terms: Terms) -> Int {
@@ -25,7 +25,7 @@ pub fn least_cost(terms: Terms) -> Int {
   }
 
   total += least_loss(terms, order[start..])
-  proof a_part_costs_no_more(terms, order, total)
+  proof some_items_cost_no_more_than_all(terms, order, total)
   total
 }
 
@@ -72,16 +72,20 @@ proof fn a_clique_keeps_an_item_for_each_colour(
   terms: Terms,
   clique: [Size],
   colours: [Int?],
-  palette: [Int],
+  available: [Int],
 ) {
   require all_conflict(terms.rules, clique), terms.permit(colours)
   require every item in clique {
-    if colours[item] is some(colour) { palette.has(colour) }
+    if colours[item] is some(colour) { available.has(colour) }
   }
 
-  claim clique.count(item => keeps(colours, item)) <= palette.size
+  claim clique.count(item => has_colour(colours, item)) <= available.size
 
-  pigeonhole(clique.filter(item => keeps(colours, item)), item => colours[item] else 0, palette)
+  pigeonhole(
+    clique.filter(item => has_colour(colours, item)),
+    item => colours[item] else 0,
+    available,
+  )
 }
 
 proof fn a_kept_item_saves_just_the_cap(terms: Terms, items: [Size], colours: [Int?], cap: Int) {
@@ -90,7 +94,7 @@ proof fn a_kept_item_saves_just_the_cap(terms: Terms, items: [Size], colours: [I
 
   claim terms.loss_among(colours, items)
     >= items.sum(item => capped(terms.stakes[item], cap))
-      - items.count(item => keeps(colours, item)) * cap
+      - items.count(item => has_colour(colours, item)) * cap
 
   if items.size > 0 {
     a_kept_item_saves_just_the_cap(terms, items[..items.size - 1], colours, cap)

@@ -11,7 +11,7 @@ part proofs/dolls
 import ./greedy { Candidate }
 import ./kept { Kept, are_too_many }
 import ./partial { too_many_conflicts }
-import ./terms { Terms, a_part_costs_no_more, keeps, max_cost }
+import ./terms { Terms, has_colour, max_cost, some_items_cost_no_more_than_all }
 
 pub type Dolls {
   kept: Kept,
@@ -69,7 +69,11 @@ pub fn Dolls.terms(self) -> read Terms { @kept.draft.terms }
 pub fn Dolls.floor(self) -> Int {
   claim 0 <= result <= @terms().stakes.size * max_cost and @terms().cost_at_least(result)
 
-  proof a_part_costs_no_more(@terms(), @order[..@floors.size - 1], @floors[@floors.size - 1])
+  proof some_items_cost_no_more_than_all(
+    @terms(),
+    @order[..@floors.size - 1],
+    @floors[@floors.size - 1],
+  )
   @floors[@floors.size - 1]
 }
 

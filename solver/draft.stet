@@ -1,7 +1,7 @@
 // Colours for some of the items, which always honour the rules, the limit and its range.
 
 import ./rules { distinct }
-import ./terms { Terms, extends, in_use, keeps }
+import ./terms { Terms, extends, has_colour, in_use }
 
 pub type Draft {
   pub readonly terms: read Terms,
@@ -54,7 +54,7 @@ internal fn Draft.place(edit self, item: Size) -> Bool {
 
   claim identical(@terms, old @terms)
     and @colours == (old @colours).with_item_at(item, @colours[item])
-  claim result == keeps(@colours, item) and (result or @terms.shut_out(@colours, item))
+  claim result == has_colour(@colours, item) and (result or @terms.shut_out(@colours, item))
   claim never panics
 
   proof no_free_colour_shuts_out(self, item)
@@ -103,19 +103,21 @@ internal fn Draft.recolour(edit self, items: [Size], colours: [Int]) {
   }
 }
 
-// `palette` shows that the limit is kept, by listing every colour that will be in use.
-fn Draft.put(edit self, item: Size, colour: Int, palette: ProofOnly<List<Int>>) {
+// `all_colours` shows that the limit is kept, by listing every colour that will be in use.
+fn Draft.put(edit self, item: Size, colour: Int, all_colours: ProofOnly<List<Int>>) {
   proved require item < @colours.size and @colours[item] is none and @suits(item, colour)
-  proved require palette.size <= @terms.limit and palette.has(colour) and @terms.is_in_range(colour)
+  proved require all_colours.size <= @terms.limit
+    and all_colours.has(colour)
+    and @terms.is_in_range(colour)
   proved require every given in @colours {
-    if given is some(held) { palette.has(held) }
+    if given is some(held) { all_colours.has(held) }
   }
 
   claim identical(@terms, old @terms) and @colours == (old @colours).with_item_at(item, colour)
   claim never panics
 
   @colours[item] = colour
-  proof pigeonhole(in_use(@colours), held => held, palette)
+  proof pigeonhole(in_use(@colours), held => held, all_colours)
   @holders.increment(colour)
 }
 

@@ -16,7 +16,7 @@ import ./refill { with_wishes_granted }
 import ./rules { distinct }
 import ./search { Found, Search, after }
 import ./terms { Terms, in_use }
-import ./wishes { denies_no_wish, keeps_all }
+import ./wishes { denies_no_wish, loses_no_item_or_wish }
 
 // What a fitting had found and shown when it stopped.
 pub data Verdict { best: Candidate?, is_cheapest: Bool, is_impossible: Bool }
@@ -56,7 +56,7 @@ pub fn within(terms: Terms, budget: Int) -> Verdict {
   claim if result.is_impossible { terms.are_impossible() }
   claim keeps_a_preferred_colouring(terms, result.best)
   claim if Search.start(terms.rules) is some(first) {
-    matches(terms, result.best, after(first, budget))
+    leaves_nothing_out_if_solved(terms, result.best, after(first, budget))
   }
 
   claim never panics except [too_many_conflicts]
@@ -74,7 +74,8 @@ pub fn within(terms: Terms, budget: Int) -> Verdict {
 
 // Makes the quick pass.
 fn Fitting.start(terms: Terms) -> Fitting {
-  claim identical(result.solving, Search.start(terms.rules)) and result.matches(result.solving)
+  claim identical(result.solving, Search.start(terms.rules))
+    and result.leaves_nothing_out_if_solved(result.solving)
   claim keeps_a_preferred_colouring(terms, result.best)
   claim identical(result.terms, terms)
   claim result.best is not none or terms.stakes.any(stake => stake.is_essential)
@@ -146,17 +147,19 @@ fn Fitting.is_finished(self) -> Bool { @is_cheapest() or @is_impossible() }
 
 fn Fitting.run(edit self, budget: Int) {
   require budget >= 0
-  proved require @matches(@solving)
+  proved require @leaves_nothing_out_if_solved(@solving)
 
   claim identical(@terms, old @terms) and @costs_no_more_than(old self)
   claim identical(some(self), (old self).later(budget))
   claim every fewer in 0..=budget { @is_no_worse_than((old self).later(fewer)) }
-  claim if old @solving is some(first) { @matches(after(first, budget)) }
+  claim if old @solving is some(first) { @leaves_nothing_out_if_solved(after(first, budget)) }
   claim never panics except [too_many_conflicts]
   claim before too_many_conflicts { (old @terms).have_too_many_conflicts() }
 
   for taken in 0..budget {
-    invariant identical(@terms, old @terms) and @costs_no_more_than(old self) and @matches(@solving)
+    invariant identical(@terms, old @terms)
+      and @costs_no_more_than(old self)
+      and @leaves_nothing_out_if_solved(@solving)
     invariant identical(some(self), (old self).later(taken))
     invariant every fewer in 0..=taken { @is_no_worse_than((old self).later(fewer)) }
     invariant if old @solving is some(first) {
@@ -179,7 +182,10 @@ fn Fitting.run(edit self, budget: Int) {
 }
 
 fn Fitting.step(edit self) {
-  claim if (old self).matches(old @solving) { @matches(@solving) }
+  claim if (old self).leaves_nothing_out_if_solved(old @solving) {
+    @leaves_nothing_out_if_solved(@solving)
+  }
+
   claim if old @solving is some(search) {
     @terms.cost_at_least(1) or (@solving is not none and identical(@solving, after(search, 1)))
   }
@@ -198,7 +204,7 @@ fn Fitting.step(edit self) {
 
 // Offers solving's colouring, if it has found one that's within the limit.
 fn Fitting.offer_solution(edit self) {
-  claim @matches(@solving)
+  claim @leaves_nothing_out_if_solved(@solving)
   claim if old @best is some(best) { best.cost > 0 or identical(@best, old @best) }
   claim identical(self, Fitting { ..old self, best: @best }) and @costs_no_more_than(old self)
   claim never panics
@@ -212,7 +218,7 @@ fn as_fit(terms: Terms, colouring: Found?) -> Candidate? {
 
   claim if result is some(fit) { fit.is_right_for(terms) }
   claim if colouring is some(found) and found.colour_count <= terms.limit {
-    result is some(fit) and fit.stands_for(terms, found.colours)
+    result is some(fit) and fit.cost == 0 and fit.has_colours_if_in_range(terms, found.colours)
   } else {
     result is none
   }
@@ -235,7 +241,7 @@ fn Fitting.offer(edit self, take candidate: Candidate?) {
   claim if old @best is some(best) {
     best.cost > 0 or identical(@best, old @best)
   } else if old candidate is some(found) {
-    @best is some(best) and keeps_all(@terms.rules, best.colours, found.colours)
+    @best is some(best) and loses_no_item_or_wish(@terms.rules, best.colours, found.colours)
   }
 
   fit = take candidate else return
@@ -254,10 +260,12 @@ spec fn Fitting.is_no_worse_than(self, earlier: Fitting?) -> Bool {
   if before.is_finished() { identical(self, before) } else { @costs_no_more_than(before) }
 }
 
-spec fn Fitting.matches(self, solving: Search?) -> Bool { matches(@terms, @best, solving) }
+spec fn Fitting.leaves_nothing_out_if_solved(self, solving: Search?) -> Bool {
+  leaves_nothing_out_if_solved(@terms, @best, solving)
+}
 
 // Whether nothing is left out, if this search has a colouring within the limit.
-pub spec fn matches(terms: Terms, fit: Candidate?, solving: Search?) -> Bool {
+pub spec fn leaves_nothing_out_if_solved(terms: Terms, fit: Candidate?, solving: Search?) -> Bool {
   if solving is some(search) and search.best is some(found) and found.colour_count <= terms.limit {
     fit is some(best) and best.cost <= 0
   }
@@ -267,7 +275,7 @@ pub spec fn matches(terms: Terms, fit: Candidate?, solving: Search?) -> Bool {
 pub spec fn keeps_a_preferred_colouring(terms: Terms, fit: Candidate?) -> Bool {
   every colours: List<Int> {
     if terms.rules.prefer_colouring(colours) and distinct(colours).size <= terms.limit {
-      fit is some(best) and best.stands_for(terms, colours)
+      fit is some(best) and best.cost == 0 and best.has_colours_if_in_range(terms, colours)
     }
   }
 }

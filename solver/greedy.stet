@@ -1,7 +1,7 @@
 // Turns a draft into a fit without searching, in time that's roughly in proportion to the problem.
 
 import ./draft { Draft }
-import ./terms { Terms, extends, keeps, max_cost }
+import ./terms { Terms, extends, has_colour, max_cost }
 
 // A fit that leaves nothing out needlessly, and the total cost of what it does leave out.
 pub type Candidate { pub readonly colours: List<Int?>, pub readonly cost: Int }
@@ -15,10 +15,9 @@ pub spec fn Candidate.is_right_for(self, terms: Terms) -> Bool {
     and every item, given in @colours { given is not none or terms.shut_out(@colours, item) }
 }
 
-// Whether it leaves nothing out, and has just these colours if they're all in range.
-pub spec fn Candidate.stands_for(self, terms: Terms, colours: [Int]) -> Bool {
-  @cost == 0
-    and @colours.size == colours.size
+// Whether it has just these colours, if they're all in range.
+pub spec fn Candidate.has_colours_if_in_range(self, terms: Terms, colours: [Int]) -> Bool {
+  @colours.size == colours.size
     and if every colour in colours { terms.is_in_range(colour) } {
       every item, colour in colours { @colours[item] == colour }
     }
@@ -81,7 +80,7 @@ fn colour_to_free(draft: Draft, item: Size, pinned: Draft) -> Int? {
 
   claim if result is some(colour) {
     every other in draft.terms.neighbours[item] {
-      draft.colours.get(other) != some(some(colour)) or not keeps(pinned.colours, other)
+      draft.colours.get(other) != some(some(colour)) or not has_colour(pinned.colours, other)
     }
   }
 
@@ -94,7 +93,7 @@ fn colour_to_free(draft: Draft, item: Size, pinned: Draft) -> Int? {
   for done, other in terms.neighbours[item] {
     invariant every _, price in prices { price <= done * max_cost }
     invariant every seen in terms.neighbours[item][..done] {
-      if keeps(pinned.colours, seen) and draft.colours[seen] is some(held) { barred.has(held) }
+      if has_colour(pinned.colours, seen) and draft.colours[seen] is some(held) { barred.has(held) }
     }
 
     colour = draft.colours[other] else continue
@@ -130,7 +129,7 @@ internal fn finish(take draft: Draft) -> Candidate? {
   for at, item in terms.by_worth {
     invariant identical(draft.terms, terms) and extends(draft.colours, first.colours)
     invariant every tried in terms.by_worth[..at] {
-      keeps(draft.colours, tried) or terms.shut_out(draft.colours, tried)
+      has_colour(draft.colours, tried) or terms.shut_out(draft.colours, tried)
     }
 
     if not draft.has(item) { _ = draft.place(item) }

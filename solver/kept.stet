@@ -7,7 +7,7 @@ import ./draft { Draft }
 import ./partial { too_many_conflicts }
 import ./rules { Rules, distinct }
 import ./search { Search, a_finished_search_is_right }
-import ./terms { Terms, in_use, keeps }
+import ./terms { Terms, has_colour, in_use }
 
 pub type Kept {
   pub readonly items: List<Size>,
@@ -19,10 +19,10 @@ pub type Kept {
   claim every item, stake in @draft.terms.stakes { not stake.is_essential or @items.has(item) }
   claim every item, given in @draft.colours { given is none or @items.has(item) }
   claim if ends_with_a_push(@draft.terms, @items) {
-    every at in 0..@items.size - 1 { keeps(@draft.colours, @items[at]) }
+    every at in 0..@items.size - 1 { has_colour(@draft.colours, @items[at]) }
   }
   claim if @trial is :passed {
-    every item in @items { keeps(@draft.colours, item) }
+    every item in @items { has_colour(@draft.colours, item) }
   }
   claim if @trial is :failed { are_too_many(@draft.terms, @items) }
   claim if @trial is :searching(search) { is_trial_of(search, @draft.terms, @items) }
@@ -75,10 +75,10 @@ internal fn Kept.advance(edit self) {
   terms = @draft.terms
   match replace(edit @trial, :waiting) {
     :waiting => {
-      part = terms.rules.among(@items, terms.neighbours)
-      proof a_part_can_be_too_many(terms, @items, part)
-      proof a_part_has_no_more_conflicts(terms, @items, part)
-      if Search.start(part, terms.limit) is some(search) {
+      subproblem = terms.rules.among(@items, terms.neighbours)
+      proof a_subproblem_can_be_too_many(terms, @items, subproblem)
+      proof a_subproblem_has_no_more_conflicts(terms, @items, subproblem)
+      if Search.start(subproblem, terms.limit) is some(search) {
         @judge(search)
       } else {
         @trial = :failed
@@ -104,7 +104,7 @@ fn Kept.judge(edit self, take search: Search) {
     @trial = :passed
   } else {
     proof if search.is_finished() { a_finished_search_is_right(search) }
-    proof a_part_can_be_too_many(@draft.terms, @items, search.rules())
+    proof a_subproblem_can_be_too_many(@draft.terms, @items, search.rules())
     @trial = if search.is_finished() { :failed } else { :searching(search) }
   }
 }
@@ -119,60 +119,69 @@ pub spec fn are_too_many(terms: Terms, items: [Size]) -> Bool {
   opaque
 
   every colours: List<Int?> {
-    not (terms.permit(colours) and every item in items { keeps(colours, item) })
+    not (terms.permit(colours) and every item in items { has_colour(colours, item) })
   }
 }
 
 spec fn is_trial_of(search: Search, terms: Terms, items: [Size]) -> Bool {
-  search.rules().are_part_of(terms.rules, items)
+  search.rules().are_a_subproblem_of(terms.rules, items)
     and search.limit == terms.limit
     and search.has_missed_nothing()
 }
 
-proof fn a_part_can_be_too_many(terms: Terms, items: [Size], part: Rules) {
-  require part.are_part_of(terms.rules, items)
+proof fn a_subproblem_can_be_too_many(terms: Terms, items: [Size], subproblem: Rules) {
+  require subproblem.are_a_subproblem_of(terms.rules, items)
 
-  claim if part.needs_at_least(terms.limit + 1) { are_too_many(terms, items) }
+  claim if subproblem.needs_at_least(terms.limit + 1) { are_too_many(terms, items) }
 
   prove every colours: List<Int?> {
-    if terms.permit(colours) and every item in items { keeps(colours, item) } {
-      not part.needs_at_least(terms.limit + 1)
+    if terms.permit(colours) and every item in items { has_colour(colours, item) } {
+      not subproblem.needs_at_least(terms.limit + 1)
     }
   } by {
     theirs = items.map(item => colours[item] else 0)
-    prove part.are_met_by(theirs)
+    prove subproblem.are_met_by(theirs)
     pigeonhole(distinct(theirs), colour => colour, in_use(colours))
   }
 }
 
-pub proof fn a_part_has_no_more_conflicts(terms: Terms, items: [Size], part: Rules) {
-  require part.are_part_of(terms.rules, items), items.all_distinct(item => item)
+pub proof fn a_subproblem_has_no_more_conflicts(terms: Terms, items: [Size], subproblem: Rules) {
+  require subproblem.are_a_subproblem_of(terms.rules, items), items.all_distinct(item => item)
 
   claim every lists: List<List<u32>> {
-    if part.has_neighbours(lists) {
+    if subproblem.has_neighbours(lists) {
       every at, others in lists { others.size <= terms.neighbours[items[at]].size }
     }
   }
 
   prove every at: Size, others: List<u32> {
-    if at < items.size and part.has_these_neighbours(at, others) {
+    if at < items.size and subproblem.has_these_neighbours(at, others) {
       others.size <= terms.neighbours[items[at]].size
     }
   } by {
-    an_item_has_no_more_conflicts(terms.rules, items, part, at, others, terms.neighbours[items[at]])
+    an_item_has_no_more_conflicts(
+      terms.rules,
+      items,
+      subproblem,
+      at,
+      others,
+      terms.neighbours[items[at]],
+    )
   }
 }
 
 proof fn an_item_has_no_more_conflicts(
   whole: Rules,
   items: [Size],
-  part: Rules,
+  subproblem: Rules,
   at: Size,
   fewer: [u32],
   all: [u32],
 ) {
-  require part.are_part_of(whole, items), items.all_distinct(item => item), at < items.size
-  require part.has_these_neighbours(at, fewer), whole.has_these_neighbours(items[at], all)
+  require subproblem.are_a_subproblem_of(whole, items),
+    items.all_distinct(item => item),
+    at < items.size
+  require subproblem.has_these_neighbours(at, fewer), whole.has_these_neighbours(items[at], all)
 
   claim fewer.size <= all.size
 

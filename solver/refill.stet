@@ -6,8 +6,8 @@
 
 import ./draft { lowest_unused }
 import ./greedy { Candidate }
-import ./terms { Terms, extends, in_use, keeps }
-import ./wishes { Offer, Wishes, can_take, denies_no_wish, keeps_all }
+import ./terms { Terms, extends, has_colour, in_use }
+import ./wishes { Offer, Wishes, can_take, denies_no_wish, loses_no_item_or_wish }
 import ./rules { Rules }
 
 // Returns a fit that denies no wish, and keeps every item that this one does.
@@ -16,7 +16,7 @@ internal fn with_wishes_granted(terms: Terms, take fit: Candidate) -> Candidate 
 
   claim result.is_right_for(terms) and result.cost <= (old fit).cost
   claim denies_no_wish(terms.rules, result.colours)
-  claim keeps_all(terms.rules, result.colours, (old fit).colours)
+  claim loses_no_item_or_wish(terms.rules, result.colours, (old fit).colours)
   claim never panics
 
   if terms.rules.preferences.is_empty() { return fit }
@@ -43,7 +43,7 @@ fn fill(terms: Terms, edit wishes: Wishes) {
   proved require is_settled(terms, wishes)
 
   claim terms.permit(wishes.colours) and terms.are_in_range(wishes.colours)
-  claim keeps_all(terms.rules, wishes.colours, old wishes.colours)
+  claim loses_no_item_or_wish(terms.rules, wishes.colours, old wishes.colours)
   claim every item, given in wishes.colours {
     given is not none or terms.shut_out(wishes.colours, item)
   }
@@ -55,12 +55,12 @@ fn fill(terms: Terms, edit wishes: Wishes) {
   proof pigeonhole_in_range(terms.by_worth, item => item, 0, terms.stakes.size)
   for at, item in terms.by_worth {
     invariant is_settled(terms, wishes)
-      and keeps_all(terms.rules, wishes.colours, old wishes.colours)
+      and loses_no_item_or_wish(terms.rules, wishes.colours, old wishes.colours)
 
     // This is why a new colour need only be offered to the items that are waiting for it.
     invariant waiting.has_all(terms.rules, wishes.colours)
     invariant wishes.holders.size == terms.limit or every tried in terms.by_worth[..at] {
-      keeps(wishes.colours, tried)
+      has_colour(wishes.colours, tried)
         or every colour: Int { not can_take(terms.rules, wishes.colours, tried, colour) }
     }
 
@@ -106,7 +106,7 @@ fn open(terms: Terms, edit wishes: Wishes, edit waiting: Waiting, first: Offer) 
     and terms.is_in_range(first.colour)
 
   claim is_settled(terms, wishes) and waiting.has_all(terms.rules, wishes.colours)
-  claim wishes.comes_after(old wishes) and keeps(wishes.colours, first.item)
+  claim wishes.comes_after(old wishes) and has_colour(wishes.colours, first.item)
   claim never panics
 
   var offers = waiting.offers_of(first.colour, wishes)
@@ -142,7 +142,7 @@ fn Waiting.new(terms: Terms, colours: [Int?]) -> Waiting {
     invariant waiting.is_among(colours.size)
     invariant every other, wish in terms.rules.preferences { waiting.has(other, wish) }
     invariant every done in terms.by_worth[at..] {
-      keeps(colours, done) or waiting.has_left_out(terms.rules, done)
+      has_colour(colours, done) or waiting.has_left_out(terms.rules, done)
     }
 
     if colours[item] is not none { continue }
@@ -249,10 +249,10 @@ proof fn left_out_items_need_new_colours(terms: Terms, fit: Candidate) {
 
   claim every item: Size, colour: Int {
     if can_take(terms.rules, fit.colours, item, colour) and fit.colours.has(colour) {
-      keeps(fit.colours, item)
+      has_colour(fit.colours, item)
     }
   } by {
-    if not keeps(fit.colours, item) {
+    if not has_colour(fit.colours, item) {
       more = fit.colours.with_item_at(item, colour)
       pigeonhole(in_use(more), held => held, in_use(fit.colours))
       prove terms.shut_out(fit.colours, item)
@@ -269,7 +269,7 @@ proof fn no_move_shuts_out(terms: Terms, wishes: Wishes, item: Size) {
 
   holders_are_in_use(wishes)
   prove every more: List<Int?> {
-    if terms.permit(more) and extends(more, wishes.colours) { not keeps(more, item) }
+    if terms.permit(more) and extends(more, wishes.colours) { not has_colour(more, item) }
   } by {
     if more[item] is some(colour) {
       prove can_take(terms.rules, wishes.colours, item, colour)
@@ -279,7 +279,7 @@ proof fn no_move_shuts_out(terms: Terms, wishes: Wishes, item: Size) {
 }
 
 proof fn keeping_more_costs_no_more(terms: Terms, more: [Int?], fewer: [Int?]) {
-  require keeps_all(terms.rules, more, fewer)
+  require loses_no_item_or_wish(terms.rules, more, fewer)
 
   claim terms.cost_of(more) <= terms.cost_of(fewer)
 }

@@ -49,8 +49,8 @@ pub fn Rules.allows(self, item: Size, colour: Int) -> Bool {
 }
 
 // Whether every restriction allows only colours from 0 to one below the limit.
-pub fn Rules.stay_below(self, limit: Int) -> Bool {
-  claim result == @name_only_colours_below(limit)
+pub fn Rules.stay_in_range(self, limit: Int) -> Bool {
+  claim result == @name_only_colours_in_range(limit)
 
   for choice in @choices {
     if choice is some(allowed) and not allowed.all(colour => 0 <= colour < limit) { return false }
@@ -59,7 +59,7 @@ pub fn Rules.stay_below(self, limit: Int) -> Bool {
   true
 }
 
-pub spec fn Rules.name_only_colours_below(self, limit: Int) -> Bool {
+pub spec fn Rules.name_only_colours_in_range(self, limit: Int) -> Bool {
   every choice in @choices {
     if choice is some(allowed) {
       every colour in allowed { 0 <= colour < limit }
@@ -153,13 +153,13 @@ pub fn Rules.neighbours(self) -> List<List<u32>> {
   neighbours
 }
 
-// The problem of colouring just these items, each numbered by its position here. It takes time in
-// proportion to them, their choices and their neighbours.
+// The *subproblem* of colouring just these items, each numbered by its position here. It takes time
+// in proportion to them, their choices and their neighbours.
 internal fn Rules.among(self, items: [Size], neighbours: [List<u32>]) -> Rules {
   proved require @has_neighbours(neighbours)
   proved require items.all_distinct(item => item) and every item in items { item < @choices.size }
 
-  claim result.are_part_of(self, items)
+  claim result.are_a_subproblem_of(self, items)
   claim never panics
 
   proof pigeonhole_in_range(items, item => item, 0, @choices.size)
@@ -188,7 +188,7 @@ internal fn Rules.among(self, items: [Size], neighbours: [List<u32>]) -> Rules {
 }
 
 // Whether this is the problem of colouring just these items of another.
-pub spec fn Rules.are_part_of(self, whole: Rules, items: [Size]) -> Bool {
+pub spec fn Rules.are_a_subproblem_of(self, whole: Rules, items: [Size]) -> Bool {
   opaque
 
   @choices.size == items.size

@@ -19,7 +19,9 @@ test "a clash, a forbidden colour, a missing item and an extra one are each reje
 }
 
 test "a problem among some of the items has just their conflicts and choices" {
-  part = sample().among([2, 1, 0], sample().neighbours())
-  expect part.conflicts.keys() == [(1, 2)] and part.allows(0, 7) and not part.allows(0, 6)
+  subproblem = sample().among([2, 1, 0], sample().neighbours())
+  expect subproblem.conflicts.keys() == [(1, 2)]
+    and subproblem.allows(0, 7)
+    and not subproblem.allows(0, 6)
   expect sample().among([1, 2], sample().neighbours()).conflicts.is_empty()
 }

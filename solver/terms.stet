@@ -28,7 +28,7 @@ pub type Terms {
 }
   claim @stakes.size == @rules.choices.size and @rules.has_neighbours(@neighbours)
   claim @neighbours == @rules.neighbours()
-  claim if @has_range { @rules.name_only_colours_below(@limit) }
+  claim if @has_range { @rules.name_only_colours_in_range(@limit) }
   claim cliques.is_order(@by_conflicts, @stakes.size) and cliques.is_order(@by_worth, @stakes.size)
 
 pub fn Terms.new(rules: Rules, stakes: [Stake], limit: Limit?) -> Terms {
@@ -36,7 +36,7 @@ pub fn Terms.new(rules: Rules, stakes: [Stake], limit: Limit?) -> Terms {
 
   claim identical(result.rules, rules) and result.stakes == stakes
   claim result.limit == (limit else no_limit)
-  claim result.has_range == (limit is some(most) and rules.name_only_colours_below(most))
+  claim result.has_range == (limit is some(most) and rules.name_only_colours_in_range(most))
   claim never panics
 
   neighbours = rules.neighbours()
@@ -49,7 +49,7 @@ pub fn Terms.new(rules: Rules, stakes: [Stake], limit: Limit?) -> Terms {
 
   Terms {
     limit: limit else no_limit,
-    has_range: limit is some(most) and rules.stay_below(most),
+    has_range: limit is some(most) and rules.stay_in_range(most),
     demand: demand_for_colours(rules, stakes),
     rules,
     stakes,
@@ -161,7 +161,7 @@ pub spec fn Terms.are_in_range(self, colours: [Int?]) -> Bool {
 }
 
 pub spec fn Terms.has_essentials(self, colours: [Int?]) -> Bool {
-  every item, stake in @stakes { not stake.is_essential or keeps(colours, item) }
+  every item, stake in @stakes { not stake.is_essential or has_colour(colours, item) }
 }
 
 pub spec fn Terms.is_fit(self, colours: [Int?]) -> Bool {
@@ -175,14 +175,14 @@ pub spec fn Terms.is_fit(self, colours: [Int?]) -> Bool {
 // Whether an item can't be given a colour while the others keep theirs.
 pub spec fn Terms.shut_out(self, colours: [Int?], item: Int) -> Bool {
   every more: List<Int?> {
-    if @permit(more) and extends(more, colours) { not keeps(more, item) }
+    if @permit(more) and extends(more, colours) { not has_colour(more, item) }
   }
 }
 
 pub spec fn Terms.loss_on(self, colours: [Int?], item: Int) -> Int {
   claim 0 <= result <= max_cost
 
-  if @stakes.get(item) is some(stake) and not keeps(colours, item) { stake.cost } else { 0 }
+  if @stakes.get(item) is some(stake) and not has_colour(colours, item) { stake.cost } else { 0 }
 }
 
 // The cost of those of these items that have no colour.
@@ -216,7 +216,7 @@ pub spec fn Terms.have_too_many_conflicts(self) -> Bool {
   any others in @neighbours { others.size > 1_000_000_000 }
 }
 
-pub spec fn keeps(colours: [Int?], item: Int) -> Bool {
+pub spec fn has_colour(colours: [Int?], item: Int) -> Bool {
   0 <= item < colours.size and colours[item] is not none
 }
 
@@ -241,7 +241,7 @@ pub spec fn in_use(colours: [Int?]) -> [Int] {
   distinct(colours.filter(given => given is not none).map(given => given else 0))
 }
 
-pub proof fn a_part_costs_no_more(terms: Terms, items: [Size], cost: Int) {
+pub proof fn some_items_cost_no_more_than_all(terms: Terms, items: [Size], cost: Int) {
   require items.all_distinct(item => item), every item in items { item < terms.stakes.size }
   require terms.lose_at_least(items, cost)
 

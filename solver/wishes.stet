@@ -124,7 +124,8 @@ internal fn Wishes.settle(edit self, take offers: List<Offer>) {
   claim never panics
 
   while offers.pop() is some(offer) {
-    invariant identical(@rules, old @rules) and keeps_all(@rules, @colours, old @colours)
+    invariant identical(@rules, old @rules)
+      and loses_no_item_or_wish(@rules, @colours, old @colours)
     invariant every colour, _ in @holders { is_on_hand(old @holders, old offers, colour) }
     invariant every next in offers {
       next.item < @colours.size and is_on_hand(old @holders, old offers, next.colour)
@@ -262,7 +263,7 @@ pub spec fn denies_no_wish(rules: Rules, colours: [Int?]) -> Bool {
 // Whether no item has been left out since, and no new move has become possible.
 pub spec fn Wishes.comes_after(self, earlier: Wishes) -> Bool {
   identical(@rules, earlier.rules)
-    and keeps_all(@rules, @colours, earlier.colours)
+    and loses_no_item_or_wish(@rules, @colours, earlier.colours)
     and every item: Size, colour: Int {
       if can_take(@rules, @colours, item, colour) {
         can_take(@rules, earlier.colours, item, colour)
@@ -278,7 +279,7 @@ pub spec fn Wishes.has_placed_the_last(self, earlier: [Int?], offers: [Offer]) -
 }
 
 // Whether no item has since been left out, or lost its preferred colour.
-pub spec fn keeps_all(rules: Rules, colours: [Int?], earlier: [Int?]) -> Bool {
+pub spec fn loses_no_item_or_wish(rules: Rules, colours: [Int?], earlier: [Int?]) -> Bool {
   colours.size == earlier.size and every item, given in earlier {
     if given is some(held) {
       colours[item] is some(colour) and (colour == held or rules.preferences.get(item) != held)

@@ -66,5 +66,5 @@ proof fn a_block_has_no_more_conflicts(whole: Terms, block: Block, own: Terms) {
 
   claim if own.have_too_many_conflicts() { whole.have_too_many_conflicts() }
 
-  a_part_has_no_more_conflicts(whole, block.items, own.rules)
+  a_subproblem_has_no_more_conflicts(whole, block.items, own.rules)
 }

@@ -16,7 +16,7 @@ spec fn Doll.is_beaten_by(self, colours: [Int?]) -> Bool {
 }
 
 spec fn follows(colours: [Int?], decisions: [Decision]) -> Bool {
-  every decision in decisions { keeps(colours, decision.item) == decision.is_kept }
+  every decision in decisions { has_colour(colours, decision.item) == decision.is_kept }
 }
 
 // Whether no fit that beats the ceiling follows these decisions.
@@ -34,7 +34,7 @@ spec fn is_forced(doll: Doll, decisions: [Decision], item: Size, is_kept: Bool) 
 
   every colours: List<Int?> {
     if doll.is_beaten_by(colours) and follows(colours, decisions) {
-      keeps(colours, item) == is_kept
+      has_colour(colours, item) == is_kept
     }
   }
 }
@@ -154,7 +154,7 @@ proof fn a_failed_trial_is_a_dead_end(dolls: Dolls) {
 
   prove every colours: List<Int?> {
     if dolls.terms().is_fit(colours) and follows(colours, dolls.decisions) {
-      every item in dolls.kept.items { keeps(colours, item) }
+      every item in dolls.kept.items { has_colour(colours, item) }
     }
   }
 }

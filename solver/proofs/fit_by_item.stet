@@ -20,7 +20,7 @@ spec fn Problem.by_number(self, colours: Map<Item, Int>) -> [Int?] {
 }
 
 spec fn Problem.is_kept_by(self, numbered: [Int?], item: Item) -> Bool {
-  @items.position(item) is some(number) and keeps(numbered, number)
+  @items.position(item) is some(number) and has_colour(numbered, number)
 }
 
 proof fn numbering_changes_nothing<Item: Key + Copy + Owned>(
