@@ -7,9 +7,9 @@ part solver/proofs/fit_by_item
 
 import ./solver/fitting { Verdict }
 import ./solver/greedy { Candidate }
-import ./solver/partial { too_many_conflicts }
+import ./solver/limits { exceed_max_degree, no_limit, too_many_conflicts }
 import ./solver/rules { Rules, count_colours, distinct, keeps_or_beats_preferences }
-import ./solver/search { Search, a_finished_search_is_right, more_steps_are_no_worse, no_limit }
+import ./solver/search { Search, a_finished_search_is_right, more_steps_are_no_worse }
 import ./solver/terms { Cost, Stake, Terms, extends, has_colour, in_use, max_cost }
 import ./solver/wishes { can_take, denies_no_wish }
 
@@ -39,7 +39,7 @@ Refusal<Item: Owned + Shown> is Shown {
 pub type Budget = Int where it >= 0
 
 // The most different colours that a fit may have.
-pub type Limit = Int where it >= 0
+pub type Limit = limits.Limit
 
 pub type Outcome<Item: Key + Copy + Owned> =
   | coloured(Colouring<Item>)
@@ -194,7 +194,7 @@ pub fn Problem.prefer(edit self, item: Item, colour: Int) fails Refusal<Item> {
 // Says what it costs to leave an item out of a fit, from 1 to 1,000,000,000. That replaces its
 // earlier cost, which is 1 at first.
 pub fn Problem.set_cost(edit self, item: Item, cost: Int) fails Refusal<Item> {
-  claim succeeds == ((old self).has_item(item) and 1 <= cost <= 1_000_000_000)
+  claim succeeds == ((old self).has_item(item) and 1 <= cost <= max_cost)
   claim if succeeds { @cost_of(item) == cost } else { identical(self, old self) }
   claim identical(@items, old @items) and identical(@rules, old @rules)
   claim every other: Item {
@@ -252,9 +252,7 @@ pub fn Problem.solve(self, budget: Budget = 0) -> Outcome<Item> {
   claim if result is :impossible { @is_impossible() }
   claim if @has_no_restrictions() { result is :coloured(_) }
   claim never panics except [too_many_conflicts]
-  claim before too_many_conflicts {
-    any others in @rules.neighbours() { others.size > 1_000_000_000 }
-  }
+  claim before too_many_conflicts { exceed_max_degree(@rules.neighbours()) }
 
   claim terminates
 
@@ -316,9 +314,7 @@ pub fn Problem.fit(self, budget: Budget = 0, limit: Limit? = none) -> FitOutcome
   claim if result is :impossible { @has_no_fit(limit) }
   claim result is :fitted(_) or any item in @items { @is_essential(item) }
   claim never panics except [too_many_conflicts]
-  claim before too_many_conflicts {
-    any others in @rules.neighbours() { others.size > 1_000_000_000 }
-  }
+  claim before too_many_conflicts { exceed_max_degree(@rules.neighbours()) }
 
   claim terminates
 

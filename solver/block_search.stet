@@ -12,7 +12,7 @@ import ./dolls { Dolls }
 import ./draft { Draft }
 import ./greedy { Candidate }
 import ./kept { a_subproblem_has_no_more_conflicts }
-import ./partial { too_many_conflicts }
+import ./limits { too_many_conflicts }
 import ./terms { Terms, has_colour, in_use, max_cost, some_items_cost_no_more_than_all }
 
 pub type BlockSearch {

@@ -4,8 +4,8 @@
 // they all keep to its range, or if it allows a colour for every item.
 
 import graph { UnionFind }
+import ./limits { Limit }
 import ./rules { Rules }
-import ./search { Limit }
 import ./terms { Stake, Terms }
 
 // The rules and the stakes number each item by its position in `items`.

@@ -10,7 +10,7 @@ part proofs/dolls
 
 import ./greedy { Candidate }
 import ./kept { Kept, are_too_many }
-import ./partial { too_many_conflicts }
+import ./limits { too_many_conflicts }
 import ./terms { Terms, has_colour, max_cost, some_items_cost_no_more_than_all }
 
 pub type Dolls {

@@ -11,7 +11,7 @@ import ./crowds
 import ./dolls { Dolls }
 import ./draft { Draft }
 import ./greedy { Candidate }
-import ./partial { too_many_conflicts }
+import ./limits { too_many_conflicts }
 import ./refill { with_wishes_granted }
 import ./rules { distinct }
 import ./search { Found, Search, after }

@@ -4,7 +4,7 @@
 // colours them all afresh, or shows that nothing could.
 
 import ./draft { Draft }
-import ./partial { too_many_conflicts }
+import ./limits { too_many_conflicts }
 import ./rules { Rules, distinct }
 import ./search { Search, a_finished_search_is_right }
 import ./terms { Terms, has_colour, in_use }

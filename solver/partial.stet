@@ -10,6 +10,7 @@ part proofs/partial
 
 import ./blocked { Blocked }
 import ./dead_ends { blames_neighbours, has_unused_colour }
+import ./limits { exceed_max_degree, max_degree, too_many_conflicts }
 import ./moves {
   Move, a_complete_path_is_a_colouring, a_path_keeps_the_rules, groups_in, is_coloured,
   is_first_option, is_in_use, is_option, is_path, may_go_next, no_group_is_empty,
@@ -59,20 +60,13 @@ pub type Partial {
 // The colour is a position in the palette, or none if an unrestricted item opened the group.
 type Group { colour: Size?, opened_at: Size }
 
-// With more conflicts than this for one item, a score might not fit in an Int.
-const max_degree = 1_000_000_000
-
-pub fn too_many_conflicts() -> never { panic("an item has more than {max_degree} conflicts") }
-
 internal fn Partial.new(take neighbours: List<List<u32>>, take palette: Palette) -> Partial {
   proved require palette.rules.has_neighbours(neighbours)
   proved require neighbours.sum(others => others.size) == 2 * palette.rules.conflicts.size
 
   claim identical(result.palette, palette) and result.moves.is_empty()
   claim never panics except [too_many_conflicts]
-  claim before too_many_conflicts {
-    any others in neighbours { others.size > 1_000_000_000 }
-  }
+  claim before too_many_conflicts { exceed_max_degree(neighbours) }
 
   degrees: List<Size> = neighbours.map(others => others.size)
   colour_weight = 1 + (degrees.max() else 0)

@@ -17,13 +17,14 @@ part proofs/search
 import ./blame { Blame, Culprits }
 import ./bounds
 import ./dead_ends { Goal, are_hopeless, blames_group, is_dead_end, is_hopeless }
+import ./limits { Limit, no_limit, too_many_conflicts }
 import ./moves {
   Move, a_path_is_no_longer_than_the_items, a_rank_has_one_option, groups_in, is_first_option,
   is_opening, is_option, may_go_next, ranks_are_small, the_first_move_in_a_group_opens_it,
   there_is_room_for_a_move, with_openings,
 }
 import ./palette { Palette }
-import ./partial { Partial, blockers_are_the_neighbours_to_blame, too_many_conflicts }
+import ./partial { Partial, blockers_are_the_neighbours_to_blame }
 import ./rules {
   Rules, count_colours, distinct, keeps_or_beats_preferences, only_restrictions_make_it_impossible,
 }
@@ -58,10 +59,6 @@ pub type Search {
   claim if @best?.colour_count == @lower_bound { @next_move is none }
   claim if @preferred?.colour_count == @lower_bound { @best?.colour_count == @lower_bound }
   claim if @best is some(best) { best.colour_count <= @limit }
-
-pub type Limit = Int where it >= 0
-
-pub const no_limit = Int.max_value()
 
 pub type Found { pub readonly colours: List<Int>, pub readonly colour_count: Size }
   claim @colour_count == distinct(@colours).size

@@ -1,8 +1,8 @@
 // What a fit is asked for, with the items numbered from 0, and what it means to be one.
 
 import ./cliques
+import ./limits { Limit, exceed_max_degree, no_limit }
 import ./rules { Rules, distinct }
-import ./search { Limit, no_limit }
 
 pub const max_cost = 1_000_000_000
 
@@ -212,9 +212,7 @@ pub spec fn Terms.are_impossible(self) -> Bool {
   every colours: List<Int?> { not @is_fit(colours) }
 }
 
-pub spec fn Terms.have_too_many_conflicts(self) -> Bool {
-  any others in @neighbours { others.size > 1_000_000_000 }
-}
+pub spec fn Terms.have_too_many_conflicts(self) -> Bool { exceed_max_degree(@neighbours) }
 
 pub spec fn has_colour(colours: [Int?], item: Int) -> Bool {
   0 <= item < colours.size and colours[item] is not none
