@@ -1,5 +1,6 @@
 // Colours for some of the items, which always honour the rules, the limit and its range.
 
+import ./holders { Holders, holders_are_in_use }
 import ./rules { distinct }
 import ./terms { Terms, extends, has_colour, in_use }
 
@@ -7,14 +8,10 @@ pub type Draft {
   pub readonly terms: read Terms,
   // An item that's left out has none.
   pub readonly colours: List<Int?>,
-  // How many items have each colour that's in use.
-  holders: Map<Int, Int> = Map(),
+  holders: Holders = Holders(),
 }
   claim @terms.permit(@colours) and @terms.are_in_range(@colours)
-  claim every _, count in @holders { count > 0 }
-  claim every colour: Int {
-    (@holders.get(colour) else 0) == @colours.count(given => given == colour)
-  }
+  claim @holders.are_for(@colours)
 
 // Starts with every item left out.
 pub fn Draft.new(terms: Terms) -> Draft {
@@ -58,13 +55,10 @@ internal fn Draft.place(edit self, item: Size) -> Bool {
   claim never panics
 
   proof no_free_colour_shuts_out(self, item)
-  proof holders_are_in_use(self)
+  proof holders_are_in_use(@holders, @colours)
   colour = @free_colour(item) else return false
-  @put(
-    item,
-    colour,
-    proof_only(if @holders.has(colour) { @holders.keys() } else { @holders.keys() + [colour] }),
-  )
+  spec held = @holders.counts.keys()
+  @put(item, colour, proof_only(if @holders.has(colour) { held } else { held + [colour] }))
   true
 }
 
@@ -78,7 +72,7 @@ internal fn Draft.remove(edit self, item: Size) {
   colour = @colours[item] else return
   @colours[item] = none
   proof pigeonhole(in_use(@colours), held => held, in_use(old @colours))
-  if @holders[colour] == 1 { @holders.swap_remove(colour) } else { @holders[colour] -= 1 }
+  @holders.remove(colour)
 }
 
 // Gives these items these colours. They have to include every item that has one now.
@@ -118,7 +112,7 @@ fn Draft.put(edit self, item: Size, colour: Int, all_colours: ProofOnly<List<Int
 
   @colours[item] = colour
   proof pigeonhole(in_use(@colours), held => held, all_colours)
-  @holders.increment(colour)
+  @holders.add(colour)
 }
 
 // A colour that's in use comes before a new one, which would use up more of the limit. This takes
@@ -139,29 +133,18 @@ fn Draft.free_colour(self, item: Size) -> Int? {
     @suits(item, colour) == (@terms.rules.allows(item, colour) and not taken.has(colour))
   }
 
-  may_open = @holders.size < @terms.limit
+  may_open = @holders.colour_count() < @terms.limit
   if @terms.rules.choices[item] is some(allowed) {
     free = allowed.keys().filter(colour => not taken.has(colour))
     if free.first_where(colour => @holders.has(colour)) is some(colour) { return colour }
     return if may_open { @terms.most_wanted(free) } else { none }
   }
 
-  for colour, _ in @holders {
+  for colour, _ in @holders.counts {
     if not taken.has(colour) { return colour }
   }
 
-  if may_open { lowest_unused(@holders) } else { none }
-}
-
-pub fn lowest_unused(holders: Map<Int, Int>) -> Int {
-  claim not holders.has(result) and 0 <= result <= holders.size
-
-  for colour in 0..holders.size {
-    if not holders.has(colour) { return colour }
-  }
-
-  proof pigeonhole(range_list(0, holders.size), colour => colour, holders.keys())
-  holders.size
+  if may_open { @holders.lowest_unused() } else { none }
 }
 
 // Whether an item may have a colour, and no item that it conflicts with has it.
@@ -172,17 +155,7 @@ spec fn Draft.suits(self, item: Size, colour: Int) -> Bool {
 }
 
 spec fn Draft.is_free(self, item: Size, colour: Int) -> Bool {
-  @suits(item, colour) and (@holders.has(colour) or @holders.size < @terms.limit)
-}
-
-proof fn holders_are_in_use(draft: Draft) {
-  claim every colour: Int { draft.holders.has(colour) == draft.colours.has(colour) }
-  claim draft.holders.size == in_use(draft.colours).size
-
-  prove every colour: Int { draft.holders.has(colour) == draft.colours.has(colour) }
-
-  pigeonhole(draft.holders.keys(), colour => colour, in_use(draft.colours))
-  pigeonhole(in_use(draft.colours), colour => colour, draft.holders.keys())
+  @suits(item, colour) and (@holders.has(colour) or @holders.colour_count() < @terms.limit)
 }
 
 proof fn no_free_colour_shuts_out(draft: Draft, item: Size) {
@@ -198,7 +171,7 @@ proof fn no_free_colour_shuts_out(draft: Draft, item: Size) {
     }
   } by {
     if more[item] is some(colour) and not draft.holders.has(colour) {
-      pigeonhole(draft.holders.keys() + [colour], held => held, in_use(more))
+      pigeonhole(draft.holders.counts.keys() + [colour], held => held, in_use(more))
     }
   }
 }

@@ -4,11 +4,11 @@
 // may want that one, and free more by taking it. One pass is still enough, since a colour only
 // falls out of use for good when no item wants it.
 
-import ./draft { lowest_unused }
 import ./greedy { Candidate }
+import ./holders { holders_are_in_use }
+import ./rules { Rules }
 import ./terms { Terms, extends, has_colour, in_use }
 import ./wishes { Offer, Wishes, can_take, denies_no_wish, loses_no_item_or_wish }
-import ./rules { Rules }
 
 // Returns a fit that denies no wish, and keeps every item that this one does.
 internal fn with_wishes_granted(terms: Terms, take fit: Candidate) -> Candidate {
@@ -25,14 +25,14 @@ internal fn with_wishes_granted(terms: Terms, take fit: Candidate) -> Candidate 
     and terms.has_essentials(fit.colours)
   proof left_out_items_need_new_colours(terms, fit)
   var wishes = Wishes(terms.rules, terms.neighbours, fit.colours)
-  proof holders_are_in_use(wishes)
-  prove every colour, _ in wishes.holders { terms.is_in_range(colour) }
+  proof holders_are_in_use(wishes.holders, wishes.colours)
+  prove every colour, _ in wishes.holders.counts { terms.is_in_range(colour) }
   wishes.grant()
-  proof holders_are_in_use(wishes)
+  proof holders_are_in_use(wishes.holders, wishes.colours)
 
   // Granting brings no colour into use, so the limit and its range still hold.
-  proof pigeonhole(wishes.holders.keys(), colour => colour, in_use((old fit).colours))
-  prove every colour, _ in wishes.holders { terms.is_in_range(colour) }
+  proof pigeonhole(wishes.holders.counts.keys(), colour => colour, in_use((old fit).colours))
+  prove every colour, _ in wishes.holders.counts { terms.is_in_range(colour) }
   fill(terms, edit wishes)
   proof keeping_more_costs_no_more(terms, wishes.colours, (old fit).colours)
   Candidate.of(terms, wishes.colours) else panic("an essential item lost its colour")
@@ -59,18 +59,18 @@ fn fill(terms: Terms, edit wishes: Wishes) {
 
     // This is why a new colour need only be offered to the items that are waiting for it.
     invariant waiting.has_all(terms.rules, wishes.colours)
-    invariant wishes.holders.size == terms.limit or every tried in terms.by_worth[..at] {
+    invariant wishes.holders.colour_count() == terms.limit or every tried in terms.by_worth[..at] {
       has_colour(wishes.colours, tried)
         or every colour: Int { not can_take(terms.rules, wishes.colours, tried, colour) }
     }
 
-    if wishes.holders.size == terms.limit { break }
+    if wishes.holders.colour_count() == terms.limit { break }
     if wishes.colours[item] is not none { continue }
     colour = colour_to_open(terms, wishes, item) else continue
     open(terms, edit wishes, edit waiting, Offer { item, colour })
   }
 
-  proof holders_are_in_use(wishes)
+  proof holders_are_in_use(wishes.holders, wishes.colours)
   prove every item, given in wishes.colours {
     if given is none { terms.shut_out(wishes.colours, item) }
   } by {
@@ -86,22 +86,22 @@ fn colour_to_open(terms: Terms, wishes: Wishes, item: Size) -> Int? {
 
   claim if result is some(colour) {
     can_take(terms.rules, wishes.colours, item, colour)
-      and (terms.is_in_range(colour) or wishes.holders.size == terms.limit)
+      and (terms.is_in_range(colour) or wishes.holders.colour_count() == terms.limit)
   } else {
     every colour: Int { not can_take(terms.rules, wishes.colours, item, colour) }
   }
 
   claim never panics
 
-  proof holders_are_in_use(wishes)
-  allowed = terms.rules.choices[item] else return lowest_unused(wishes.holders)
+  proof holders_are_in_use(wishes.holders, wishes.colours)
+  allowed = terms.rules.choices[item] else return wishes.holders.lowest_unused()
   terms.most_wanted(allowed.keys().filter(colour => not wishes.holders.has(colour)))
 }
 
 // Gives an item a new colour, and then offers that to all the others that might want it.
 fn open(terms: Terms, edit wishes: Wishes, edit waiting: Waiting, first: Offer) {
   proved require is_settled(terms, wishes) and waiting.has_all(terms.rules, wishes.colours)
-  proved require wishes.holders.size < terms.limit
+  proved require wishes.holders.colour_count() < terms.limit
     and can_take(terms.rules, wishes.colours, first.item, first.colour)
     and terms.is_in_range(first.colour)
 
@@ -113,9 +113,9 @@ fn open(terms: Terms, edit wishes: Wishes, edit waiting: Waiting, first: Offer) 
   offers.push(first)
   wishes.settle(offers)
   proof pigeonhole(
-    wishes.holders.keys(),
+    wishes.holders.counts.keys(),
     colour => colour,
-    (old wishes).holders.keys() + [first.colour],
+    (old wishes).holders.counts.keys() + [first.colour],
   )
 }
 
@@ -227,21 +227,11 @@ spec fn Waiting.has_all(self, rules: Rules, colours: [Int?]) -> Bool {
 // Whether the limit and its range are kept, and no item can take a colour that's in use.
 spec fn is_settled(terms: Terms, wishes: Wishes) -> Bool {
   identical(wishes.rules, terms.rules)
-    and wishes.holders.size <= terms.limit
-    and (every colour, _ in wishes.holders { terms.is_in_range(colour) })
+    and wishes.holders.colour_count() <= terms.limit
+    and (every colour, _ in wishes.holders.counts { terms.is_in_range(colour) })
     and every item: Size, colour: Int {
       if can_take(terms.rules, wishes.colours, item, colour) { not wishes.holders.has(colour) }
     }
-}
-
-proof fn holders_are_in_use(wishes: Wishes) {
-  claim every colour: Int { wishes.holders.has(colour) == wishes.colours.has(colour) }
-  claim wishes.holders.size == in_use(wishes.colours).size
-
-  prove every colour: Int { wishes.holders.has(colour) == wishes.colours.has(colour) }
-
-  pigeonhole(wishes.holders.keys(), colour => colour, in_use(wishes.colours))
-  pigeonhole(in_use(wishes.colours), colour => colour, wishes.holders.keys())
 }
 
 proof fn left_out_items_need_new_colours(terms: Terms, fit: Candidate) {
@@ -262,18 +252,18 @@ proof fn left_out_items_need_new_colours(terms: Terms, fit: Candidate) {
 
 proof fn no_move_shuts_out(terms: Terms, wishes: Wishes, item: Size) {
   require is_settled(terms, wishes), item < wishes.colours.size, wishes.colours[item] is none
-  require wishes.holders.size == terms.limit
+  require wishes.holders.colour_count() == terms.limit
     or every colour: Int { not can_take(terms.rules, wishes.colours, item, colour) }
 
   claim terms.shut_out(wishes.colours, item)
 
-  holders_are_in_use(wishes)
+  holders_are_in_use(wishes.holders, wishes.colours)
   prove every more: List<Int?> {
     if terms.permit(more) and extends(more, wishes.colours) { not has_colour(more, item) }
   } by {
     if more[item] is some(colour) {
       prove can_take(terms.rules, wishes.colours, item, colour)
-      pigeonhole(wishes.holders.keys() + [colour], held => held, in_use(more))
+      pigeonhole(wishes.holders.counts.keys() + [colour], held => held, in_use(more))
     }
   }
 }

@@ -3,6 +3,7 @@
 // A coloured item *wants* its preferred colour, and a left-out one wants any, so long as it's
 // allowed them. One move can clear the way for another, but no item moves more than twice.
 
+import ./holders { Holders }
 import ./rules { Rules, distinct }
 
 pub type Wishes {
@@ -10,17 +11,13 @@ pub type Wishes {
   neighbours: [List<u32>],
   // An item that's left out has none.
   pub readonly colours: List<Int?>,
-  // How many items have each colour that's in use.
-  pub readonly holders: Map<Int, Int>,
+  pub readonly holders: Holders,
   // For an item and a colour that it wants, how many of its neighbours have that colour. Without
   // this, a hub would have to look at all of its neighbours again each time that one moved.
   rivals: Map<(Size, Int), Int>,
 }
   claim @rules.has_neighbours(@neighbours) and @rules.permit(@colours)
-  claim every _, count in @holders { count > 0 }
-  claim every colour: Int {
-    (@holders.get(colour) else 0) == @colours.count(given => given == colour)
-  }
+  claim @holders.are_for(@colours)
   claim every item: Size, colour: Int {
     if item < @colours.size and is_wanted(@rules, item, @colours[item], colour) {
       (@rivals.get((item, colour)) else 0) == count_having(@colours, @neighbours[item], colour)
@@ -39,7 +36,7 @@ internal fn granted(rules: Rules, neighbours: [List<u32>], colours: [Int]) -> Li
   claim never panics
 
   var wishes = Wishes(rules, neighbours, colours.map(colour => some(colour)))
-  prove every colour, _ in wishes.holders { colours.has(colour) }
+  prove every colour, _ in wishes.holders.counts { colours.has(colour) }
   wishes.grant()
   moved = wishes.colours.map(given => given else panic("an item lost its colour"))
   prove moved.map(colour => some(colour)) == wishes.colours
@@ -55,13 +52,9 @@ internal fn Wishes.new(rules: Rules, neighbours: [List<u32>], take colours: List
   claim identical(result.rules, rules) and result.colours == old colours
   claim never panics
 
-  var holders = Map<Int, Int>(), rivals = Map<(Size, Int), Int>()
+  var holders = Holders(), rivals = Map<(Size, Int), Int>()
   for item, given in colours {
-    invariant every _, count in holders { count > 0 }
-    invariant every colour: Int {
-      (holders.get(colour) else 0) == colours[..item].count(held => held == colour)
-    }
-
+    invariant holders.are_for(colours[..item])
     invariant every at: Size, colour: Int {
       (rivals.get((at, colour)) else 0)
         == if at < item and is_wanted(rules, at, colours[at], colour) {
@@ -71,7 +64,7 @@ internal fn Wishes.new(rules: Rules, neighbours: [List<u32>], take colours: List
         }
     }
 
-    if given is some(colour) { holders.increment(colour) }
+    if given is some(colour) { holders.add(colour) }
     spec before = rivals
     for done, other in neighbours[item] {
       invariant every at: Size, colour: Int {
@@ -119,14 +112,14 @@ internal fn Wishes.settle(edit self, take offers: List<Offer>) {
 
   claim @comes_after(old self)
   claim every offer in old offers { not can_take(@rules, @colours, offer.item, offer.colour) }
-  claim every colour, _ in @holders { is_on_hand(old @holders, old offers, colour) }
+  claim every colour, _ in @holders.counts { is_on_hand(old @holders, old offers, colour) }
   claim @has_placed_the_last(old @colours, old offers)
   claim never panics
 
   while offers.pop() is some(offer) {
     invariant identical(@rules, old @rules)
       and loses_no_item_or_wish(@rules, @colours, old @colours)
-    invariant every colour, _ in @holders { is_on_hand(old @holders, old offers, colour) }
+    invariant every colour, _ in @holders.counts { is_on_hand(old @holders, old offers, colour) }
     invariant every next in offers {
       next.item < @colours.size and is_on_hand(old @holders, old offers, next.colour)
     }
@@ -178,7 +171,7 @@ fn Wishes.move(edit self, item: Size, colour: Int) -> Int? {
   claim identical(@rules, old @rules) and @colours == (old @colours).with_item_at(item, colour)
   claim result == (old @colours)[item]
   claim if result is some(held) { (old @holders).has(held) }
-  claim every held, _ in @holders { held == colour or (old @holders).has(held) }
+  claim every held, _ in @holders.counts { held == colour or (old @holders).has(held) }
   claim moves_left(@rules, @colours) < moves_left(@rules, old @colours)
 
   // It clears the way only for its neighbours, and only to the colour that it had.
@@ -195,11 +188,8 @@ fn Wishes.move(edit self, item: Size, colour: Int) -> Int? {
   proof only_its_neighbours_notice(self, item, colour)
   proof a_move_leaves_fewer(@rules, @colours, item, colour)
   given_up = replace(edit @colours[item], colour)
-  if given_up is some(held) {
-    if @holders[held] == 1 { @holders.swap_remove(held) } else { @holders[held] -= 1 }
-  }
-
-  @holders.increment(colour)
+  if given_up is some(held) { @holders.remove(held) }
+  @holders.add(colour)
   for done, other in @neighbours[item] {
     invariant every at: Size, wanted: Int {
       if at < @colours.size and is_wanted(@rules, at, @colours[at], wanted) {
@@ -287,7 +277,7 @@ pub spec fn loses_no_item_or_wish(rules: Rules, colours: [Int?], earlier: [Int?]
   }
 }
 
-pub spec fn is_on_hand(holders: Map<Int, Int>, offers: [Offer], colour: Int) -> Bool {
+pub spec fn is_on_hand(holders: Holders, offers: [Offer], colour: Int) -> Bool {
   holders.has(colour) or any offer in offers { offer.colour == colour }
 }
 
