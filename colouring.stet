@@ -9,7 +9,7 @@ import ./solver/fitting { Verdict }
 import ./solver/greedy { Candidate }
 import ./solver/limits { exceed_max_degree, no_limit, too_many_conflicts }
 import ./solver/rules { Rules, count_colours, distinct, keeps_or_beats_preferences }
-import ./solver/search { Search, a_finished_search_is_right, more_steps_are_no_worse }
+import ./solver/search { Search, a_finished_search_is_right, more_steps_solve_no_worse }
 import ./solver/terms { Cost, Stake, Terms, extends, has_colour, in_use, max_cost }
 import ./solver/wishes { can_take, denies_no_wish }
 
@@ -263,11 +263,9 @@ pub fn Problem.solve(self, budget: Budget = 0) -> Outcome<Item> {
 
   search = Search.within(@rules, budget) else return :impossible
   proof if search.is_finished() { a_finished_search_is_right(search) }
-  best = search.answer() else return if search.is_finished() { :impossible } else { :not_found }
+  best = search.best else return if search.is_finished() { :impossible } else { :not_found }
   if not @rules.accept(best.colours) { panic("the search broke one of the problem's rules") }
   proof bound_holds_by_item(self, search.lower_bound)
-
-  // The answer has no more colours than the search's best, so it's minimal whenever that is.
   proof if search.is_finished() { bound_holds_by_item(self, best.colour_count) }
   colours = @by_item(best.colours)
   proof solved_by_item(self, colours, best.colours)
@@ -565,9 +563,7 @@ pub proof fn a_bigger_budget_is_no_worse<Item: Key + Copy + Owned>(
     later.is_no_worse_than(earlier)
   }
 
-  if Search.start(problem.rules) is some(search) {
-    more_steps_are_no_worse(search, smaller, bigger)
-  }
+  more_steps_solve_no_worse(problem.rules, smaller, bigger)
 }
 
 // Whether an outcome keeps all that an earlier one had found or shown.

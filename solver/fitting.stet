@@ -55,7 +55,7 @@ pub fn within(terms: Terms, budget: Int) -> Verdict {
 
   claim if result.is_impossible { terms.are_impossible() }
   claim keeps_a_preferred_colouring(terms, result.best)
-  claim if Search.start(terms.rules) is some(first) {
+  claim if Search.start(terms.rules, Found.preferred(terms.rules)) is some(first) {
     leaves_nothing_out_if_solved(terms, result.best, after(first, budget))
   }
 
@@ -74,7 +74,7 @@ pub fn within(terms: Terms, budget: Int) -> Verdict {
 
 // Makes the quick pass.
 fn Fitting.start(terms: Terms) -> Fitting {
-  claim identical(result.solving, Search.start(terms.rules))
+  claim identical(result.solving, Search.start(terms.rules, Found.preferred(terms.rules)))
     and result.leaves_nothing_out_if_solved(result.solving)
   claim keeps_a_preferred_colouring(terms, result.best)
   claim identical(result.terms, terms)
@@ -82,8 +82,17 @@ fn Fitting.start(terms: Terms) -> Fitting {
   claim never panics except [too_many_conflicts]
   claim before too_many_conflicts { terms.have_too_many_conflicts() }
 
-  var fitting = Fitting { terms, dolls: Dolls(terms), solving: Search.start(terms.rules) }
-  if fitting.solving is some(search) { fitting.offer(as_fit(terms, search.preferred)) }
+  // Unlike solving, a fit gains nothing from fewer colours, so the preferred ones are offered
+  // first.
+  preferred = Found.preferred(terms.rules)
+  preferred_fit = as_fit(terms, preferred)
+  var fitting = Fitting {
+    terms,
+    dolls: Dolls(terms),
+    solving: Search.start(terms.rules, preferred),
+  }
+
+  fitting.offer(preferred_fit)
   fitting.offer_solution()
   if fitting.is_cheapest() { return fitting }
   fitting.clique_floor = crowds.least_cost(terms)

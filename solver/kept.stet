@@ -78,7 +78,7 @@ internal fn Kept.advance(edit self) {
       subproblem = terms.rules.among(@items, terms.neighbours)
       proof a_subproblem_can_be_too_many(terms, @items, subproblem)
       proof a_subproblem_has_no_more_conflicts(terms, @items, subproblem)
-      if Search.start(subproblem, terms.limit) is some(search) {
+      if Search.start(subproblem, known: none, limit: terms.limit) is some(search) {
         @judge(search)
       } else {
         @trial = :failed

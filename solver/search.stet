@@ -9,8 +9,8 @@
 // can't give a worse answer. It's also why wishes are granted in each colouring as it's found, and
 // not just in the last: that can free a colour, and might free more in an earlier one.
 //
-// If the preferences are a colouring themselves, that's the answer until the search beats it. It
-// doesn't narrow the search, since wishes may bring a colouring with more colours below it.
+// It can start from a colouring that's known already, as solving does if the preferences make one.
+// That's the best until the search beats it.
 
 part proofs/search
 
@@ -35,36 +35,54 @@ pub type Search {
   blame: Blame,
   // A copy of the rules to grant wishes by, or none if no item has a preference.
   wishful_rules: Rules?,
-  // It looks only for colourings with at most this many colours.
+  // It keeps only colourings with at most this many colours.
   pub readonly limit: Limit,
   pub readonly lower_bound: Size,
-  // The colouring that the preferences make by themselves, if they do.
-  pub readonly preferred: Found?,
-  pub readonly best: Found? = none,
+  // The first colouring so far that has the fewest colours.
+  pub readonly best: Found?,
+  // The most groups that its moves may open, which falls below each colouring that they make. A
+  // known colouring doesn't lower it, since wishes may bring one with more colours below that.
+  max_groups: Limit,
   // This is none once nothing better can exist.
   next_move: Move? = none,
 }
   claim @blame.earlier_failures.size == @partial.palette.choices.size
   claim @partial.palette.rules.needs_at_least(@lower_bound)
-  claim if @best is some(best) { @partial.palette.rules.are_met_by(best.colours) }
-  claim is_preferred_by(@partial.palette.rules, @preferred)
+  claim if @best is some(best) { best.is_right_for(@partial.palette.rules) }
   claim if @wishful_rules is some(rules) {
     identical(rules, @partial.palette.rules)
   } else {
     @partial.palette.rules.preferences.is_empty()
   }
-  claim if @best is some(best) {
-    denies_no_wish(@partial.palette.rules, best.colours.map(colour => some(colour)))
-  }
   claim if @best?.colour_count == @lower_bound { @next_move is none }
-  claim if @preferred?.colour_count == @lower_bound { @best?.colour_count == @lower_bound }
-  claim if @best is some(best) { best.colour_count <= @limit }
+  claim @max_groups <= @limit
+  claim if @best is some(best) {
+    best.colour_count <= min(@limit, @max_groups + 1)
+  } else {
+    @max_groups == @limit
+  }
 
 pub type Found { pub readonly colours: List<Int>, pub readonly colour_count: Size }
   claim @colour_count == distinct(@colours).size
 
 fn Found.new(take colours: List<Int>) -> Found {
   Found { colour_count: count_colours(colours), colours }
+}
+
+// Returns the colouring that the preferences make by themselves, if they do.
+pub fn Found.preferred(rules: Rules) -> Found? {
+  claim is_preferred_by(rules, result)
+  claim if result is some(found) { found.is_right_for(rules) }
+  claim never panics
+
+  colours = try rules.preferred_colouring()
+  proof a_preferred_colouring_denies_no_wish(rules, colours)
+  Found(colours)
+}
+
+// Whether it meets the rules, and denies no wish.
+pub spec fn Found.is_right_for(self, rules: Rules) -> Bool {
+  rules.are_met_by(@colours) and denies_no_wish(rules, @colours.map(colour => some(colour)))
 }
 
 // Makes the quick pass, and then searches for at most `budget` steps. It returns none if the lower
@@ -78,7 +96,13 @@ pub fn Search.within(rules: Rules, budget: Int) -> Search? {
     rules.are_impossible()
   }
 
-  claim if Search.start(rules) is some(first) {
+  claim if result is some(search) and search.best is some(best) {
+    keeps_or_beats_preferences(rules, best.colours)
+  } else {
+    every colours: List<Int> { not rules.prefer_colouring(colours) }
+  }
+
+  claim if Search.start(rules, Found.preferred(rules)) is some(first) {
     result is not none and identical(result, after(first, budget))
   } else {
     result is none
@@ -87,14 +111,19 @@ pub fn Search.within(rules: Rules, budget: Int) -> Search? {
   claim if rules.restrict_nothing() { result is some(search) and search.best is not none }
   claim never panics except [too_many_conflicts]
 
-  var search = try Search.start(rules)
+  var search = try Search.start(rules, Found.preferred(rules))
   search.run(budget)
   search
 }
 
 // Starts a search, and makes the quick pass. That ends at the first item that has no move. It
 // returns none if the lower bound shows that there's no colouring within the limit.
-pub fn Search.start(rules: Rules, limit: Limit = no_limit) -> Search? {
+internal fn Search.start(rules: Rules, take known: Found?, limit: Limit = no_limit) -> Search? {
+  proved require if known is some(found) {
+    found.is_right_for(rules) and found.colour_count <= limit
+  }
+
+  claim if result is some(search) { search.keeps_or_beats(old known) }
   claim if result is some(search) {
     identical(search.rules(), rules) and search.limit == limit and search.has_missed_nothing()
   } else {
@@ -112,20 +141,17 @@ pub fn Search.start(rules: Rules, limit: Limit = no_limit) -> Search? {
   palette = Palette(rules)
   lower_bound = try bounds.lower_bound(rules, neighbours, palette)
   if lower_bound > limit { return none }
-  preferred = rules.preferred_colouring().map(colours => Found(colours))
-  is_preferred_minimal = preferred?.colour_count == lower_bound
-  proof if preferred is some(found) { a_preferred_colouring_denies_no_wish(rules, found.colours) }
   var search = Search {
     limit,
     lower_bound,
     partial: Partial(neighbours, palette),
     blame: Blame(rules.item_count()),
     wishful_rules: if rules.preferences.is_empty() { none } else { rules },
-    best: if is_preferred_minimal { preferred } else { none },
-    preferred,
+    best: known,
+    max_groups: limit,
   }
 
-  if is_preferred_minimal { return search }
+  if search.best?.colour_count == lower_bound { return search }
   while search.descent() is some(move) {
     decreases rules.item_count() - search.partial.moves.size
 
@@ -134,22 +160,6 @@ pub fn Search.start(rules: Rules, limit: Limit = no_limit) -> Search? {
 
   search.turn_back()
   search
-}
-
-// The best colouring so far. The preferred one wins a tie.
-pub fn Search.answer(self) -> read Found? {
-  claim if result is some(found) {
-    @rules().are_met_by(found.colours)
-      and denies_no_wish(@rules(), found.colours.map(colour => some(colour)))
-      and keeps_or_beats_preferences(@rules(), found.colours)
-      and (found.colour_count != @lower_bound or @is_finished())
-  } else {
-    every colours: List<Int> { not @rules().prefer_colouring(colours) }
-  }
-
-  preferred = @preferred else return @best
-  proof a_preferred_colouring_denies_no_wish(@rules(), preferred.colours)
-  if @best is some(best) and best.colour_count < preferred.colour_count { best } else { preferred }
 }
 
 // Whether nothing better than `best` exists.
@@ -213,19 +223,15 @@ fn Search.descent(self) -> Move? {
   first
 }
 
-// Whether a colouring with one more group could still beat the best, or else keep to the limit.
-fn Search.may_open(self) -> Bool {
-  best = @best else return @partial.group_count() < @limit
-  @partial.group_count() + 1 < best.colour_count
-}
+fn Search.may_open(self) -> Bool { @partial.group_count() < @max_groups }
 
-// Ends a descent. It keeps the colouring if that's complete, and finds the next move to try.
+// Ends a descent. It keeps the colouring if that's complete and the best, and finds the next move.
 fn Search.turn_back(edit self) {
   proved require @is_descending() and @has_no_way_down()
   proved require @best?.colour_count != @lower_bound
 
   claim @has_missed_nothing() and @has_the_problem_of(old self)
-  claim @goal().limit <= (old self).goal().limit
+  claim @max_groups <= old @max_groups and @keeps_or_beats(old @best)
   claim if (old @partial).next_item() is none { @best is not none }
   claim never panics
 
@@ -235,23 +241,23 @@ fn Search.turn_back(edit self) {
     var colours = @partial.colours()
     if @wishful_rules is some(rules) { colours = granted(rules, @partial.neighbours, colours) }
     colour_count = count_colours(colours)
-    if @best is some(best) and colour_count >= best.colour_count {
-      panic("the search went on with too many colours")
+    if colour_count > @max_groups { panic("the search went on with too many colours") }
+    if not (@best is some(best) and best.colour_count <= colour_count) {
+      @best = Found { colours, colour_count }
     }
 
-    @best = Found { colours, colour_count }
     if colour_count == @lower_bound {
       @next_move = none
       return
     }
 
+    @max_groups = colour_count - 1
     proof a_stricter_goal_revives_no_move(
       (old self).goal(),
       @goal(),
       @partial.moves,
       @blame.earlier_failures,
     )
-    prove colour_count > 0
     if @partial.opening_of(colour_count - 1) is some(depth) {
       @blame.add(depth, @partial.moves)
       prove @blamed().has(depth)
@@ -417,15 +423,18 @@ pub spec fn Search.has_the_problem_of(self, earlier: Search) -> Bool {
   identical(@rules(), earlier.rules())
     and @limit == earlier.limit
     and @lower_bound == earlier.lower_bound
-    and identical(@preferred, earlier.preferred)
 }
 
 // Whether a search has a colouring that's as good as the earlier one's, and is unchanged if that
 // had finished.
 pub spec fn Search.is_no_worse_than(self, earlier: Search) -> Bool {
-  if earlier.is_finished() { return identical(self, earlier) }
-  before = earlier.best else return true
-  @best is some(best) and best.colour_count <= before.colour_count
+  if earlier.is_finished() { identical(self, earlier) } else { @keeps_or_beats(earlier.best) }
+}
+
+// Whether its best is this colouring, or has fewer colours.
+pub spec fn Search.keeps_or_beats(self, earlier: Found?) -> Bool {
+  before = earlier else return true
+  @best is some(best) and (identical(best, before) or best.colour_count < before.colour_count)
 }
 
 // A search after some steps, or none if one of them would panic.
@@ -455,7 +464,25 @@ fn stepped(search: Search) -> Search? {
   next
 }
 
-pub proof fn more_steps_are_no_worse(search: Search, fewer: Int, more: Int) {
+pub proof fn more_steps_solve_no_worse(rules: Rules, fewer: Int, more: Int) {
+  require 0 <= fewer <= more
+
+  claim if Search.within(rules, fewer) returns first and Search.within(rules, more) returns second {
+    if first is some(earlier) {
+      second is some(later)
+        and later.is_no_worse_than(earlier)
+        and later.has_the_problem_of(earlier)
+    } else {
+      second is none
+    }
+  }
+
+  if Search.start(rules, Found.preferred(rules)) is some(search) {
+    more_steps_are_no_worse(search, fewer, more)
+  }
+}
+
+proof fn more_steps_are_no_worse(search: Search, fewer: Int, more: Int) {
   require search.has_missed_nothing(), fewer <= more
 
   claim if after(search, more) is some(later) {

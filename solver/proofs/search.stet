@@ -2,20 +2,14 @@
 
 part of search
 
-// The search looks for a colouring with fewer colours than its best, or else within its limit.
-spec fn Search.goal(self) -> Goal {
-  Goal {
-    palette: @partial.palette,
-    limit: if @best is some(best) { Int(best.colour_count) } else { @limit + 1 },
-  }
-}
+spec fn Search.goal(self) -> Goal { Goal { palette: @partial.palette, limit: @max_groups + 1 } }
 
 spec fn Search.has_the_goal_of(self, earlier: Search) -> Bool {
   identical(@partial.palette, earlier.partial.palette)
     and identical(@best, earlier.best)
     and @limit == earlier.limit
     and @lower_bound == earlier.lower_bound
-    and identical(@preferred, earlier.preferred)
+    and @max_groups == earlier.max_groups
 }
 
 // The depths of the moves that are blamed now.
@@ -68,8 +62,10 @@ spec fn Search.is_next_given(self, blamed: [Int], move: Move) -> Bool {
 spec fn Search.may_go_on_with(self, next: Move?) -> Bool {
   if next is some(move) {
     @is_descending() and @is_next(move)
+  } else if @best is some(best) {
+    @rules().needs_at_least(best.colour_count)
   } else {
-    @rules().needs_at_least(@goal().limit)
+    @rules().needs_at_least(@limit + 1)
   }
 }
 
