@@ -7,7 +7,7 @@
 part proofs/block_search
 
 import ./blocks { Block, are_blocks_of }
-import ./crowds
+import ./cost_bound { CostBound }
 import ./dolls { Dolls }
 import ./draft { Draft }
 import ./greedy { Candidate }
@@ -19,24 +19,22 @@ pub type BlockSearch {
   pub readonly terms: read Terms,
   blocks: [Block],
   // There's one of these for each block.
-  parts: List<Part>,
+  fittings: List<BlockFitting>,
   // Each block's cheapest colours so far.
   colours: List<Int?>,
-  // The parts that are waiting for a step in this round.
+  // The blocks that are waiting for a step in this round.
   turns: Deque<Size>,
   steps_left: Size = 0,
-  // What the rounds so far have shown. No fit costs less than the floor.
-  pub readonly floor: Int = 0,
-  pub readonly is_impossible: Bool = false,
+  // What the rounds so far have shown of the whole problem.
+  pub readonly bound: CostBound = CostBound {},
 }
-  claim are_blocks_of(@terms, @blocks) and are_parts_for(@blocks, @parts)
+  claim are_blocks_of(@terms, @blocks) and are_fittings_of(@blocks, @fittings)
   claim @terms.rules.permit(@colours) and @terms.are_in_range(@colours)
-  claim every at in @turns { at < @parts.size }
-  claim @floor >= 0 and @terms.cost_at_least(@floor)
-  claim if @is_impossible { @terms.are_impossible() }
+  claim every at in @turns { at < @fittings.size }
+  claim @bound.holds_for(@terms)
 
 // The search of one block. Its cost is none until the block's essential items have been placed.
-type Part { dolls: Dolls, clique_floor: Int, cost: Int? }
+type BlockFitting { dolls: Dolls, bound: CostBound, cost: Int? }
 
 // Starts from the quick pass's fit. If that found none, each block gets a quick pass of its own.
 internal fn BlockSearch.new(
@@ -51,7 +49,7 @@ internal fn BlockSearch.new(
   proved require every at, block in blocks { block.has_terms(block_terms[at]) }
   proved require if quick is some(fit) { fit.is_right_for(terms) }
 
-  claim identical(result.terms, terms) and result.floor == 0 and not result.is_impossible
+  claim identical(result.terms, terms)
   claim never panics except [too_many_conflicts]
   claim before too_many_conflicts { terms.have_too_many_conflicts() }
 
@@ -61,24 +59,25 @@ internal fn BlockSearch.new(
     List<Int?>.filled(terms.item_count(), none)
   }
 
-  var parts = List<Part>()
+  var fittings = List<BlockFitting>()
   for at, block in blocks {
-    invariant are_parts_for(blocks[..at], parts)
+    invariant are_fittings_of(blocks[..at], fittings)
 
     own = block_terms[at]
-    var part = Part { dolls: Dolls(own), clique_floor: crowds.least_cost(own), cost: none }
+    var fitting = BlockFitting { dolls: Dolls(own), bound: CostBound.from_cliques(own), cost: none }
     proof a_block_has_no_more_conflicts(terms, block, own)
     if quick is not none {
-      part.cost = block.cost_in(colours)
-    } else if part.dolls.start() is some(found) {
-      part.cost = found.cost
+      fitting.cost = block.cost_in(colours)
+    } else if fitting.dolls.start() is some(found) {
+      fitting.cost = found.cost
       put_block(proof_only(terms), block, proof_only(own), found, edit colours)
     }
 
-    parts.push(part)
+    fitting.bound.raise(fitting.dolls.bound())
+    fittings.push(fitting)
   }
 
-  BlockSearch { turns: turns_for(parts), terms, blocks, parts, colours }
+  BlockSearch { turns: turns_for(fittings), terms, blocks, fittings, colours }
 }
 
 // Takes one step, and returns a fit if that ends a round and all the essential items are placed.
@@ -95,39 +94,41 @@ internal fn BlockSearch.step(edit self) -> Candidate? {
   }
 
   @steps_left = @terms.item_count()
-  @turns = turns_for(@parts)
-  @add_up_floors()
+  @turns = turns_for(@fittings)
+  @add_up_bounds()
   proof blocks_keep_the_limit(@terms, @colours)
   greedy.finish(Draft.of(@terms, @colours))
 }
 
 fn BlockSearch.step_block(edit self, at: Size) {
-  proved require at < @parts.size
+  proved require at < @fittings.size
 
   claim identical(@terms, old @terms)
   claim never panics except [too_many_conflicts]
   claim before too_many_conflicts { (old @terms).have_too_many_conflicts() }
 
-  spec own = @parts[at].dolls.terms()
+  spec own = @fittings[at].dolls.terms()
   proof a_block_has_no_more_conflicts(@terms, @blocks[at], own)
-  edit part = @parts[at]
-  if part.dolls.step() is some(found) and not (part.cost is some(cost) and cost <= found.cost) {
+  edit fitting = @fittings[at]
+  fit = fitting.dolls.step()
+  fitting.bound.raise(fitting.dolls.bound())
+  if fit is some(found) and not (fitting.cost is some(cost) and cost <= found.cost) {
     put_block(proof_only(@terms), @blocks[at], proof_only(own), found, edit @colours)
 
     // A block's first fit ends its turns, until the others have one too.
-    if replace(edit part.cost, found.cost) is none { return }
+    if replace(edit fitting.cost, found.cost) is none { return }
   }
 
-  if not part.is_finished() { @turns.push_back(at) }
+  if not fitting.is_finished() { @turns.push_back(at) }
 }
 
-fn BlockSearch.add_up_floors(edit self) {
-  claim identical(self, BlockSearch { ..old self, floor: @floor, is_impossible: @is_impossible })
+fn BlockSearch.add_up_bounds(edit self) {
+  claim identical(self, BlockSearch { ..old self, bound: @bound })
   claim never panics
 
   var total = 0, is_impossible = false
   spec var counted = List<Size>()
-  for at, part in @parts {
+  for at, fitting in @fittings {
     invariant counted.all_distinct(item => item) and every item in counted {
       item < @terms.stakes.size
         and every later in at..@blocks.size { not @blocks[later].items.has(item) }
@@ -136,36 +137,37 @@ fn BlockSearch.add_up_floors(edit self) {
     invariant 0 <= total <= counted.size * max_cost and @terms.lose_at_least(counted, total)
     invariant @terms.are_impossible() or not is_impossible
 
-    proof a_fit_has_one_for_each_block(@terms, @blocks[at], part.dolls.terms(), part.floor())
+    proof a_fit_has_one_for_each_block(
+      @terms,
+      @blocks[at],
+      fitting.dolls.terms(),
+      fitting.bound.floor,
+    )
     spec counted = counted + @blocks[at].items
     proof pigeonhole_in_range(counted, item => item, 0, @terms.stakes.size)
-    total += part.floor()
-    if part.dolls.is_impossible() { is_impossible = true }
+    total += fitting.bound.floor
+    if fitting.bound.is_impossible { is_impossible = true }
   }
 
   proof some_items_cost_no_more_than_all(@terms, counted, total)
-  (@floor, @is_impossible) = (total, is_impossible)
+  @bound = CostBound { floor: total, is_impossible }
 }
 
 // There's no whole fit until every block has one, so those that don't come first.
-fn turns_for(parts: [Part]) -> Deque<Size> {
-  claim every at in result { at < parts.size }
+fn turns_for(fittings: [BlockFitting]) -> Deque<Size> {
+  claim every at in result { at < fittings.size }
   claim never panics
 
-  all_have_fits = parts.all(part => part.cost is not none)
+  all_have_fits = fittings.all(fitting => fitting.cost is not none)
   var turns = Deque<Size>()
-  for at, part in parts {
-    if (all_have_fits or part.cost is none) and not part.is_finished() { turns.push_back(at) }
+  for at, fitting in fittings {
+    if (all_have_fits or fitting.cost is none) and not fitting.is_finished() { turns.push_back(at) }
   }
 
   turns
 }
 
-fn Part.floor(self) -> Int { max(@clique_floor, @dolls.floor()) }
-
-fn Part.is_finished(self) -> Bool {
-  @dolls.is_impossible() or (@cost is some(cost) and cost <= @floor())
-}
+fn BlockFitting.is_finished(self) -> Bool { @bound.ends_search(@cost) }
 
 // Replaces a block's colours with those of a fit for that block alone.
 fn put_block(

@@ -14,7 +14,7 @@ fn searched(sample: Sample, stakes: [Stake], steps: Int) -> (Int?, Int)? {
     if search.step() is some(found) { cost = found.cost }
   }
 
-  if search.is_impossible { none } else { (cost, search.floor) }
+  if search.bound.is_impossible { none } else { (cost, search.bound.floor) }
 }
 
 test "the blocks' costs and floors add up" {

@@ -8,6 +8,7 @@
 
 part proofs/dolls
 
+import ./cost_bound { CostBound }
 import ./greedy { Candidate }
 import ./kept { Kept, are_too_many }
 import ./limits { too_many_conflicts }
@@ -65,8 +66,16 @@ pub fn Dolls.new(terms: Terms) -> Dolls {
 
 pub fn Dolls.terms(self) -> read Terms { @kept.draft.terms }
 
+// What the search has shown so far.
+pub fn Dolls.bound(self) -> CostBound {
+  claim result.holds_for(@terms())
+  claim never panics
+
+  CostBound { floor: @floor(), is_impossible: @is_impossible() }
+}
+
 // No fit costs less than this.
-pub fn Dolls.floor(self) -> Int {
+fn Dolls.floor(self) -> Int {
   claim 0 <= result <= @terms().stakes.size * max_cost and @terms().cost_at_least(result)
 
   proof some_items_cost_no_more_than_all(
@@ -78,7 +87,7 @@ pub fn Dolls.floor(self) -> Int {
 }
 
 // Whether it has shown that there's no fit.
-pub fn Dolls.is_impossible(self) -> Bool {
+fn Dolls.is_impossible(self) -> Bool {
   claim if result { @terms().are_impossible() }
 
   @decisions.is_empty() and @kept.trial is :failed

@@ -7,7 +7,7 @@
 
 import ./block_search { BlockSearch }
 import ./blocks { Block, are_blocks_of, split, terms_of }
-import ./crowds
+import ./cost_bound { CostBound }
 import ./dolls { Dolls }
 import ./draft { Draft }
 import ./greedy { Candidate }
@@ -27,12 +27,11 @@ type Fitting {
   dolls: Dolls,
   // If there's one of these, it searches in place of the dolls.
   by_block: BlockSearch? = none,
-  // What the problem's cliques alone show that a fit has to cost.
-  clique_floor: Int = 0,
+  bound: CostBound = CostBound {},
   // This is none if solving's lower bound shows that there's no colouring.
   solving: Search?,
 }
-  claim identical(@dolls.terms(), @terms) and @terms.cost_at_least(@clique_floor)
+  claim identical(@dolls.terms(), @terms) and @bound.holds_for(@terms)
   claim if @by_block is some(search) { identical(search.terms, @terms) }
   claim if @best is some(best) {
     best.is_right_for(@terms) and denies_no_wish(@terms.rules, best.colours)
@@ -95,11 +94,12 @@ fn Fitting.start(terms: Terms) -> Fitting {
   fitting.offer(preferred_fit)
   fitting.offer_solution()
   if fitting.is_cheapest() { return fitting }
-  fitting.clique_floor = crowds.least_cost(terms)
+  fitting.bound = CostBound.from_cliques(terms)
 
   // The dolls' first fit places the essential items before any others. If they're scattered, it's
   // often cheaper to place them as they come.
   fitting.offer(fitting.dolls.start())
+  fitting.bound.raise(fitting.dolls.bound())
   if not fitting.is_finished() and terms.stakes.any(stake => stake.is_essential) {
     fitting.offer(greedy.complete(Draft(terms)))
   }
@@ -132,7 +132,7 @@ fn Fitting.with_blocks(take self, blocks: [Block], block_terms: [Terms]) -> Fitt
 }
 
 fn Fitting.verdict(take self) -> Verdict {
-  Verdict { is_cheapest: @is_cheapest(), is_impossible: @is_impossible(), best: take @best }
+  Verdict { is_cheapest: @is_cheapest(), is_impossible: @bound.is_impossible, best: take @best }
 }
 
 // Whether no fit costs less than `best`.
@@ -141,18 +141,10 @@ fn Fitting.is_cheapest(self) -> Bool {
     if result { @terms.cost_at_least(best.cost) } else { best.cost > 0 }
   }
 
-  @best is some(best) and best.cost <= @floor()
+  @bound.is_met_by(@best?.cost)
 }
 
-// Whether it has shown that there's no fit.
-fn Fitting.is_impossible(self) -> Bool {
-  @dolls.is_impossible() or (@by_block is some(search) and search.is_impossible)
-}
-
-// No fit costs less than this.
-fn Fitting.floor(self) -> Int { max(@clique_floor, @by_block?.floor else @dolls.floor()) }
-
-fn Fitting.is_finished(self) -> Bool { @is_cheapest() or @is_impossible() }
+fn Fitting.is_finished(self) -> Bool { @bound.ends_search(@best?.cost) }
 
 fn Fitting.run(edit self, budget: Int) {
   require budget >= 0
@@ -203,10 +195,17 @@ fn Fitting.step(edit self) {
   claim never panics except [too_many_conflicts]
   claim before too_many_conflicts { (old @terms).have_too_many_conflicts() }
 
-  @offer(if edit @by_block is some(search) { search.step() } else { @dolls.step() })
+  (fit, bound) = if edit @by_block is some(search) {
+    (search.step(), search.bound)
+  } else {
+    (@dolls.step(), @dolls.bound())
+  }
+
+  @offer(fit)
+  @bound.raise(bound)
 
   // Solving can't help once something has to be left out.
-  if @floor() > 0 { return }
+  if @bound.floor > 0 { return }
   if edit @solving is some(search) { search.run(1) }
   @offer_solution()
 }

@@ -3,11 +3,9 @@
 
 part of block_search
 
-spec fn are_parts_for(blocks: [Block], parts: [Part]) -> Bool {
-  parts.size == blocks.size and every at, part in parts {
-    blocks[at].has_terms(part.dolls.terms())
-      and part.dolls.terms().cost_at_least(part.clique_floor)
-      and part.clique_floor <= blocks[at].items.size * max_cost
+spec fn are_fittings_of(blocks: [Block], fittings: [BlockFitting]) -> Bool {
+  fittings.size == blocks.size and every at, fitting in fittings {
+    blocks[at].has_terms(fitting.dolls.terms()) and fitting.bound.holds_for(fitting.dolls.terms())
   }
 }
 
