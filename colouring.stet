@@ -5,7 +5,8 @@ pub module
 
 part solver/proofs/fit_by_item
 
-import ./solver/fitting { Verdict }
+import ./solver/findings { Findings }
+import ./solver/fitting
 import ./solver/greedy { Candidate }
 import ./solver/limits { exceed_max_degree, no_limit, too_many_conflicts }
 import ./solver/rules { Rules, count_colours, distinct, keeps_or_beats_preferences }
@@ -317,11 +318,11 @@ pub fn Problem.fit(self, budget: Budget = 0, limit: Limit? = none) -> FitOutcome
   claim terminates
 
   terms = Terms(@rules, @stakes, limit)
-  verdict = fitting.within(terms, budget)
-  outcome = @outcome_of(verdict)
+  findings = fitting.within(terms, budget)
+  outcome = @outcome_of(findings)
   proof a_preferred_colouring_by_number(self)
-  proof if verdict.is_impossible { no_fit_by_item(self, limit, terms) }
-  proof if outcome is :fitted(found) and verdict.best is some(best) {
+  proof if findings.bound.is_impossible { no_fit_by_item(self, limit, terms) }
+  proof if outcome is :fitted(found) and findings.best is some(best) {
     a_candidate_is_right_by_item(self, limit, terms, best, found.colours)
     each_loss_costs_something(self, found.colours)
     wishes_are_heeded_by_item(self, found.colours, best.colours)
@@ -330,30 +331,31 @@ pub fn Problem.fit(self, budget: Budget = 0, limit: Limit? = none) -> FitOutcome
   outcome
 }
 
-fn Problem.outcome_of(self, verdict: Verdict) -> FitOutcome<Item> {
-  require if verdict.best is some(best) { best.colours.size == @items.size }
+fn Problem.outcome_of(self, findings: Findings) -> FitOutcome<Item> {
+  require if findings.best is some(best) { best.colours.size == @items.size }
 
   claim match result {
-    :fitted(found) => verdict.best is some(best)
+    :fitted(found) => findings.best is some(best)
       and @numbers(found.colours, best.colours)
       and found.cost == best.cost
-      and found.is_cheapest == verdict.is_cheapest
+      and found.is_cheapest == findings.is_cheapest()
       and found.colour_count == distinct(found.colours.values()).size
       and @is_split_into(found.colours, found.left_out)
-    :not_found => verdict.best is none and not verdict.is_impossible
-    :impossible => verdict.best is none and verdict.is_impossible
+    :not_found => findings.best is none and not findings.bound.is_impossible
+    :impossible => findings.best is none and findings.bound.is_impossible
   }
 
   claim never panics
 
-  best = verdict.best else return if verdict.is_impossible { :impossible } else { :not_found }
+  best = findings.best
+    else return if findings.bound.is_impossible { :impossible } else { :not_found }
   (colours, left_out) = @split(best.colours)
   :fitted(Fit {
     colour_count: count_colours(colours.values()),
     colours,
     left_out,
     cost: best.cost,
-    is_cheapest: verdict.is_cheapest,
+    is_cheapest: findings.is_cheapest(),
   })
 }
 

@@ -10,49 +10,33 @@ import ./blocks { Block, are_blocks_of, split, terms_of }
 import ./cost_bound { CostBound }
 import ./dolls { Dolls }
 import ./draft { Draft }
+import ./findings { Findings, as_fit }
 import ./greedy { Candidate }
 import ./limits { too_many_conflicts }
-import ./refill { with_wishes_granted }
 import ./rules { distinct }
 import ./search { Found, Search, after }
 import ./terms { Terms, in_use }
-import ./wishes { denies_no_wish, loses_no_item_or_wish }
-
-// What a fitting had found and shown when it stopped.
-pub data Verdict { best: Candidate?, is_cheapest: Bool, is_impossible: Bool }
 
 type Fitting {
   terms: read Terms,
-  best: Candidate? = none,
-  dolls: Dolls,
-  // If there's one of these, it searches in place of the dolls.
-  by_block: BlockSearch? = none,
-  bound: CostBound = CostBound {},
+  findings: Findings,
+  cost_search: CostSearch,
   // This is none if solving's lower bound shows that there's no colouring.
   solving: Search?,
 }
-  claim identical(@dolls.terms(), @terms) and @bound.holds_for(@terms)
-  claim if @by_block is some(search) { identical(search.terms, @terms) }
-  claim if @best is some(best) {
-    best.is_right_for(@terms) and denies_no_wish(@terms.rules, best.colours)
-  }
+  claim @findings.are_right_for(@terms) and identical(@cost_search.terms(), @terms)
   claim if @solving is some(search) {
     identical(search.rules(), @terms.rules) and search.has_missed_nothing()
   }
 
+type CostSearch = whole(Dolls) | by_block(BlockSearch)
+
 // Makes the quick pass, and then takes at most `budget` steps of each search.
-pub fn within(terms: Terms, budget: Int) -> Verdict {
+pub fn within(terms: Terms, budget: Int) -> Findings {
   require budget >= 0
 
-  claim if result.best is some(best) {
-    best.is_right_for(terms)
-      and denies_no_wish(terms.rules, best.colours)
-      and if result.is_cheapest { terms.cost_at_least(best.cost) } else { best.cost > 0 }
-  } else {
-    terms.stakes.any(stake => stake.is_essential)
-  }
-
-  claim if result.is_impossible { terms.are_impossible() }
+  claim result.are_right_for(terms)
+  claim result.best is not none or terms.stakes.any(stake => stake.is_essential)
   claim keeps_a_preferred_colouring(terms, result.best)
   claim if Search.start(terms.rules, Found.preferred(terms.rules)) is some(first) {
     leaves_nothing_out_if_solved(terms, result.best, after(first, budget))
@@ -64,47 +48,42 @@ pub fn within(terms: Terms, budget: Int) -> Verdict {
   quick = Fitting.start(terms)
 
   // Splitting the problem would slow the quick pass, and is no use without steps.
-  blocks = if budget == 0 or quick.is_finished() { [] } else { quick.open_blocks() }
+  blocks = if budget == 0 or quick.findings.are_final() { [] } else { quick.open_blocks() }
   block_terms = terms_of(blocks)
   var fitting = quick.with_blocks(blocks, block_terms)
   fitting.run(budget)
-  fitting.verdict()
+  fitting.findings
 }
 
 // Makes the quick pass.
 fn Fitting.start(terms: Terms) -> Fitting {
   claim identical(result.solving, Search.start(terms.rules, Found.preferred(terms.rules)))
     and result.leaves_nothing_out_if_solved(result.solving)
-  claim keeps_a_preferred_colouring(terms, result.best)
+  claim keeps_a_preferred_colouring(terms, result.findings.best)
   claim identical(result.terms, terms)
-  claim result.best is not none or terms.stakes.any(stake => stake.is_essential)
+  claim result.findings.best is not none or terms.stakes.any(stake => stake.is_essential)
   claim never panics except [too_many_conflicts]
   claim before too_many_conflicts { terms.have_too_many_conflicts() }
 
-  // Unlike solving, a fit gains nothing from fewer colours, so the preferred ones are offered
-  // first.
+  // Fewer colours don't make a fit any better, so the preferred ones come before solving's.
   preferred = Found.preferred(terms.rules)
-  preferred_fit = as_fit(terms, preferred)
-  var fitting = Fitting {
-    terms,
-    dolls: Dolls(terms),
-    solving: Search.start(terms.rules, preferred),
+  var findings = Findings {}, dolls = Dolls(terms)
+  findings.offer(terms, as_fit(terms, preferred))
+  solving = Search.start(terms.rules, preferred)
+  if solving is some(search) { findings.offer(terms, as_fit(terms, search.best)) }
+  if not findings.is_cheapest() {
+    findings.bound = CostBound.from_cliques(terms)
+    findings.offer(terms, dolls.start())
+    findings.bound.raise(dolls.bound())
   }
-
-  fitting.offer(preferred_fit)
-  fitting.offer_solution()
-  if fitting.is_cheapest() { return fitting }
-  fitting.bound = CostBound.from_cliques(terms)
 
   // The dolls' first fit places the essential items before any others. If they're scattered, it's
   // often cheaper to place them as they come.
-  fitting.offer(fitting.dolls.start())
-  fitting.bound.raise(fitting.dolls.bound())
-  if not fitting.is_finished() and terms.stakes.any(stake => stake.is_essential) {
-    fitting.offer(greedy.complete(Draft(terms)))
+  if not findings.are_final() and terms.stakes.any(stake => stake.is_essential) {
+    findings.offer(terms, greedy.complete(Draft(terms)))
   }
 
-  fitting
+  Fitting { terms, findings, cost_search: :whole(dolls), solving }
 }
 
 // Returns the blocks to search one by one, or no blocks if the problem can't be split.
@@ -112,7 +91,7 @@ fn Fitting.open_blocks(self) -> List<Block> {
   claim result.is_empty() or are_blocks_of(@terms, result)
   claim never panics
 
-  best = @best else return split(@terms, List<Int?>.filled(@terms.item_count(), none))
+  best = @findings.best else return split(@terms, List<Int?>.filled(@terms.item_count(), none))
   split(@terms, best.colours)
 }
 
@@ -122,35 +101,23 @@ fn Fitting.with_blocks(take self, blocks: [Block], block_terms: [Terms]) -> Fitt
   proved require block_terms.size == blocks.size
     and every at, block in blocks { block.has_terms(block_terms[at]) }
 
-  claim identical(result, Fitting { ..old self, by_block: result.by_block })
+  claim identical(result, Fitting { ..old self, cost_search: result.cost_search })
   claim if blocks.is_empty() { identical(result, old self) }
   claim never panics except [too_many_conflicts]
   claim before too_many_conflicts { (old @terms).have_too_many_conflicts() }
 
-  if not blocks.is_empty() { @by_block = BlockSearch(@terms, blocks, block_terms, @best) }
-  self
-}
-
-fn Fitting.verdict(take self) -> Verdict {
-  Verdict { is_cheapest: @is_cheapest(), is_impossible: @bound.is_impossible, best: take @best }
-}
-
-// Whether no fit costs less than `best`.
-fn Fitting.is_cheapest(self) -> Bool {
-  claim if @best is some(best) {
-    if result { @terms.cost_at_least(best.cost) } else { best.cost > 0 }
+  if not blocks.is_empty() {
+    @cost_search = :by_block(BlockSearch(@terms, blocks, block_terms, @findings.best))
   }
 
-  @bound.is_met_by(@best?.cost)
+  self
 }
-
-fn Fitting.is_finished(self) -> Bool { @bound.ends_search(@best?.cost) }
 
 fn Fitting.run(edit self, budget: Int) {
   require budget >= 0
   proved require @leaves_nothing_out_if_solved(@solving)
 
-  claim identical(@terms, old @terms) and @costs_no_more_than(old self)
+  claim identical(@terms, old @terms) and @findings.cost_no_more_than(old @findings)
   claim identical(some(self), (old self).later(budget))
   claim every fewer in 0..=budget { @is_no_worse_than((old self).later(fewer)) }
   claim if old @solving is some(first) { @leaves_nothing_out_if_solved(after(first, budget)) }
@@ -159,7 +126,7 @@ fn Fitting.run(edit self, budget: Int) {
 
   for taken in 0..budget {
     invariant identical(@terms, old @terms)
-      and @costs_no_more_than(old self)
+      and @findings.cost_no_more_than(old @findings)
       and @leaves_nothing_out_if_solved(@solving)
     invariant identical(some(self), (old self).later(taken))
     invariant every fewer in 0..=taken { @is_no_worse_than((old self).later(fewer)) }
@@ -167,7 +134,7 @@ fn Fitting.run(edit self, budget: Int) {
       @terms.cost_at_least(1) or identical(@solving, after(first, taken))
     }
 
-    if @is_finished() {
+    if @findings.are_final() {
       proof a_finished_fitting_stays(old self, taken, budget)
       break
     }
@@ -191,85 +158,53 @@ fn Fitting.step(edit self) {
     @terms.cost_at_least(1) or (@solving is not none and identical(@solving, after(search, 1)))
   }
 
-  claim identical(@terms, old @terms) and @costs_no_more_than(old self)
+  claim identical(@terms, old @terms) and @findings.cost_no_more_than(old @findings)
   claim never panics except [too_many_conflicts]
   claim before too_many_conflicts { (old @terms).have_too_many_conflicts() }
 
-  (fit, bound) = if edit @by_block is some(search) {
-    (search.step(), search.bound)
-  } else {
-    (@dolls.step(), @dolls.bound())
-  }
-
-  @offer(fit)
-  @bound.raise(bound)
+  (fit, bound) = @cost_search.step()
+  @findings.offer(@terms, fit)
+  @findings.bound.raise(bound)
 
   // Solving can't help once something has to be left out.
-  if @bound.floor > 0 { return }
-  if edit @solving is some(search) { search.run(1) }
-  @offer_solution()
-}
-
-// Offers solving's colouring, if it has found one that's within the limit.
-fn Fitting.offer_solution(edit self) {
-  claim @leaves_nothing_out_if_solved(@solving)
-  claim if old @best is some(best) { best.cost > 0 or identical(@best, old @best) }
-  claim identical(self, Fitting { ..old self, best: @best }) and @costs_no_more_than(old self)
-  claim never panics
-
-  if @solving is some(search) { @offer(as_fit(@terms, search.best)) }
-}
-
-// Returns the fit that a colouring makes, if there is one and it's within the limit.
-fn as_fit(terms: Terms, colouring: Found?) -> Candidate? {
-  proved require if colouring is some(found) { terms.rules.are_met_by(found.colours) }
-
-  claim if result is some(fit) { fit.is_right_for(terms) }
-  claim if colouring is some(found) and found.colour_count <= terms.limit {
-    result is some(fit) and fit.cost == 0 and fit.has_colours_if_in_range(terms, found.colours)
-  } else {
-    result is none
+  if @findings.bound.floor == 0 and edit @solving is some(search) {
+    search.run(1)
+    @findings.offer(@terms, as_fit(@terms, search.best))
   }
-
-  claim never panics
-
-  found = try colouring
-  if found.colour_count > terms.limit { return none }
-  numbers = terms.renumbered(found.colours)
-  colours = numbers.map(colour => some(colour))
-  proof pigeonhole(in_use(colours), colour => colour, distinct(numbers))
-  greedy.finish(Draft.of(terms, colours))
 }
 
-fn Fitting.offer(edit self, take candidate: Candidate?) {
-  proved require if candidate is some(found) { found.is_right_for(@terms) }
+// Takes one step. Returns the fit that this makes, if any, and what the search has shown so far.
+fn CostSearch.step(edit self) -> (Candidate?, CostBound) {
+  claim identical(@terms(), (old self).terms()) and result.1.holds_for(@terms())
+  claim if result.0 is some(found) { found.is_right_for(@terms()) }
+  claim never panics except [too_many_conflicts]
+  claim before too_many_conflicts { (old self).terms().have_too_many_conflicts() }
 
-  claim identical(self, Fitting { ..old self, best: @best }) and @costs_no_more_than(old self)
-  claim if old candidate is some(found) { @best is some(best) and best.cost <= found.cost }
-  claim if old @best is some(best) {
-    best.cost > 0 or identical(@best, old @best)
-  } else if old candidate is some(found) {
-    @best is some(best) and loses_no_item_or_wish(@terms.rules, best.colours, found.colours)
+  match edit self {
+    :whole(dolls) => (dolls.step(), dolls.bound())
+    :by_block(search) => (search.step(), search.bound)
   }
-
-  fit = take candidate else return
-  if @best is some(best) and best.cost <= fit.cost { return }
-  @best = with_wishes_granted(@terms, fit)
 }
 
-spec fn Fitting.costs_no_more_than(self, earlier: Fitting) -> Bool {
-  before = earlier.best else return true
-  @best is some(best) and best.cost <= before.cost
+spec fn CostSearch.terms(self) -> Terms {
+  match self {
+    :whole(dolls) => dolls.terms()
+    :by_block(search) => search.terms
+  }
 }
 
 // Whether it keeps all that an earlier one had found or shown.
 spec fn Fitting.is_no_worse_than(self, earlier: Fitting?) -> Bool {
   before = earlier else return false
-  if before.is_finished() { identical(self, before) } else { @costs_no_more_than(before) }
+  if before.findings.are_final() {
+    identical(self, before)
+  } else {
+    @findings.cost_no_more_than(before.findings)
+  }
 }
 
 spec fn Fitting.leaves_nothing_out_if_solved(self, solving: Search?) -> Bool {
-  leaves_nothing_out_if_solved(@terms, @best, solving)
+  leaves_nothing_out_if_solved(@terms, @findings.best, solving)
 }
 
 // Whether nothing is left out, if this search has a colouring within the limit.
@@ -292,7 +227,7 @@ pub spec fn keeps_a_preferred_colouring(terms: Terms, fit: Candidate?) -> Bool {
 spec fn Fitting.later(self, steps: Int) -> Fitting? {
   if steps <= 0 { return self }
   before = try @later(steps - 1)
-  if before.is_finished() { before } else { stepped(before) }
+  if before.findings.are_final() { before } else { stepped(before) }
 }
 
 // Only proofs call this, since they can't call a method that edits.
@@ -309,9 +244,9 @@ pub proof fn more_steps_fit_no_worse(terms: Terms, fewer: Int, more: Int) {
     if earlier.best is some(before) {
       later.best is some(best)
         and best.cost <= before.cost
-        and (later.is_cheapest or not earlier.is_cheapest)
+        and (later.is_cheapest() or not earlier.is_cheapest())
     } else {
-      not earlier.is_impossible or (later.is_impossible and later.best is none)
+      not earlier.bound.is_impossible or (later.bound.is_impossible and later.best is none)
     }
   } by {
     cases fewer == 0
@@ -319,7 +254,7 @@ pub proof fn more_steps_fit_no_worse(terms: Terms, fewer: Int, more: Int) {
 }
 
 proof fn a_finished_fitting_stays(first: Fitting, fewer: Int, more: Int) {
-  require 0 <= fewer <= more, first.later(fewer) is some(fitting) and fitting.is_finished()
+  require 0 <= fewer <= more, first.later(fewer) is some(fitting) and fitting.findings.are_final()
   decreases more
 
   claim every steps in fewer..=more { identical(first.later(steps), first.later(fewer)) }
