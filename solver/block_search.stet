@@ -37,16 +37,10 @@ pub type BlockSearch {
 type BlockFitting { dolls: Dolls, bound: CostBound, cost: Int? }
 
 // Starts from the quick pass's fit. If that found none, each block gets a quick pass of its own.
-internal fn BlockSearch.new(
-  terms: Terms,
-  blocks: [Block],
-  block_terms: [Terms],
-  quick: Candidate?,
-) -> BlockSearch {
-  from terms, blocks, block_terms
+internal fn BlockSearch.new(terms: Terms, blocks: [Block], quick: Candidate?) -> BlockSearch {
+  from terms, blocks
 
-  proved require are_blocks_of(terms, blocks) and block_terms.size == blocks.size
-  proved require every at, block in blocks { block.has_terms(block_terms[at]) }
+  proved require are_blocks_of(terms, blocks)
   proved require if quick is some(fit) { fit.is_right_for(terms) }
 
   claim identical(result.terms, terms)
@@ -63,14 +57,18 @@ internal fn BlockSearch.new(
   for at, block in blocks {
     invariant are_fittings_of(blocks[..at], fittings)
 
-    own = block_terms[at]
-    var fitting = BlockFitting { dolls: Dolls(own), bound: CostBound.from_cliques(own), cost: none }
-    proof a_block_has_no_more_conflicts(terms, block, own)
+    var fitting = BlockFitting {
+      dolls: Dolls(block.terms),
+      bound: CostBound.from_cliques(block.terms),
+      cost: none,
+    }
+
+    proof a_block_has_no_more_conflicts(terms, block)
     if quick is not none {
       fitting.cost = block.cost_in(colours)
     } else if fitting.dolls.start() is some(found) {
       fitting.cost = found.cost
-      put_block(proof_only(terms), block, proof_only(own), found, edit colours)
+      put_block(proof_only(terms), block, found, edit colours)
     }
 
     fitting.bound.raise(fitting.dolls.bound())
@@ -107,13 +105,12 @@ fn BlockSearch.step_block(edit self, at: Size) {
   claim never panics except [too_many_conflicts]
   claim before too_many_conflicts { (old @terms).have_too_many_conflicts() }
 
-  spec own = @fittings[at].dolls.terms()
-  proof a_block_has_no_more_conflicts(@terms, @blocks[at], own)
+  proof a_block_has_no_more_conflicts(@terms, @blocks[at])
   edit fitting = @fittings[at]
   fit = fitting.dolls.step()
   fitting.bound.raise(fitting.dolls.bound())
   if fit is some(found) and not (fitting.cost is some(cost) and cost <= found.cost) {
-    put_block(proof_only(@terms), @blocks[at], proof_only(own), found, edit @colours)
+    put_block(proof_only(@terms), @blocks[at], found, edit @colours)
 
     // A block's first fit ends its turns, until the others have one too.
     if replace(edit fitting.cost, found.cost) is none { return }
@@ -137,12 +134,7 @@ fn BlockSearch.add_up_bounds(edit self) {
     invariant 0 <= total <= counted.size * max_cost and @terms.lose_at_least(counted, total)
     invariant @terms.are_impossible() or not is_impossible
 
-    proof a_fit_has_one_for_each_block(
-      @terms,
-      @blocks[at],
-      fitting.dolls.terms(),
-      fitting.bound.floor,
-    )
+    proof a_fit_has_one_for_each_block(@terms, @blocks[at], fitting.bound.floor)
     spec counted = counted + @blocks[at].items
     proof pigeonhole_in_range(counted, item => item, 0, @terms.stakes.size)
     total += fitting.bound.floor
@@ -170,14 +162,8 @@ fn turns_for(fittings: [BlockFitting]) -> Deque<Size> {
 fn BlockFitting.is_finished(self) -> Bool { @bound.ends_search(@cost) }
 
 // Replaces a block's colours with those of a fit for that block alone.
-fn put_block(
-  whole: ProofOnly<Terms>,
-  block: Block,
-  own: ProofOnly<Terms>,
-  fit: Candidate,
-  edit colours: List<Int?>,
-) {
-  proved require block.is_block_of(whole) and block.has_terms(own) and fit.is_right_for(own)
+fn put_block(whole: ProofOnly<Terms>, block: Block, fit: Candidate, edit colours: List<Int?>) {
+  proved require block.is_block_of(whole) and fit.is_right_for(block.terms)
   proved require whole.rules.permit(colours) and whole.are_in_range(colours)
 
   claim whole.rules.permit(colours) and whole.are_in_range(colours)
@@ -185,5 +171,5 @@ fn put_block(
 
   for at, item in block.items { colours[item] = fit.colours[at] }
 
-  proof a_block_disturbs_no_other(whole, block, own, fit.colours, old colours, colours)
+  proof a_block_disturbs_no_other(whole, block, fit.colours, old colours, colours)
 }

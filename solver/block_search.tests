@@ -7,9 +7,9 @@ import ./terms { Stake }
 fn searched(sample: Sample, stakes: [Stake], steps: Int) -> (Int?, Int)? {
   rules = rules_of(sample)
   terms = Terms(rules, stakes, 2)
-  split = blocks.split(terms, List<Int?>.filled(stakes.size, none))
-  block_terms = blocks.terms_of(split)
-  var search = BlockSearch(terms, split, block_terms, none), cost: Int? = none
+  excerpts = blocks.split(terms, List<Int?>.filled(stakes.size, none)) else panic("it wasn't split")
+  separate = blocks.blocks_in(terms, excerpts)
+  var search = BlockSearch(terms, separate, none), cost: Int? = none
   for _ in 0..steps {
     if search.step() is some(found) { cost = found.cost }
   }

@@ -6,7 +6,7 @@
 // give a worse answer.
 
 import ./block_search { BlockSearch }
-import ./blocks { Block, are_blocks_of, split, terms_of }
+import ./blocks { Block, Excerpt, are_blocks_of, are_excerpts_of, blocks_in, split }
 import ./cost_bound { CostBound }
 import ./dolls { Dolls }
 import ./draft { Draft }
@@ -48,11 +48,10 @@ pub fn within(terms: Terms, budget: Int) -> Findings {
   quick = Fitting.start(terms)
 
   // Splitting the problem would slow the quick pass, and is no use without steps.
-  blocks = if budget == 0 or quick.findings.are_final() { [] } else { quick.open_blocks() }
-  block_terms = terms_of(blocks)
-  var fitting = quick.with_blocks(blocks, block_terms)
-  fitting.run(budget)
-  fitting.findings
+  if budget == 0 or quick.findings.are_final() { return quick.findings }
+  excerpts = quick.split() else return quick.findings_after(budget)
+  blocks = blocks_in(terms, excerpts)
+  quick.by_block(blocks).findings_after(budget)
 }
 
 // Makes the quick pass.
@@ -86,31 +85,33 @@ fn Fitting.start(terms: Terms) -> Fitting {
   Fitting { terms, findings, cost_search: :whole(dolls), solving }
 }
 
-// Returns the blocks to search one by one, or no blocks if the problem can't be split.
-fn Fitting.open_blocks(self) -> List<Block> {
-  claim result.is_empty() or are_blocks_of(@terms, result)
+// Copies out the blocks that might do better, or returns none if the problem can't be split.
+fn Fitting.split(self) -> List<Excerpt>? {
+  claim if result is some(excerpts) { are_excerpts_of(@terms, excerpts) }
   claim never panics
 
   best = @findings.best else return split(@terms, List<Int?>.filled(@terms.item_count(), none))
   split(@terms, best.colours)
 }
 
-// Has the search go by these blocks, if there are any. It only borrows them and their terms.
-fn Fitting.with_blocks(take self, blocks: [Block], block_terms: [Terms]) -> Fitting {
-  proved require blocks.is_empty() or are_blocks_of(@terms, blocks)
-  proved require block_terms.size == blocks.size
-    and every at, block in blocks { block.has_terms(block_terms[at]) }
+// Has the search for the least cost go on by these blocks.
+fn Fitting.by_block(take self, blocks: [Block]) -> Fitting {
+  proved require are_blocks_of(@terms, blocks)
 
   claim identical(result, Fitting { ..old self, cost_search: result.cost_search })
-  claim if blocks.is_empty() { identical(result, old self) }
   claim never panics except [too_many_conflicts]
   claim before too_many_conflicts { (old @terms).have_too_many_conflicts() }
 
-  if not blocks.is_empty() {
-    @cost_search = :by_block(BlockSearch(@terms, blocks, block_terms, @findings.best))
-  }
-
+  @cost_search = :by_block(BlockSearch(@terms, blocks, @findings.best))
   self
+}
+
+fn Fitting.findings_after(take self, budget: Int) -> Findings {
+  require budget >= 0
+  proved require @leaves_nothing_out_if_solved(@solving)
+
+  @run(budget)
+  @findings
 }
 
 fn Fitting.run(edit self, budget: Int) {
