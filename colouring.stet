@@ -1,9 +1,11 @@
 // Gives conflicting items different colours, using as few as it can. If the colours run short, it
 // finds the cheapest items to leave out.
+//
+// This file has the types and the calls. promises.stet defines the words that their claims use.
 
 pub module
 
-part solver/proofs/fit_by_item
+part promises, solver/by_item, solver/proofs/fit_by_item, solver/proofs/solve_by_item
 
 import ./solver/findings { Findings }
 import ./solver/fitting
@@ -225,6 +227,32 @@ pub fn Problem.mark_essential(edit self, item: Item) fails Refusal<Item> {
   @stakes[number].is_essential = true
 }
 
+pub fn Problem.has_item(self, item: Item) -> Bool { @items.has(item) }
+
+pub fn Problem.has_conflict(self, a: Item, b: Item) -> Bool {
+  first = @items.position(a) else return false
+  second = @items.position(b) else return false
+  @rules.has_conflict(first, second)
+}
+
+// Whether an item's own restrictions let it have a colour. It's false for an unknown item.
+pub fn Problem.allows(self, item: Item, colour: Int) -> Bool {
+  @items.position(item) is some(number) and @rules.allows(number, colour)
+}
+
+// The colour that an item prefers, or none if it has no preference or is unknown.
+pub fn Problem.preference_of(self, item: Item) -> Int? {
+  @rules.preferences.get(try @items.position(item))
+}
+
+// What it costs to leave an item out of a fit, or none for an unknown item.
+pub fn Problem.cost_of(self, item: Item) -> Int? { @stakes[try @items.position(item)].cost }
+
+// Whether a fit may never leave an item out. It's false for an unknown item.
+pub fn Problem.is_essential(self, item: Item) -> Bool {
+  @items.position(item) is some(number) and @stakes[number].is_essential
+}
+
 // Colours the items by DSATUR, and then searches for a better colouring for at most `budget` steps.
 // A step gives one item a colour. With no budget, this is just the quick pass. If the preferences
 // are a colouring themselves, that's the answer unless one with fewer colours is found.
@@ -329,368 +357,4 @@ pub fn Problem.fit(self, budget: Budget = 0, limit: Limit? = none) -> FitOutcome
   }
 
   outcome
-}
-
-fn Problem.outcome_of(self, findings: Findings) -> FitOutcome<Item> {
-  require if findings.best is some(best) { best.colours.size == @items.size }
-
-  claim match result {
-    :fitted(found) => findings.best is some(best)
-      and @numbers(found.colours, best.colours)
-      and found.cost == best.cost
-      and found.is_cheapest == findings.is_cheapest()
-      and found.colour_count == distinct(found.colours.values()).size
-      and @is_split_into(found.colours, found.left_out)
-    :not_found => findings.best is none and not findings.bound.is_impossible
-    :impossible => findings.best is none and findings.bound.is_impossible
-  }
-
-  claim never panics
-
-  best = findings.best
-    else return if findings.bound.is_impossible { :impossible } else { :not_found }
-  (colours, left_out) = @split(best.colours)
-  :fitted(Fit {
-    colour_count: count_colours(colours.values()),
-    colours,
-    left_out,
-    cost: best.cost,
-    is_cheapest: findings.is_cheapest(),
-  })
-}
-
-// Whether these are colours for just the problem's items, which keep all of its rules.
-pub spec fn Problem.is_solved_by(self, colours: Map<Item, Int>) -> Bool {
-  (every item: Item { colours.has(item) == @has_item(item) })
-    and (every item, colour in colours { @allows(item, colour) })
-    and every a: Item, b: Item {
-      if @has_conflict(a, b) { colours.get(a) != colours.get(b) }
-    }
-}
-
-// Whether each coloured item has its preferred colour, if it's allowed that colour, some item has
-// it, and no item that it conflicts with does.
-pub spec fn Problem.is_heeded_by(self, colours: Map<Item, Int>) -> Bool {
-  every item, colour in colours {
-    if @preference_of(item) is some(wish) and @allows(item, wish) and colours.values().has(wish) {
-      colour == wish
-        or any other, theirs in colours { theirs == wish and @has_conflict(item, other) }
-    }
-  }
-}
-
-// Whether every item has a preference, and has that colour here.
-pub spec fn Problem.prefers(self, colours: Map<Item, Int>) -> Bool {
-  every item in @items {
-    colours.has(item) and colours.get(item) == @preference_of(item)
-  }
-}
-
-// Whether these are the items' preferred colours, and they solve the problem.
-pub spec fn Problem.prefers_colouring(self, colours: Map<Item, Int>) -> Bool {
-  @prefers(colours) and @is_solved_by(colours)
-}
-
-// Whether these are the preferred colours or are fewer than those, if those solve the problem.
-pub spec fn Problem.keeps_or_beats_preferences(self, colours: Map<Item, Int>) -> Bool {
-  opaque
-
-  count = distinct(colours.values()).size
-  every wished: Map<Item, Int> {
-    if @prefers_colouring(wished) {
-      count <= distinct(wished.values()).size
-        and (count < distinct(wished.values()).size or @prefers(colours))
-    }
-  }
-}
-
-// Whether no colouring that solves the problem has fewer different colours than this.
-pub spec fn Problem.needs_at_least(self, count: Int) -> Bool {
-  every colours: Map<Item, Int> {
-    if @is_solved_by(colours) { distinct(colours.values()).size >= count }
-  }
-}
-
-// Whether no colouring solves the problem.
-pub spec fn Problem.is_impossible(self) -> Bool {
-  every colours: Map<Item, Int> { not @is_solved_by(colours) }
-}
-
-// Whether these are colours for some of the problem's items, including all the essential ones,
-// which keep its rules and the limit.
-pub spec fn Problem.is_fitted_by(self, colours: Map<Item, Int>, limit: Limit?) -> Bool {
-  (every item, colour in colours { @allows(item, colour) })
-    and (every item: Item { colours.has(item) or not @is_essential(item) })
-    and (every a: Item, b: Item {
-      if @has_conflict(a, b) and colours.has(a) { colours.get(a) != colours.get(b) }
-    })
-    and if limit is some(most) { distinct(colours.values()).size <= most }
-}
-
-// Whether no other item could be given a colour while these keep theirs.
-pub spec fn Problem.has_no_room_beside(self, colours: Map<Item, Int>, limit: Limit?) -> Bool {
-  every more: Map<Item, Int> {
-    if @is_fitted_by(more, limit) and every item, colour in colours { more.get(item) == colour } {
-      every item, _ in more { colours.has(item) }
-    }
-  }
-}
-
-// The total cost of the items that have no colour here.
-pub spec fn Problem.cost_left_out(self, colours: Map<Item, Int>) -> Int {
-  @items.keys().sum(item => if colours.has(item) { 0 } else { @cost_of(item) else 0 })
-}
-
-// Whether no fit costs less than this.
-pub spec fn Problem.costs_at_least(self, cost: Int, limit: Limit?) -> Bool {
-  every colours: Map<Item, Int> {
-    if @is_fitted_by(colours, limit) { @cost_left_out(colours) >= cost }
-  }
-}
-
-pub spec fn Problem.has_no_fit(self, limit: Limit?) -> Bool {
-  every colours: Map<Item, Int> { not @is_fitted_by(colours, limit) }
-}
-
-// Whether each item is either coloured or left out, and the count and the cost are true.
-pub spec fn Fit.is_a_true_account_of(self, problem: Problem<Item>) -> Bool {
-  problem.is_split_into(@colours, @left_out)
-    and @colour_count == distinct(@colours.values()).size
-    and @cost == problem.cost_left_out(@colours)
-}
-
-// Whether each item is in just one of these, and both are in the order that items were added.
-pub spec fn Problem.is_split_into(self, colours: Map<Item, Int>, left_out: [Item]) -> Bool {
-  colours.keys() == @items.keys().filter(item => colours.has(item))
-    and left_out == @items.keys().filter(item => not colours.has(item))
-}
-
-// Whether every item may have any colour, as it may until it's fixed or restricted.
-pub spec fn Problem.has_no_restrictions(self) -> Bool { @rules.restrict_nothing() }
-
-// Whether each item that's restricted is allowed only colours from 0 to one below the limit.
-pub spec fn Problem.names_only_colours_below(self, limit: Int) -> Bool {
-  @rules.name_only_colours_in_range(limit)
-}
-
-pub fn Problem.has_item(self, item: Item) -> Bool { @items.has(item) }
-
-pub fn Problem.has_conflict(self, a: Item, b: Item) -> Bool {
-  first = @items.position(a) else return false
-  second = @items.position(b) else return false
-  @rules.has_conflict(first, second)
-}
-
-// Whether an item's own restrictions let it have a colour. It's false for an unknown item.
-pub fn Problem.allows(self, item: Item, colour: Int) -> Bool {
-  @items.position(item) is some(number) and @rules.allows(number, colour)
-}
-
-// The colour that an item prefers, or none if it has no preference or is unknown.
-pub fn Problem.preference_of(self, item: Item) -> Int? {
-  @rules.preferences.get(try @items.position(item))
-}
-
-// What it costs to leave an item out of a fit, or none for an unknown item.
-pub fn Problem.cost_of(self, item: Item) -> Int? { @stakes[try @items.position(item)].cost }
-
-// Whether a fit may never leave an item out. It's false for an unknown item.
-pub fn Problem.is_essential(self, item: Item) -> Bool {
-  @items.position(item) is some(number) and @stakes[number].is_essential
-}
-
-fn Problem.number_of(self, item: Item) -> Size fails Refusal<Item> {
-  @items.position(item) else fail :unknown_item(item)
-}
-
-fn Problem.by_item(self, numbered: [Int]) -> Map<Item, Int> {
-  require numbered.size == @items.size
-
-  claim result.keys() == @items.keys() and result.values() == numbered
-
-  var colours = Map<Item, Int>()
-  for number, colour in numbered {
-    invariant colours.keys() == @items.keys()[..number] and colours.values() == numbered[..number]
-
-    colours[@items.key_at(number)] = colour
-  }
-
-  colours
-}
-
-// Returns the colours of the items that have one, and the other items.
-fn Problem.split(self, numbered: [Int?]) -> (Map<Item, Int>, List<Item>) {
-  require numbered.size == @items.size
-
-  claim @numbers(result.0, numbered) and @is_split_into(result.0, result.1)
-
-  var colours = Map<Item, Int>(), left_out = List<Item>()
-  for number, given in numbered {
-    invariant every other: Item {
-      colours.get(other)
-        == if @items.position(other) is some(at) and at < number { numbered[at] } else { none }
-    }
-
-    invariant colours.keys()
-      == @items.keys()[..number].filter(other => @is_kept_by(numbered, other))
-    invariant left_out == @items.keys()[..number].filter(other => not @is_kept_by(numbered, other))
-
-    item = @items.key_at(number)
-    if given is some(colour) { colours[item] = colour } else { left_out.push(item) }
-  }
-
-  (colours, left_out)
-}
-
-// Whether an outcome keeps all that an earlier one had found or shown.
-pub spec fn Outcome.is_no_worse_than(self, earlier: Outcome<Item>) -> Bool {
-  match earlier {
-    :not_found => true
-    :impossible => self is :impossible
-    :coloured(before) => self is :coloured(found)
-      and found.colour_count <= before.colour_count
-      and found.lower_bound >= before.lower_bound
-      and (found.is_minimal or not before.is_minimal)
-  }
-}
-
-pub proof fn a_bigger_budget_is_no_worse<Item: Key + Copy + Owned>(
-  problem: Problem<Item>,
-  smaller: Budget,
-  bigger: Budget,
-) {
-  require smaller <= bigger
-
-  claim if problem.solve(smaller) returns earlier and problem.solve(bigger) returns later {
-    later.is_no_worse_than(earlier)
-  }
-
-  more_steps_solve_no_worse(problem.rules, smaller, bigger)
-}
-
-// Whether an outcome keeps all that an earlier one had found or shown.
-pub spec fn FitOutcome.is_no_worse_than(self, earlier: FitOutcome<Item>) -> Bool {
-  match earlier {
-    :not_found => true
-    :impossible => self is :impossible
-    :fitted(before) => self is :fitted(found)
-      and found.cost <= before.cost
-      and (found.is_cheapest or not before.is_cheapest)
-  }
-}
-
-pub proof fn a_bigger_budget_fits_no_worse<Item: Key + Copy + Owned>(
-  problem: Problem<Item>,
-  limit: Limit?,
-  smaller: Budget,
-  bigger: Budget,
-) {
-  require smaller <= bigger
-
-  claim if problem.fit(smaller, limit) returns earlier
-      and problem.fit(bigger, limit) returns later {
-    later.is_no_worse_than(earlier)
-  }
-
-  fitting.more_steps_fit_no_worse(Terms(problem.rules, problem.stakes, limit), smaller, bigger)
-}
-
-pub proof fn what_solving_colours_is_all_kept<Item: Key + Copy + Owned>(
-  problem: Problem<Item>,
-  limit: Limit?,
-  budget: Budget,
-) {
-  claim if problem.solve(budget) returns :coloured(solved)
-      and problem.fit(budget, limit) returns outcome {
-    (limit is some(most) and solved.colour_count > most)
-      or (outcome is :fitted(found) and found.left_out.is_empty())
-  }
-}
-
-proof fn bound_holds_by_item<Item: Key + Copy + Owned>(problem: Problem<Item>, count: Int) {
-  require problem.rules.needs_at_least(count)
-
-  claim problem.needs_at_least(count)
-
-  prove every colours: Map<Item, Int> {
-    if problem.is_solved_by(colours) { distinct(colours.values()).size >= count }
-  } by {
-    numbered = problem.items.keys().map(item => colours[item])
-    prove problem.rules.are_met_by(numbered)
-    pigeonhole(distinct(numbered), colour => colour, distinct(colours.values()))
-  }
-}
-
-proof fn impossible_by_item<Item: Key + Copy + Owned>(problem: Problem<Item>) {
-  require problem.rules.are_impossible()
-
-  claim problem.is_impossible()
-
-  prove every colours: Map<Item, Int> { not problem.is_solved_by(colours) } by {
-    prove problem.rules.are_met_by(problem.items.keys().map(item => colours[item]))
-  }
-}
-
-proof fn solved_by_item<Item: Key + Copy + Owned>(
-  problem: Problem<Item>,
-  colours: Map<Item, Int>,
-  numbered: [Int],
-) {
-  require colours.keys() == problem.items.keys(), colours.values() == numbered
-  require problem.rules.are_met_by(numbered)
-
-  claim problem.is_solved_by(colours)
-}
-
-proof fn preferences_are_kept_by_item<Item: Key + Copy + Owned>(
-  problem: Problem<Item>,
-  colours: Map<Item, Int>,
-  numbered: [Int],
-) {
-  require colours.keys() == problem.items.keys(), colours.values() == numbered
-  require keeps_or_beats_preferences(problem.rules, numbered)
-
-  claim problem.keeps_or_beats_preferences(colours)
-
-  a_preferred_colouring_by_number(problem)
-}
-
-proof fn a_preferred_colouring_by_number<Item: Key + Copy + Owned>(problem: Problem<Item>) {
-  spec numbered = problem.items.keys().map(item => problem.preference_of(item) else 0)
-
-  claim every wished: Map<Item, Int> {
-    if problem.prefers_colouring(wished) {
-      problem.rules.prefer_colouring(numbered)
-        and distinct(numbered).size == distinct(wished.values()).size
-        and every colour in numbered { wished.values().has(colour) }
-    }
-  } by {
-    if problem.prefers_colouring(wished) {
-      prove every number, item in problem.items.keys() { wished.get(item) == numbered[number] }
-      prove problem.numbers(wished, numbered.map(colour => some(colour)))
-      prove problem.rules.are_met_by(numbered)
-      prove every colour in numbered { wished.values().has(colour) }
-      prove every _, colour in wished { numbered.has(colour) }
-      pigeonhole(distinct(numbered), colour => colour, distinct(wished.values()))
-      pigeonhole(distinct(wished.values()), colour => colour, distinct(numbered))
-    }
-  }
-}
-
-proof fn wishes_are_heeded_by_item<Item: Key + Copy + Owned>(
-  problem: Problem<Item>,
-  colours: Map<Item, Int>,
-  numbered: [Int?],
-) {
-  require problem.numbers(colours, numbered), denies_no_wish(problem.rules, numbered)
-
-  claim problem.is_heeded_by(colours)
-
-  prove every item, _ in colours {
-    if problem.items.position(item) is some(number)
-        and problem.preference_of(item) is some(wish)
-        and colours.values().has(wish) {
-      numbered.has(wish) and not can_take(problem.rules, numbered, number, wish)
-    }
-  }
 }
