@@ -352,6 +352,7 @@ pub fn Problem.fit(self, budget: Budget = 0, limit: Limit? = none) -> FitOutcome
   proof if findings.bound.is_impossible { no_fit_by_item(self, limit, terms) }
   proof if outcome is :fitted(found) and findings.best is some(best) {
     a_candidate_is_right_by_item(self, limit, terms, best, found.colours)
+    a_preferred_fit_by_item(self, limit, terms, best, found.colours)
     each_loss_costs_something(self, found.colours)
     wishes_are_heeded_by_item(self, found.colours, best.colours)
   }

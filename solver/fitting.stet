@@ -48,7 +48,7 @@ pub fn within(terms: Terms, budget: Int) -> Findings {
   quick = Fitting.start(terms)
 
   // Splitting the problem would slow the quick pass, and is no use without steps.
-  if budget == 0 or quick.findings.are_final() { return quick.findings }
+  if budget == 0 or quick.findings.are_final() { return quick.findings_after(budget) }
   excerpts = quick.split() else return quick.findings_after(budget)
   blocks = blocks_in(terms, excerpts)
   quick.by_block(blocks).findings_after(budget)

@@ -63,8 +63,8 @@ pub proof fn holders_are_in_use(holders: Holders, colours: [Int?]) {
   claim every colour: Int { holders.has(colour) == colours.has(colour) }
   claim holders.colour_count() == in_use(colours).size
 
-  prove every colour: Int { holders.has(colour) == colours.has(colour) }
+  prove every colour: Int { holders.counts.has(colour) == colours.has(colour) }
 
-  pigeonhole(holders.counts.keys(), colour => colour, in_use(colours))
   pigeonhole(in_use(colours), colour => colour, holders.counts.keys())
+  pigeonhole(holders.counts.keys(), colour => colour, in_use(colours))
 }

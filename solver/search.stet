@@ -74,6 +74,7 @@ pub fn Found.preferred(rules: Rules) -> Found? {
   claim is_preferred_by(rules, result)
   claim if result is some(found) { found.is_right_for(rules) }
   claim never panics
+  claim terminates
 
   colours = try rules.preferred_colouring()
   proof a_preferred_colouring_denies_no_wish(rules, colours)

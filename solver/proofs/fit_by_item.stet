@@ -93,6 +93,32 @@ proof fn a_candidate_is_right_by_item<Item: Key + Copy + Owned>(
   }
 }
 
+proof fn a_preferred_fit_by_item<Item: Key + Copy + Owned>(
+  problem: Problem<Item>,
+  limit: Limit?,
+  terms: Terms,
+  best: Candidate,
+  colours: Map<Item, Int>,
+) {
+  require problem.has_terms(limit, terms), limit is not none or not terms.has_range
+  require fitting.keeps_a_preferred_colouring(terms, best), problem.numbers(colours, best.colours)
+
+  claim every wished: Map<Item, Int> {
+    if problem.prefers_colouring(wished) and problem.is_fitted_by(wished, limit) {
+      problem.prefers(colours)
+        or (limit is some(most) and any _, colour in wished { colour < 0 or colour >= most })
+    }
+  }
+
+  a_preferred_colouring_by_number(problem)
+  numbered = problem.items.keys().map(item => problem.preference_of(item) else 0)
+  prove every wished: Map<Item, Int> {
+    if problem.prefers_colouring(wished) and problem.is_fitted_by(wished, limit) {
+      best.has_colours_if_in_range(terms, numbered)
+    }
+  }
+}
+
 proof fn each_loss_costs_something<Item: Key + Copy + Owned>(
   problem: Problem<Item>,
   colours: Map<Item, Int>,
