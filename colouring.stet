@@ -294,6 +294,8 @@ pub fn Problem.solve(self, budget: Budget = 0) -> Outcome<Item> {
   proof if search.is_finished() { a_finished_search_is_right(search) }
   best = search.best else return if search.is_finished() { :impossible } else { :not_found }
   if not @rules.accept(best.colours) { panic("the search broke one of the problem's rules") }
+
+  // The lower bound always holds, and once the search has finished, so does the best count.
   proof bound_holds_by_item(self, search.lower_bound)
   proof if search.is_finished() { bound_holds_by_item(self, best.colour_count) }
   colours = @by_item(best.colours)

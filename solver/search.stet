@@ -77,6 +77,8 @@ pub fn Found.preferred(rules: Rules) -> Found? {
   claim terminates
 
   colours = try rules.preferred_colouring()
+
+  // Every item has its wish already, so there are none to grant.
   proof a_preferred_colouring_denies_no_wish(rules, colours)
   Found(colours)
 }

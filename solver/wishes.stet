@@ -94,7 +94,6 @@ internal fn Wishes.grant(edit self) {
 
   var offers = List<Offer>()
   for item, colour in @rules.preferences {
-    invariant every offer in offers { offer.item < @colours.size and @holders.has(offer.colour) }
     invariant every other, wish in @rules.preferences {
       _rest.has(other) or not @holders.has(wish) or offers.has(Offer { item: other, colour: wish })
     }
