@@ -1,6 +1,15 @@
 // Remembers which moves are to blame for the search's dead ends. A move is known by its depth.
 //
 // No better colouring has all of the blamed moves, so it's no use changing only the others.
+//
+// Each depth keeps its own list of culprits, so at worst the memory grows with the items times the
+// steps. These are the 40,008 items that README.md says took 5 GB, in the order added:
+// - a hub, restricted to the colours from -2 to 20,000
+// - 20,000 neighbours of the hub, fixed to 1, 2, and so on up to 20,000
+// - 20,000 more neighbours of the hub, restricted to 0 and 1
+// - two more, which conflict with each other too, and are restricted to -1 and -2
+// - a lone item fixed to 0, three unrestricted items that conflict with all of the second 20,000,
+//   and another lone item fixed to 0
 
 import ./moves { Move }
 
