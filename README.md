@@ -161,7 +161,7 @@ These are proved, at every budget:
 - Preferences are heeded as described above.
 - `solve` and `fit` end, and only panic as described above.
 
-The proofs are for items that are Ints, though the solver only sees items' numbers, whatever their type. They assume that memory doesn't run out, and that Stet's std and graph packages do what they claim. Of the calls that build a problem, only `Problem(items)` and `add_item` may panic, and NOTES.md gives the most items that they take.
+The proofs are for items that are Ints, though the solver only sees items' numbers, whatever their type. They assume that memory doesn't run out, and that Stet's std and graph packages do what they claim. Of the calls that build a problem, only `Problem(items)` and `add_item` may panic, and NOTES.md gives the most items that they take. A program whose own claims rely on the package's can't be proved yet, since two of the solver's lemmas fail when it proves them again.
 
 These are only tested:
 - A big enough budget always reaches `is_minimal`, `is_cheapest` or `:impossible`. The answers are compared with slow exact models, on up to 18 items for solving and 11 for fitting.

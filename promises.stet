@@ -1,5 +1,5 @@
-// Defines the words in colouring.stet's claims, and proves what holds between two of its calls. A
-// program's own proofs can use all of this, and none of it runs.
+// Defines the words in colouring.stet's claims, and proves what holds between two of its calls.
+// None of it runs.
 
 part of colouring
 
